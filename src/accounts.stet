@@ -1,14 +1,23 @@
-// Accounts. Readers need none, so everyone who is signed in is a curator.
-import server/http { Anyone, NoLimit, Request, Response, SignedIn }
+// Accounts. Readers need none, so everyone who is signed in is a curator. Nobody joins by
+// themselves: the chief curator comes from the settings, and adds the others.
+import error
+import json { Json }
+import server/account
+import server/http { Anyone, Created, NoLimit, Reply, Request, Response, SignedIn, Staff }
 import server/members
 import server/verbs { Verbs }
 import ./state { database }
 
 pub fn add_routes(edit router: http.Router<Text>) {
   router.write("POST /logout", log_out)
+  router.write("DELETE /curators/:name", dismiss)
 
   // These hash a password, so they get a longer time limit.
-  router.with(members.slow, group => { group.write("POST /login", log_in) })
+  router.with(members.slow, group => {
+    group.write("POST /login", log_in)
+    group.write("POST /password", change_password)
+    group.write("POST /curators", add_curator)
+  })
 }
 
 // server/members limits this itself.
@@ -18,4 +27,37 @@ fn log_in(_: Anyone<NoLimit>, request: Request) -> Response {
 
 fn log_out(caller: SignedIn<Text>, request: Request) -> Response {
   members.log_out(request, caller, database)
+}
+
+data PasswordChange is Json { old_password: account.Password, new_password: account.Password }
+
+fn change_password(caller: SignedIn<Text>, request: Request, change: PasswordChange) -> Response {
+  members.new_password(
+    request,
+    caller,
+    change.old_password,
+    change.new_password,
+    database,
+    (_, member) => member.to_response(),
+  )
+}
+
+data NewCurator is Json { name: Text, password: Text }
+data Curator is Json { name: Text }
+
+fn add_curator(chief: Staff<Text>, request: Request, new: NewCurator) -> Response {
+  password = members.hash_password(new.password, database)
+  database.write(request, chief, (_, tx) => {
+    member = members.add_account(edit tx, new.name, password, database)
+    Created(Curator { name: member.name }).respond()
+  })
+}
+
+// Their work stays in the draft, where the other curators can withdraw it.
+fn dismiss(chief: Staff<Text>, request: Request, name: Str) -> Response {
+  database.write(request, chief, (_, tx) => {
+    member = error.found(tx.members.any_by_name(name))
+    members.remove_account(edit tx, member.id, members.as_staff(chief), database)
+    http.empty(204)
+  })
 }

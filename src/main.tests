@@ -14,6 +14,11 @@ fn log_in(name: Str) -> TestClient {
   as_user(name).with_login(anonymous().post("/login", credentials(name)))
 }
 
+fn add_curator(chief: TestClient, name: Str) -> TestClient {
+  expect chief.post("/curators", credentials(name)).status() == 201
+  log_in(name)
+}
+
 // Adds a record for each line such as "a b c", which means that a cites b and c.
 fn add_records(client: TestClient, lines: [Str]) -> Reply {
   records = lines.map(line => {
@@ -47,5 +52,31 @@ test "a batch of records is saved whole or not at all, and survives a crash" wit
     start([])
     expect refusal(add_records(chief, ["b"])) == "409 key_taken"
     expect add_records(chief, ["c a b"]).status() == 201
+  })
+}
+
+test "only the chief adds and dismisses curators" with scenarios {
+  with_server(() => {
+    chief = log_in("chief")
+    ann = add_curator(chief, "ann")
+    expect add_records(ann, ["a"]).status() == 201
+    expect anonymous().post("/curators", credentials("bo")).status() == 401
+    expect ann.post("/curators", credentials("bo")).status() == 403
+    expect ann.delete("/curators/chief").status() == 403
+    expect chief.delete("/curators/chief").status() == 403
+
+    expect chief.delete("/curators/ann").status() == 204
+    expect add_records(ann, ["b"]).status() == 401
+    expect anonymous().post("/login", credentials("ann")).status() == 401
+  })
+}
+
+test "a curator replaces the password that the chief gave them" with scenarios {
+  with_server(() => {
+    ann = add_curator(log_in("chief"), "ann")
+    change = `{"old_password":"ann password","new_password":"only ann knows"}`
+    expect ann.post("/password", change).status() == 200
+    expect anonymous().post("/login", credentials("ann")).status() == 401
+    expect anonymous().post("/login", `{"name":"ann","password":"only ann knows"}`).status() == 200
   })
 }
