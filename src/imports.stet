@@ -3,7 +3,7 @@ import error
 import json { Json }
 import server/http { Created, Reply, Request, Response, SignedIn }
 import server/verbs { Verbs }
-import ./record { Author, Kind, Record, RecordId, RecordKey, Title, Year }
+import ./record { Author, Kind, Record, RecordId, RecordKey, Title, Year, unknown_record }
 import ./state { database, State }
 
 pub fn add_routes(edit router: http.Router<Text>) {
@@ -59,12 +59,7 @@ fn add_records(edit state: State, batch: [NewRecord]) {
 fn NewRecord.to_record(self, path: Str, find: fn(Str) -> RecordId?) -> Record {
   var cites = Set<RecordId>()
   for at, key in @cites {
-    cited = find(key) else {
-      unknown = error.bad_request("no record has this key", code: "unknown_record")
-      fail error.with_field(unknown, "{path}cites[{at}]")
-    }
-
-    cites.add(cited)
+    cites.add(find(key) else fail unknown_record("{path}cites[{at}]"))
   }
 
   Record {

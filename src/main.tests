@@ -1,5 +1,6 @@
 // These tests run the real server on a simulated network, disk and clock.
 import json
+import tasks
 import server/scenarios { Reply, TestClient, anonymous, as_user, kill, start }
 
 fn with_server(scene: fn()) {
@@ -32,6 +33,20 @@ fn add_records(client: TestClient, lines: [Str]) -> Reply {
   })
 
   client.post("/draft/records", "\{\"records\":[{records.join(",")}]}")
+}
+
+// Drafts a decision for each line, such as "merge a b".
+fn decide(client: TestClient, lines: [Str]) -> Reply {
+  batch = lines.map(line => {
+    words = line.words().map(word => copy word)
+    json.object()
+      .put("action", words[0])
+      .put("records", copy words[1..])
+      .put("reason", "Why we {line}")
+      .finish()
+  })
+
+  client.post("/draft/decisions", "\{\"decisions\":[{batch.join(",")}]}")
 }
 
 // A refusal's status and code, as in "409 key_taken".
@@ -78,5 +93,54 @@ test "a curator replaces the password that the chief gave them" with scenarios {
     expect ann.post("/password", change).status() == 200
     expect anonymous().post("/login", credentials("ann")).status() == 401
     expect anonymous().post("/login", `{"name":"ann","password":"only ann knows"}`).status() == 200
+  })
+}
+
+test "a batch of decisions is drafted whole or not at all" with scenarios {
+  with_server(() => {
+    ann = add_curator(log_in("chief"), "ann")
+    _ = add_records(ann, ["a", "b", "c"])
+    expect refusal(decide(ann, ["merge a b", "merge a"])) == "400 record_count"
+    expect refusal(decide(ann, ["merge a b", "merge a missing"])) == "400 unknown_record"
+
+    chain = decide(ann, ["distinct c a", "merge a b", "merge b c"])
+    expect refusal(chain) == "409 declared_distinct" and chain.text_at("field") == "decisions[2]"
+    expect ann.get("/draft/decisions").int_at("items.size") == 0
+
+    expect decide(ann, ["distinct c a", "merge a b"]).json_at("ids") == "[1,2]"
+    expect decide(ann, ["merge b c"]).json_at("distinct") == `["a","c"]`
+    expect ann.get("/draft/decisions?limit=1").int_at("next") == 2
+    expect ann.get("/draft/decisions?from=2").json_at("items")
+      == `[{"id":2,"action":"merge","records":["a","b"],"reason":"Why we merge a b","curator":"ann"}]`
+  })
+}
+
+test "a decision can be withdrawn, unless a later one depends on it" with scenarios {
+  with_server(() => {
+    chief = log_in("chief")
+    _ = add_records(chief, ["a", "b", "c"])
+    expect decide(chief, ["distinct a c", "merge a b", "split b", "merge b c"]).status() == 201
+
+    // Without the split, the last merge would join a to c.
+    expect refusal(chief.delete("/draft/decisions/3")) == "409 depended_on"
+    expect chief.delete("/draft/decisions/1").status() == 204
+    expect chief.delete("/draft/decisions/1").status() == 404
+    expect chief.delete("/draft/decisions/3").status() == 204
+    expect refusal(decide(chief, ["distinct a c"])) == "409 same_work"
+    expect decide(chief, ["retract a"]).json_at("ids") == "[5]"
+  })
+}
+
+test "two curators can't each add half of a forbidden chain at once" with scenarios {
+  with_server(() => {
+    chief = log_in("chief")
+    drafters = [(add_curator(chief, "ann"), "merge a b"), (add_curator(chief, "bo"), "merge b c")]
+    _ = add_records(chief, ["a", "b", "c"])
+    _ = decide(chief, ["distinct a c"])
+    statuses = simulate(only: [], () => {
+      tasks.map_index(2, at => decide(drafters[at].0, [drafters[at].1]).status())
+    })
+
+    expect statuses.sorted() == [201, 409]
   })
 }

@@ -1,4 +1,5 @@
 // A record is one description of a paper, as it entered the index. Several may describe one work.
+import error
 import json { Json }
 
 // A record's number inside the service. Records are numbered from 0, in the order that they arrive.
@@ -30,6 +31,11 @@ pub data Record {
   authors: List<Author>,
   year: Year?,
   cites: List<RecordId>,
+}
+
+// The error for a request whose `field` has a key that no record has.
+pub fn unknown_record(field: Str) -> error.Error {
+  error.with_field(error.bad_request("no record has this key", code: "unknown_record"), field)
 }
 
 expect is_key("10.1000/xyz(1)") and is_key("a".repeat(200))

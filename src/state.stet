@@ -1,6 +1,7 @@
 // The stored data, and the rules that every change to it has to pass.
 import server/saved_state { Tx }
 import server/store
+import ./decision { Decision, DecisionId }
 import ./record { Record, RecordId }
 
 pub const chief_role = 1  // Other curators have role 0.
@@ -8,6 +9,7 @@ pub const chief_role = 1  // Other curators have role 0.
 // A preview recounts the whole index, so these quotas keep it to a few seconds.
 pub const max_records = 100_000
 pub const max_references = 3_000_000
+pub const max_draft_decisions = 10_000
 
 pub data RecordIndexes { key: store.Index<Text> }
 
@@ -18,6 +20,8 @@ pub RecordIndexes is store.Indexes<RecordId, Record> {
 pub type State {
   pub records: store.Table<RecordId, Record, store.InMemory, RecordIndexes> = store.Table(),
   pub reference_count: Int = 0,  // The size of all the records' `cites` together.
+  pub decisions: store.Table<DecisionId, Decision> = store.Table(),
+  pub last_decision: DecisionId = 0,
 }
 
 pub State is store.Tables
@@ -27,6 +31,10 @@ pub const database = saved_state.Database<State>.new()
 pub fn State.find_record(self, key: Str) -> RecordId? {
   (id, _) = try @records.find(it => it.key, key)
   id
+}
+
+pub fn State.key_of(self, id: RecordId) -> Text {
+  @records.read(id, record => copy record.key) else panic("a record that's referred to is kept")
 }
 
 // Every record's id is below this.
@@ -40,7 +48,7 @@ pub State is saved_state.Stored {
 
   fn rules(before: State, after: State, edit tx: Tx) {
     // A new table won't compile until it's listed here.
-    State { records, reference_count } = after
+    State { records, reference_count, decisions, last_decision: _ } = after
 
     added_references = records.total_change(before.records, record => record.cites.size)
     tx.guard_rule(
@@ -52,6 +60,12 @@ pub State is saved_state.Stored {
       "the records are within their quotas",
       records.size() <= max_records and reference_count <= max_references,
       message: "The index holds at most 100,000 records, with 3,000,000 references between them.",
+    )
+
+    tx.guard_rule(
+      "the draft's decisions are within their quota",
+      decisions.size() <= max_draft_decisions,
+      message: "A draft holds at most 10,000 decisions.",
     )
   }
 }

@@ -1,0 +1,34 @@
+// A decision is one step that a curator takes, with the reason that readers will be given for it.
+import json { Json }
+import ./grouping { Grouping, max_work_size }
+import ./record { RecordId }
+
+// Decisions are numbered from 1, and take effect in that order. A number is never used again.
+pub type DecisionId = Size
+
+// The columns say how many records each action names.
+pub table Action | fewest: Int | most: Int {
+  merge          | 2           | 2
+  split          | 1           | max_work_size
+  distinct       | 2           | 2
+  retract        | 1           | 1
+  reinstate      | 1           | 1
+}
+
+pub Action is Json
+
+pub type Reason = Text where not it.is_blank() and it.size <= 2_000, "must be 1 to 2,000 bytes"
+
+pub data Decision { action: Action, records: List<RecordId>, reason: Reason, curator: Text }
+  where action.fewest <= records.size <= action.most
+
+// Fails with a grouping.Refusal if the decision doesn't fit.
+pub fn Decision.apply(self, edit grouping: Grouping) {
+  match @action {
+    :merge => grouping.merge(@records[0], @records[1])
+    :split => grouping.split(@records)
+    :distinct => grouping.declare_distinct(@records[0], @records[1])
+    :retract => grouping.retract(@records[0])
+    :reinstate => grouping.reinstate(@records[0])
+  }
+}

@@ -1,0 +1,18 @@
+// Works out what the draft's decisions lead to. Only the decisions are stored, so withdrawing one
+// leaves nothing behind.
+import ./decision { DecisionId }
+import ./grouping { Grouping, Refusal }
+import ./state { State }
+
+// A decision that doesn't fit after those that come before it.
+pub data Misfit { decision: DecisionId, refusal: Refusal }
+
+// The works as they would be if the draft were released. Fails with a Misfit.
+pub fn grouping(state: State) -> Grouping {
+  var works = Grouping(state.next_record())
+  for row in state.decisions.all() {
+    row.value().apply(edit works) catch refusal { fail Misfit { decision: row.key(), refusal } }
+  }
+
+  works
+}
