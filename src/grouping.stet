@@ -52,8 +52,9 @@ pub fn Grouping.new(record_count: Size) -> Grouping {
 // The records of the work that `record` is in.
 pub fn Grouping.work_of(self, record: RecordId) -> [RecordId] { @members[@group_of[record]] }
 
-pub fn Grouping.is_retracted(self, group: Group) -> Bool {
-  @members[group].any(record => @retracted.has(record))
+// The works that have a record which is marked as retracted.
+pub fn Grouping.retracted_works(self) -> Set<Group> {
+  Set.of(@retracted.keys().map(record => @group_of[record]))
 }
 
 // Finds two records that were declared distinct, one in each group.

@@ -39,14 +39,13 @@ test "a retraction mark follows its record" {
   grouping.retract(1)
   expect grouping.retract(1) fails :already_retracted
   grouping.merge(0, 1)
-  expect grouping.is_retracted(grouping.group_of[0])
+  expect grouping.retracted_works().keys() == [grouping.group_of[0]]
   expect grouping.reinstate(0) fails :not_retracted
 
   grouping.split([0])
-  expect not grouping.is_retracted(grouping.group_of[0])
-  expect grouping.is_retracted(grouping.group_of[1])
+  expect grouping.retracted_works().keys() == [grouping.group_of[1]]
   grouping.reinstate(1)
-  expect not grouping.is_retracted(grouping.group_of[1])
+  expect grouping.retracted_works().is_empty()
 }
 
 test "a work has at most 1,000 records" {
