@@ -32,7 +32,7 @@ fn show(state: State, id: DecisionId, decision: Decision) -> DraftDecision {
   DraftDecision {
     id,
     action: decision.action,
-    records: decision.records.map(record => state.key_of(record)),
+    records: state.keys_of(decision.records),
     reason: decision.reason,
     curator: decision.curator,
   }
@@ -54,6 +54,7 @@ fn add(caller: SignedIn<Text>, request: Request, batch: Batch) -> Response {
   database.write(request, caller, (state, tx) => {
     curator = error.found(tx.members.get(tx.user_id)).name
     var works = draft.grouping(state) catch Misfit(_) { panic("a saved draft always fits") }
+    state.revision += 1
     var ids = List<DecisionId>()
     for at, new in batch.decisions {
       decision = new.to_decision(state, curator, "decisions[{at}]")
@@ -100,7 +101,7 @@ fn refuse(state: State, refusal: Refusal, field: Str) -> Response {
   }
 
   distinct: List<Text>? = if refusal is :declared_distinct(a, b) {
-    [state.key_of(a), state.key_of(b)]
+    state.keys_of([a, b])
   } else {
     none
   }
@@ -113,6 +114,7 @@ fn withdraw(caller: SignedIn<Text>, request: Request, id: DecisionId) -> Respons
   database.write(request, caller, (state, _) => {
     if not state.decisions.has(id) { fail error.not_found() }
     state.decisions.remove(id)
+    state.revision += 1
     _ = draft.grouping(state) catch Misfit(misfit) {
       fail error.conflict("decision {misfit.decision} depends on this one", code: "depended_on")
     }

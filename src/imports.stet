@@ -31,6 +31,7 @@ data Added is Json { added: Int }
 fn add(caller: SignedIn<Text>, request: Request, batch: Batch) -> Response {
   database.write(request, caller, (state, _) => {
     add_records(edit state, batch.records)
+    state.revision += 1
     Created(Added { added: batch.records.size }).respond()
   })
 }

@@ -11,12 +11,14 @@ import server/saved_state
 import ./accounts
 import ./decisions
 import ./imports
+import ./releases
 import ./state { chief_role, database }
 
 fn add_routes(edit router: http.Router<Text>) {
   accounts.add_routes(edit router)
   imports.add_routes(edit router)
   decisions.add_routes(edit router)
+  releases.add_routes(edit router)
   router.health("/healthz", () => true)
 }
 

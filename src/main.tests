@@ -144,3 +144,26 @@ test "two curators can't each add half of a forbidden chain at once" with scenar
     expect statuses.sorted() == [201, 409]
   })
 }
+
+test "a preview recounts the citations, and explains each count" with scenarios {
+  with_server(() => {
+    chief = log_in("chief")
+    _ = add_records(chief, ["early", "final early", "x early final", "y final"])
+    _ = decide(chief, ["merge early final"])
+    expect anonymous().get("/draft/preview").status() == 401
+
+    preview = chief.get("/draft/preview?limit=1")
+    expect preview.int_at("works") == 3 and preview.int_at("changes.next") == 2
+    expect preview.json_at("changes.items.0.records") == `["early","final"]`
+    expect preview.int_at("changes.items.0.citations") == 2
+    expect preview.json_at("changes.items.0.changes.0") == `{"cause":"new_records","delta":2}`
+    expect preview.int_at("changes.items.0.changes.1.delta") == 0
+    expect preview.text_at("changes.items.0.changes.1.decision.reason")
+      == "Why we merge early final"
+    expect chief.get("/draft/preview?from=3").text_at("changes.items.0.id") == "W3"
+
+    _ = chief.delete("/draft/decisions/1")
+    after = chief.get("/draft/preview")
+    expect after.int_at("works") == 4 and after.int_at("revision") > preview.int_at("revision")
+  })
+}

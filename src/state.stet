@@ -22,6 +22,8 @@ pub type State {
   pub reference_count: Int = 0,  // The size of all the records' `cites` together.
   pub decisions: store.Table<DecisionId, Decision> = store.Table(),
   pub last_decision: DecisionId = 0,
+  // Goes up whenever the draft changes, so a release can say which one it means.
+  pub revision: Int = 0,
 }
 
 pub State is store.Tables
@@ -33,9 +35,11 @@ pub fn State.find_record(self, key: Str) -> RecordId? {
   id
 }
 
-pub fn State.key_of(self, id: RecordId) -> Text {
-  @records.read(id, record => copy record.key) else panic("a record that's referred to is kept")
+pub fn State.record(self, id: RecordId) -> Record {
+  @records.get(id) else panic("a record that's referred to is kept")
 }
+
+pub fn State.keys_of(self, ids: [RecordId]) -> List<Text> { ids.map(id => @record(id).key) }
 
 // Every record's id is below this.
 pub fn State.next_record(self) -> RecordId {
@@ -48,7 +52,15 @@ pub State is saved_state.Stored {
 
   fn rules(before: State, after: State, edit tx: Tx) {
     // A new table won't compile until it's listed here.
-    State { records, reference_count, decisions, last_decision: _ } = after
+    State { records, reference_count, decisions, last_decision: _, revision } = after
+
+    is_same_draft = records.all_changes(before.records, (_, _, _) => false)
+      and decisions.all_changes(before.decisions, (_, _, _) => false)
+    kept_revision = tx.keeps_rule(
+      "each change to the draft makes a new revision",
+      revision > before.revision or (revision == before.revision and is_same_draft),
+    )
+    proved require kept_revision
 
     added_references = records.total_change(before.records, record => record.cites.size)
     tx.guard_rule(

@@ -19,11 +19,11 @@ pub data Work {
   origin: Origin?,
   from_new_records: Size,
   effects: List<Effect>,
-}
-  where adds_up(origin, from_new_records, effects, citations)
+} where adds_up(origin, from_new_records, effects, citations)
 
 fn adds_up(origin: Origin?, from_new_records: Size, effects: [Effect], citations: Size) -> Bool {
-  i128(origin?.citations else 0) + from_new_records + effects.sum(effect => i128(effect.delta)) == citations
+  i128(origin?.citations else 0) + from_new_records + effects.sum(effect => i128(effect.delta))
+    == citations
 }
 
 pub type Fate = merged | split
@@ -39,4 +39,15 @@ pub fn Version.records(self) -> [RecordId] {
     :current(work) => work.records
     :retired(retired) => retired.records
   }
+}
+
+// The works that an identifier leads to, in order, given the work that each record is in now.
+pub fn Version.leads_to(self, work_of: fn(RecordId) -> WorkId) -> List<WorkId> {
+  // No successor is left out, and nothing else is listed.
+  claim every record in @records() { result.has(work_of(record)) }
+  claim every id in result {
+    any record in @records() { work_of(record) == id }
+  }
+
+  Set.of(@records().map(record => work_of(record))).keys().sorted()
 }

@@ -1,0 +1,127 @@
+// How works and their changes are shown, both in a preview and to readers.
+import format
+import json { Json }
+import ./decision { Action, DecisionId }
+import ./record { Kind, RecordId }
+import ./state { State }
+import ./work { Version, Work, WorkId }
+
+pub fn identifier(id: WorkId) -> Text { "W{id}" }
+
+pub data WorkView is Json {
+  id: Text,
+  title: Text,
+  year: Int?,
+  records: List<Text>,
+  retracted: Bool,
+  citations: Int,
+  citations_from_retracted: Int,
+}
+
+pub fn work(state: State, id: WorkId, work: Work) -> WorkView {
+  records = work.records.map(record => state.record(record))
+  best = records.min_by(record => rank(record.kind)) else panic("a work has a record")
+  WorkView {
+    id: identifier(id),
+    title: best.title,
+    year: best.year,
+    records: records.map(record => copy record.key),
+    retracted: work.is_retracted,
+    citations: work.citations,
+    citations_from_retracted: work.from_retracted,
+  }
+}
+
+// A work takes its title and year from its oldest record of the most reliable kind.
+table rank(kind: Kind) -> Int {
+  :article    => 1
+  :manuscript => 2
+  :reference  => 3
+}
+
+// This leaves out who made the decision, which only curators see.
+pub data DecisionView is Json { id: DecisionId, action: Action, records: List<Text>, reason: Text }
+
+pub fn decision(state: State, id: DecisionId) -> DecisionView {
+  made = state.decisions.get(id) else panic("a decision that's referred to is kept")
+  DecisionView {
+    id,
+    action: made.action,
+    records: state.keys_of(made.records),
+    reason: made.reason,
+  }
+}
+
+data Previous { id: Text, citations: Int }
+type Cause = new_records | decision
+data CountChange { cause: Cause, delta: Int, decision: DecisionView? }
+
+data CurrentView {
+  edition: Int,
+  work: format.Flat<WorkView>,
+  previous: Previous?,
+  changes: List<CountChange>,
+}
+
+data RetiredView {
+  edition: Int,
+  id: Text,
+  records: List<Text>,
+  leads_to: List<Text>,
+  decisions: List<DecisionView>,
+}
+
+pub type VersionView = current(CurrentView) | merged(RetiredView) | split(RetiredView)
+pub VersionView is Json { tag = :member("status") }
+
+// `work_of` gives the identifier that a record has in `edition`.
+pub fn version(
+  state: State,
+  id: WorkId,
+  edition: Int,
+  version: Version,
+  work_of: fn(RecordId) -> WorkId,
+) -> VersionView {
+  match version {
+    :current(current) => :current(CurrentView {
+      edition,
+      work: format.Flat(work(state, id, current)),
+      previous: current.origin.map(it => Previous {
+        id: identifier(it.work),
+        citations: it.citations,
+      }),
+      changes: count_changes(state, current),
+    })
+    :retired(retired) => {
+      view = RetiredView {
+        edition,
+        id: identifier(id),
+        records: state.keys_of(retired.records),
+        leads_to: version.leads_to(work_of).map(identifier),
+        decisions: retired.decisions.map(it => decision(state, it)),
+      }
+
+      match retired.fate {
+        :merged => :merged(view)
+        :split => :split(view)
+      }
+    }
+  }
+}
+
+fn count_changes(state: State, work: Work) -> List<CountChange> {
+  var changes = List<CountChange>()
+  if work.from_new_records > 0 {
+    changes.push(CountChange { cause: :new_records, delta: work.from_new_records, decision: none })
+  }
+
+  for effect in work.effects {
+    changes.push(CountChange {
+      cause: :decision,
+      delta: effect.delta,
+      decision: decision(state, effect.decision),
+    })
+  }
+
+  changes
+}
