@@ -40,7 +40,8 @@ fn show(state: State, id: DecisionId, decision: Decision) -> DraftDecision {
 
 fn list(_: SignedIn<Text>, request: Request, wanted: Wanted) -> Page<DraftDecision> {
   database.read(request, state => {
-    rows = state.decisions.all().from(wanted.from).limit(wanted.limit + 1).to_list()
+    first = max(wanted.from, state.latest().last_decision + 1)
+    rows = state.decisions.all().from(first).limit(wanted.limit + 1).to_list()
     paging.page_of(rows, wanted.limit, (id, decision) => show(state, id, decision))
   })
 }
@@ -112,7 +113,7 @@ fn refuse(state: State, refusal: Refusal, field: Str) -> Response {
 // Any curator may withdraw any of the draft's decisions, unless a later one depends on it.
 fn withdraw(caller: SignedIn<Text>, request: Request, id: DecisionId) -> Response {
   database.write(request, caller, (state, _) => {
-    if not state.decisions.has(id) { fail error.not_found() }
+    if id <= state.latest().last_decision or not state.decisions.has(id) { fail error.not_found() }
     state.decisions.remove(id)
     state.revision += 1
     _ = draft.grouping(state) catch Misfit(misfit) {

@@ -1,19 +1,46 @@
-// Works out what the draft's decisions lead to. Only the decisions are stored, so withdrawing one
+// Works out what the draft leads to. Only its records and decisions are stored, so withdrawing one
 // leaves nothing behind.
 import ./citations { References }
 import ./decision { DecisionId }
-import ./grouping { Grouping, Refusal }
+import ./edition { Edition, Note }
+import ./grouping { Grouping }
+import ./record { RecordId }
 import ./recount { Baseline, Changes, Draft }
 import ./state { State }
+import ./work { Work, WorkId }
 
 // A decision that doesn't fit after those that come before it.
-pub data Misfit { decision: DecisionId, refusal: Refusal }
+pub data Misfit { decision: DecisionId }
 
 // The works as they would be if the draft were released. Fails with a Misfit.
 pub fn grouping(state: State) -> Grouping {
-  var works = Grouping(state.next_record())
-  for row in state.decisions.all() {
-    row.value().apply(edit works) catch refusal { fail Misfit { decision: row.key(), refusal } }
+  var works = released_grouping(state)
+  for row in state.decisions.all().after(state.latest().last_decision) {
+    row.value().apply(edit works) catch _ { fail Misfit { decision: row.key() } }
+  }
+
+  works
+}
+
+// The latest edition's works, with each of the draft's records as a work of its own.
+fn released_grouping(state: State) -> Grouping {
+  // A record's placements are in the order of their editions, so the last one wins.
+  var work_of = Map<RecordId, WorkId>()
+  for row in state.placements.all() { work_of[row.key().0] = row.value() }
+
+  var works = Grouping(state.next_record()), oldest = Map<WorkId, RecordId>()
+  for record, id in work_of {
+    first = oldest.get_or_insert(id, record)
+    if first != record {
+      works.merge(first, record) catch _ { panic("a released work fits") }
+    }
+  }
+
+  // The placements already reflect the merges and splits.
+  for row in state.decisions.all().through(state.latest().last_decision) {
+    decision = row.value()
+    if decision.action is :merge | :split { continue }
+    decision.apply(edit works) catch _ { panic("a released declaration or mark fits") }
   }
 
   works
@@ -26,7 +53,35 @@ pub fn changes(state: State) -> Changes {
     for cited in row.value().cites { references.add(row.key(), cited) }
   }
 
-  baseline = Baseline { works: Map(), last_work: 0, grouping: Grouping(state.next_record()) }
-  draft = Draft { records: state.records.all().keys(), decisions: state.decisions.all().to_list() }
+  latest = state.latest()
+  var works = Map<WorkId, Work>()
+  for id in 1..=latest.last_work {
+    if state.version(id, state.editions.size()) is some(:current(work)) { works[id] = work }
+  }
+
+  baseline = Baseline { works, last_work: latest.last_work, grouping: released_grouping(state) }
+  draft = Draft {
+    records: state.records.all().from(latest.next_record).keys(),
+    decisions: state.decisions.all().after(latest.last_decision).to_list(),
+  }
+
   recount.changes(baseline, draft, references)
+}
+
+// Makes the draft the next edition. `changes` has to come from this revision of the draft.
+pub fn release(edit state: State, changes: Changes, note: Note, now: Moment) {
+  number = state.editions.size() + 1
+  for (id, version) in changes.versions { state.versions.insert((id, number), version) }
+  for (record, id) in changes.moves { state.placements.insert((record, number), id) }
+  state.editions.insert(number, Edition {
+    released_at: now,
+    note,
+    next_record: state.next_record(),
+    last_decision: state.last_decision,
+    last_work: changes.last_work,
+    record_count: state.records.size(),
+    work_count: changes.work_count,
+  })
+
+  state.revision += 1
 }

@@ -49,6 +49,14 @@ fn decide(client: TestClient, lines: [Str]) -> Reply {
   client.post("/draft/decisions", "\{\"decisions\":[{batch.join(",")}]}")
 }
 
+fn revision_of(client: TestClient) -> Text {
+  json.object().put("revision", client.get("/draft/preview").int_at("revision")).finish()
+}
+
+fn release(chief: TestClient) {
+  expect chief.post("/editions", revision_of(chief)).status() == 201
+}
+
 // A refusal's status and code, as in "409 key_taken".
 fn refusal(reply: Reply) -> Text { "{reply.status()} {reply.text_at("error")}" }
 
@@ -165,5 +173,63 @@ test "a preview recounts the citations, and explains each count" with scenarios 
     _ = chief.delete("/draft/decisions/1")
     after = chief.get("/draft/preview")
     expect after.int_at("works") == 4 and after.int_at("revision") > preview.int_at("revision")
+  })
+}
+
+test "only the chief releases, and only the draft that was previewed" with scenarios {
+  with_server(() => {
+    chief = log_in("chief")
+    ann = add_curator(chief, "ann")
+    expect refusal(chief.post("/editions", revision_of(chief))) == "409 empty_draft"
+
+    _ = add_records(ann, ["a", "b"])
+    previewed = revision_of(chief)
+    expect anonymous().post("/editions", previewed).status() == 401
+    expect ann.post("/editions", previewed).status() == 403
+
+    _ = decide(ann, ["merge a b"])
+    expect refusal(chief.post("/editions", previewed)) == "409 stale_revision"
+    previewed_again = revision_of(chief)
+    released = chief.post("/editions", previewed_again)
+    expect released.int_at("edition") == 1 and released.int_at("works") == 1
+    expect refusal(chief.post("/editions", previewed_again)) == "409 stale_revision"
+
+    // The next draft starts empty.
+    expect ann.get("/draft/preview").int_at("changes.items.size") == 0
+    expect ann.get("/draft/decisions").int_at("items.size") == 0
+    expect ann.delete("/draft/decisions/1").status() == 404
+  })
+}
+
+test "records stay distinct in later editions" with scenarios {
+  with_server(() => {
+    chief = log_in("chief")
+    _ = add_records(chief, ["a", "b", "c", "d"])
+    _ = decide(chief, ["distinct a d", "merge a b"])
+    release(chief)
+    _ = decide(chief, ["merge c d"])
+    release(chief)
+    expect refusal(decide(chief, ["merge b c"])) == "409 declared_distinct"
+  })
+}
+
+test "a decision that races a release is never released unseen" with scenarios {
+  with_server(() => {
+    chief = log_in("chief")
+    ann = add_curator(chief, "ann")
+    _ = add_records(ann, ["a", "b"])
+    previewed = revision_of(chief)
+    replies = simulate(only: [], () => {
+      tasks.map_index(3, at => if at == 0 {
+        decide(ann, ["merge a b"])
+      } else {
+        chief.post("/editions", previewed)
+      })
+    })
+
+    releases = replies[1..].filter(reply => reply.status() == 201)
+    expect replies[0].status() == 201 and releases.size <= 1
+    expect releases.all(reply => reply.int_at("works") == 2)
+    expect ann.get("/draft/decisions").int_at("items.size") == 1
   })
 }

@@ -1,8 +1,10 @@
 // The routes that preview the draft and release it.
+import error
 import json { Json }
-import server/http { Request, SignedIn }
+import server/http { Created, Reply, Request, Response, SignedIn, Staff }
 import server/verbs { Verbs }
 import ./draft
+import ./edition { Note }
 import ./paging { Page, Wanted }
 import ./state { database }
 import ./views { VersionView }
@@ -11,6 +13,7 @@ pub fn add_routes(edit router: http.Router<Text>) {
   // These recount the whole index.
   router.with(http.Options { cpu: 30s, time_limit: 120s, memory: 1 << 30 }, group => {
     group.read("GET /draft/preview", preview)
+    group.write("POST /editions", release)
   })
 }
 
@@ -26,19 +29,40 @@ data Preview is Json {
 fn preview(_: SignedIn<Text>, request: Request, wanted: Wanted) -> Preview {
   database.read(request, state => {
     changes = draft.changes(state)
-    edition = 1
+    edition = state.editions.size() + 1
     moves = Map.of_pairs(changes.moves)
     rows = changes.versions[changes.versions.partition_point(((id, _)) => id < wanted.from)..]
     Preview {
       revision: state.revision,
       edition,
-      new_records: state.records.size(),
-      decisions: state.decisions.size(),
+      new_records: state.draft_record_count(),
+      decisions: state.draft_decision_count(),
       works: changes.work_count,
       changes: paging.page_of(rows, wanted.limit, (id, version) => {
         // Every record of a retired identifier has moved.
         views.version(state, id, edition, version, record => moves[record])
       }),
     }
+  })
+}
+
+// `revision` comes from the preview that the chief approved.
+data Release is Json { revision: Int, note: Note = "" }
+
+fn release(chief: Staff<Text>, request: Request, wanted: Release) -> Response {
+  // Other writers would have to wait for a recount inside the change. Every refusal is left to the
+  // change, so that a repeat of an idempotency key gets the first response.
+  (recounted, changes) = database.read(request, state => (state.revision, draft.changes(state)))
+  database.write(request, chief, (state, tx) => {
+    if wanted.revision != state.revision or recounted != state.revision {
+      fail error.conflict("the draft has changed, so preview it again", code: "stale_revision")
+    }
+
+    if state.draft_record_count() == 0 and state.draft_decision_count() == 0 {
+      fail error.conflict("the draft is empty", code: "empty_draft")
+    }
+
+    draft.release(edit state, changes, wanted.note, tx.now)
+    Created(views.edition(state.editions.size(), state.latest())).respond()
   })
 }

@@ -2,7 +2,9 @@
 import server/saved_state { Tx }
 import server/store
 import ./decision { Decision, DecisionId }
+import ./edition { Edition, EditionNumber }
 import ./record { Record, RecordId }
+import ./work { Version, WorkId }
 
 pub const chief_role = 1  // Other curators have role 0.
 
@@ -17,6 +19,14 @@ pub RecordIndexes is store.Indexes<RecordId, Record> {
   fn add_keys(edit self, _id: RecordId, record: Record) { @key.add_unique(record.key) }
 }
 
+pub data VersionIndexes { edition: store.Index<(EditionNumber, WorkId)> }
+
+pub VersionIndexes is store.Indexes<(WorkId, EditionNumber), Version> {
+  fn add_keys(edit self, key: (WorkId, EditionNumber), _version: Version) {
+    @edition.add((key.1, key.0))
+  }
+}
+
 pub type State {
   pub records: store.Table<RecordId, Record, store.InMemory, RecordIndexes> = store.Table(),
   pub reference_count: Int = 0,  // The size of all the records' `cites` together.
@@ -24,6 +34,12 @@ pub type State {
   pub last_decision: DecisionId = 0,
   // Goes up whenever the draft changes, so a release can say which one it means.
   pub revision: Int = 0,
+
+  pub editions: store.Table<EditionNumber, Edition> = store.Table(),
+  // These two only get a row in an edition that changes something, which then holds until the next.
+  pub versions: store.Table<(WorkId, EditionNumber), Version, store.InMemory, VersionIndexes> =
+    store.Table(),
+  pub placements: store.Table<(RecordId, EditionNumber), WorkId> = store.Table(),
 }
 
 pub State is store.Tables
@@ -47,12 +63,80 @@ pub fn State.next_record(self) -> RecordId {
   last + 1
 }
 
+pub fn State.latest(self) -> Edition { @editions.get(@editions.size()) else edition.empty }
+
+// What an edition says about an identifier, or none if that hadn't been given out yet.
+pub fn State.version(self, id: WorkId, number: EditionNumber) -> Version? {
+  @versions.all().under(id).through((id, number)).reversed().limit(1).values().pop()
+}
+
+// The work that a record is part of in an edition, which has to have that record.
+pub fn State.work_of(self, record: RecordId, number: EditionNumber) -> WorkId {
+  placements = @placements.all().under(record).through((record, number))
+  placements.reversed().limit(1).values().first() else panic("a released record is in a work")
+}
+
+pub fn State.draft_record_count(self) -> Size { @records.all().from(@latest().next_record).count() }
+
+pub fn State.draft_decision_count(self) -> Size {
+  @decisions.all().after(@latest().last_decision).count()
+}
+
 pub State is saved_state.Stored {
   keeps_members = true
 
   fn rules(before: State, after: State, edit tx: Tx) {
     // A new table won't compile until it's listed here.
-    State { records, reference_count, decisions, last_decision: _, revision } = after
+    State {
+      records,
+      reference_count,
+      decisions,
+      last_decision: _,
+      revision,
+      editions,
+      versions,
+      placements,
+    } = after
+
+    // What's been released can't be edited, removed or added to.
+    released = before.latest()
+    next = before.editions.size() + 1
+    kept_editions = tx.keeps_rule(
+      "a released edition never changes",
+      editions.all_changes(before.editions, (number, was, _) => was is none and number == next)
+        and versions.all_changes(
+          before.versions,
+          ((_, number), was, _) => was is none and number == next,
+        )
+        and placements.all_changes(
+          before.placements,
+          ((_, number), was, _) => was is none and number == next,
+        ),
+    )
+    proved require kept_editions
+
+    tx.guard_rule(
+      "released records and decisions never change",
+      records.all_changes(before.records, (id, _, _) => id >= released.next_record)
+        and decisions.all_changes(before.decisions, (id, _, _) => id > released.last_decision),
+    )
+
+    tx.guard_rule(
+      "only the chief curator releases an edition",
+      editions.all_changes(before.editions, (_, _, _) => tx.role >= chief_role),
+    )
+
+    tx.guard_rule(
+      "no edition joins records that were declared distinct",
+      editions.all_changes(before.editions, (number, _, _) => after.keeps_distinct_apart(number)),
+    )
+
+    tx.guard_rule(
+      "an identifier keeps all of its records, and stays retired",
+      versions.all_changes(before.versions, ((id, _), _, version) => {
+        may_follow(before.version(id, before.editions.size()), version)
+      }),
+    )
 
     is_same_draft = records.all_changes(before.records, (_, _, _) => false)
       and decisions.all_changes(before.decisions, (_, _, _) => false)
@@ -76,8 +160,25 @@ pub State is saved_state.Stored {
 
     tx.guard_rule(
       "the draft's decisions are within their quota",
-      decisions.size() <= max_draft_decisions,
+      after.draft_decision_count() <= max_draft_decisions,
       message: "A draft holds at most 10,000 decisions.",
     )
+  }
+}
+
+// This reads the stored rows alone, so it doesn't depend on Grouping or on the recount.
+fn State.keeps_distinct_apart(self, number: EditionNumber) -> Bool {
+  @decisions.all().all(row => {
+    decision = row.value()
+    decision.action is not :distinct
+      or @work_of(decision.records[0], number) != @work_of(decision.records[1], number)
+  })
+}
+
+fn may_follow(earlier: Version?, later: Version?) -> Bool {
+  match (earlier, later) {
+    (none, _) => true
+    (some(:current(work)), some(version)) => Set.of(version.records()).has_all(Set.of(work.records))
+    (some(:retired(_)), _) | (_, none) => false
   }
 }

@@ -2,11 +2,30 @@
 import format
 import json { Json }
 import ./decision { Action, DecisionId }
+import ./edition { Edition, EditionNumber }
 import ./record { Kind, RecordId }
 import ./state { State }
 import ./work { Version, Work, WorkId }
 
 pub fn identifier(id: WorkId) -> Text { "W{id}" }
+
+pub data EditionView is Json {
+  edition: Int,
+  released_at: Moment,
+  note: Text,
+  records: Int,
+  works: Int,
+}
+
+pub fn edition(number: EditionNumber, released: Edition) -> EditionView {
+  EditionView {
+    edition: number,
+    released_at: released.released_at,
+    note: released.note,
+    records: released.record_count,
+    works: released.work_count,
+  }
+}
 
 pub data WorkView is Json {
   id: Text,
