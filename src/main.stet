@@ -11,6 +11,7 @@ import server/saved_state
 import ./accounts
 import ./decisions
 import ./imports
+import ./readers
 import ./releases
 import ./state { chief_role, database }
 
@@ -19,6 +20,7 @@ fn add_routes(edit router: http.Router<Text>) {
   imports.add_routes(edit router)
   decisions.add_routes(edit router)
   releases.add_routes(edit router)
+  readers.add_routes(edit router)
   router.health("/healthz", () => true)
 }
 

@@ -63,7 +63,12 @@ pub fn State.next_record(self) -> RecordId {
   last + 1
 }
 
-pub fn State.latest(self) -> Edition { @editions.get(@editions.size()) else edition.empty }
+pub fn State.edition(self, number: EditionNumber) -> Edition {
+  if number == 0 { return edition.empty }
+  @editions.get(number) else panic("the edition has been released")
+}
+
+pub fn State.latest(self) -> Edition { @edition(@editions.size()) }
 
 // What an edition says about an identifier, or none if that hadn't been given out yet.
 pub fn State.version(self, id: WorkId, number: EditionNumber) -> Version? {

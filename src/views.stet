@@ -3,11 +3,40 @@ import format
 import json { Json }
 import ./decision { Action, DecisionId }
 import ./edition { Edition, EditionNumber }
-import ./record { Kind, RecordId }
+import ./record { Kind, Record, RecordId }
 import ./state { State }
 import ./work { Version, Work, WorkId }
 
 pub fn identifier(id: WorkId) -> Text { "W{id}" }
+
+// An identifier has only one spelling, so "W07" isn't one.
+pub fn parse_identifier(text: Str) -> WorkId? {
+  id = try WorkId.of(try (try text.strip_prefix("W")).to_int())
+  if identifier(id) == text { id } else { none }
+}
+
+expect parse_identifier("W7") == 7
+expect parse_identifier(each("7", "W", "w7", "W07", "W+7", "W-7", "W99999999999999999999")) is none
+
+pub data RecordView is Json {
+  key: Text,
+  kind: Kind,
+  title: Text,
+  authors: List<Text>,
+  year: Int?,
+  cites: List<Text>,
+}
+
+pub fn record(state: State, record: Record) -> RecordView {
+  RecordView {
+    key: record.key,
+    kind: record.kind,
+    title: record.title,
+    authors: record.authors.map(author => copy author),
+    year: record.year,
+    cites: state.keys_of(record.cites),
+  }
+}
 
 pub data EditionView is Json {
   edition: Int,
