@@ -54,7 +54,7 @@ data Added is Json { ids: List<DecisionId> }
 fn add(caller: SignedIn<Text>, request: Request, batch: Batch) -> Response {
   database.write(request, caller, (state, tx) => {
     curator = error.found(tx.members.get(tx.user_id)).name
-    var works = draft.grouping(state) catch Misfit(_) { panic("a saved draft always fits") }
+    var works = draft.grouping(state)
     state.revision += 1
     var ids = List<DecisionId>()
     for at, new in batch.decisions {
@@ -116,7 +116,7 @@ fn withdraw(caller: SignedIn<Text>, request: Request, id: DecisionId) -> Respons
     if id <= state.latest().last_decision or not state.decisions.has(id) { fail error.not_found() }
     state.decisions.remove(id)
     state.revision += 1
-    _ = draft.grouping(state) catch Misfit(misfit) {
+    _ = draft.replay(state) catch Misfit(misfit) {
       fail error.conflict("decision {misfit.decision} depends on this one", code: "depended_on")
     }
 

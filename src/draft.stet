@@ -12,8 +12,13 @@ import ./work { Work, WorkId }
 // A decision that doesn't fit after those that come before it.
 pub data Misfit { decision: DecisionId }
 
-// The works as they would be if the draft were released. Fails with a Misfit.
+// The works as they would be if the draft were released.
 pub fn grouping(state: State) -> Grouping {
+  replay(state) catch Misfit(_) { panic("a saved draft always fits") }
+}
+
+// The same, for a draft that a decision has just been taken out of. Fails with a Misfit.
+pub fn replay(state: State) -> Grouping {
   var works = released_grouping(state)
   for row in state.decisions.all().after(state.latest().last_decision) {
     row.value().apply(edit works) catch _ { fail Misfit { decision: row.key() } }

@@ -1,14 +1,22 @@
-// The routes by which curators bring records into the draft.
+// The routes by which curators bring records into the draft, and mend them until they're released.
 import error
+import format
 import json { Json }
 import server/http { Created, Reply, Request, Response, SignedIn }
 import server/verbs { Verbs }
+import ./draft
+import ./paging { Page, Wanted }
 import ./record { Author, Kind, Record, RecordId, RecordKey, Title, Year, unknown_record }
 import ./state { database, State }
+import ./views { RecordView }
 
 pub fn add_routes(edit router: http.Router<Text>) {
+  router.read("GET /draft/records", list)
   router.with(http.Options { max_body: 8 << 20, cpu: 10s }, group => {
     group.write("POST /draft/records", add)
+    group.read("GET /draft/records/:key*", show)
+    group.write("PUT /draft/records/:key*", correct)
+    group.write("DELETE /draft/records/:key*", withdraw)
   })
 }
 
@@ -71,4 +79,89 @@ fn NewRecord.to_record(self, path: Str, find: fn(Str) -> RecordId?) -> Record {
     year: @year,
     cites: cites.keys(),
   }
+}
+
+fn list(_: SignedIn<Text>, request: Request, wanted: Wanted) -> Page<RecordView> {
+  database.read(request, state => {
+    first = max(wanted.from, state.latest().next_record)
+    rows = state.records.all().from(first).limit(wanted.limit + 1).to_list()
+    paging.page_of(rows, wanted.limit, (_, record) => views.record(state, record))
+  })
+}
+
+data DraftedRecord is Json {
+  record: format.Flat<RecordView>,
+  released: Bool,
+  retracted: Bool,
+  work_records: List<Text>,
+  distinct_from: List<Text>,
+}
+
+// Shows any record, released or not, as the draft's decisions leave it.
+fn show(_: SignedIn<Text>, request: Request, key: http.WithSlashes) -> DraftedRecord {
+  database.read(request, state => {
+    id = error.found(state.find_record(key.text))
+    works = draft.grouping(state)
+    DraftedRecord {
+      record: format.Flat(views.record(state, state.record(id))),
+      released: id < state.latest().next_record,
+      retracted: works.retracted.has(id),
+      work_records: state.keys_of(works.work_of(id).sorted()),
+      distinct_from: state.keys_of(works.distinct_from[id]),
+    }
+  })
+}
+
+fn unreleased_record(state: State, key: Str) -> RecordId {
+  id = error.found(state.find_record(key))
+  if id < state.latest().next_record {
+    fail error.conflict("a released record can't be changed", code: "released")
+  }
+
+  id
+}
+
+fn correct(
+  caller: SignedIn<Text>,
+  request: Request,
+  key: http.WithSlashes,
+  new: NewRecord,
+) -> Response {
+  database.write(request, caller, (state, _) => {
+    id = unreleased_record(state, key.text)
+    if new.key != key.text {
+      fail error.with_field(error.bad_request("has to match the path", code: "other_key"), "key")
+    }
+
+    record = new.to_record("", cited => state.find_record(cited))
+    state.reference_count += record.cites.size - state.record(id).cites.size
+    state.records.put(id, record)
+    state.revision += 1
+    http.empty(204)
+  })
+}
+
+fn withdraw(caller: SignedIn<Text>, request: Request, key: http.WithSlashes) -> Response {
+  database.write(request, caller, (state, _) => {
+    id = unreleased_record(state, key.text)
+
+    // Only the draft can refer to a record that hasn't been released.
+    latest = state.latest()
+    for row in state.decisions.all().after(latest.last_decision) {
+      if row.value().records.has(id) {
+        fail error.conflict("decision {row.key()} names this record", code: "depended_on")
+      }
+    }
+
+    for row in state.records.all().from(latest.next_record) {
+      if row.key() != id and row.value().cites.has(id) {
+        fail error.conflict("another record cites this one", code: "depended_on")
+      }
+    }
+
+    state.reference_count -= state.record(id).cites.size
+    state.records.remove(id)
+    state.revision += 1
+    http.empty(204)
+  })
 }

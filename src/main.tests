@@ -314,3 +314,29 @@ test "a work takes its title from its article" with scenarios {
     expect anonymous().get("/works/W1").text_at("works.0.title") == "Paper a"
   })
 }
+
+test "a record can be corrected or withdrawn until it's released" with scenarios {
+  with_server(() => {
+    chief = log_in("chief")
+    _ = add_records(chief, ["slip slip", "a slip", "b a", "c"])
+    _ = decide(chief, ["merge b a", "distinct c a"])
+    expect refusal(chief.delete("/draft/records/slip")) == "409 depended_on"
+    expect refusal(chief.delete("/draft/records/c")) == "409 depended_on"
+
+    corrected = `{"key":"a","kind":"manuscript","title":"Mended","cites":["c"]}`
+    expect refusal(chief.put("/draft/records/b", corrected)) == "400 other_key"
+    expect chief.put("/draft/records/a", corrected).status() == 204
+    expect chief.delete("/draft/records/slip").status() == 204
+    expect chief.get("/draft/records").text_at("items.0.title") == "Mended"
+    shown = chief.get("/draft/records/a")
+    expect shown.json_at("work_records") == `["a","b"]`
+      and shown.json_at("distinct_from") == `["c"]`
+
+    release(chief)
+    expect anonymous().get("/works").int_at("items.size") == 2
+    expect anonymous().get("/works/W2").int_at("works.0.citations") == 1
+    expect refusal(chief.put("/draft/records/a", corrected)) == "409 released"
+    expect refusal(chief.delete("/draft/records/b")) == "409 released"
+    expect chief.get("/draft/records").int_at("items.size") == 0
+  })
+}

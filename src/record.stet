@@ -3,6 +3,7 @@ import error
 import json { Json }
 
 // A record's number inside the service. Records are numbered from 0, in the order that they arrive.
+// One that's withdrawn from the draft may leave a gap.
 pub type RecordId = Size
 
 // The name that a curator gives a record, such as a DOI. It's how the API refers to the record.
