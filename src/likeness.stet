@@ -1,0 +1,125 @@
+// Judges from titles, authors and years whether two records look like the same paper.
+import json { Json }
+import text_search
+import unicode
+import ./record { Record }
+
+// These bound the work of one comparison. A difference past them is left for a curator to notice.
+const compared_chars = 300
+const compared_authors = 10
+
+const least_title_percent = 80
+const most_years_apart = 3  // A manuscript often comes a few years before its article.
+
+// A record without its case, accents and punctuation.
+pub type Profile { title: List<Char>, surnames: List<List<Char>>, year: Int? }
+
+pub fn Profile.new(record: Record) -> Profile {
+  Profile {
+    title: copy words_of(record.title).join(" ").char_list().first_items(compared_chars),
+    surnames: record.authors.first_items(compared_authors)
+      .filter_map(author => surname(author)?.char_list()),
+    year: record.year,
+  }
+}
+
+// The words that a record can be looked up by.
+pub fn terms(record: Record) -> Set<Text> {
+  surnames = record.authors.first_items(compared_authors).filter_map(author => surname(author))
+  Set.of(words_of(record.title) + surnames)
+}
+
+fn words_of(text: Str) -> List<Text> {
+  folded = text_search.fold(text)
+  parts =
+    unicode.split_where(folded, char => not (unicode.is_letter(char) or unicode.is_digit(char)))
+  parts.filter_map(part => if part.is_empty() { none } else { copy part })
+}
+
+// Finds "Smith" in "Jane A. Smith", "Smith, Jane", "Smith JA" or "Smith et al."
+fn surname(name: Str) -> Text? {
+  parts = name.cut(',').0.cut_text(" et al").0.words().list()
+  part = parts.last_where(it => not is_initials(it)) else try parts.first()
+  words_of(part).pop()
+}
+
+fn is_initials(word: Str) -> Bool {
+  letters = word.char_list().filter(char => unicode.is_letter(char))
+  letters.size <= 3 and letters.all(letter => unicode.is_upper(letter))
+}
+
+// Why two records look alike. The authors or the years are left out if either record has none.
+pub data Likeness is Json {
+  score: Int,
+  title_percent: Int,
+  shared_authors: Int?,
+  years_apart: Int?,
+}
+
+// Returns none unless the titles are close, and neither the authors nor the years disagree. The
+// score is out of 100: 70 for the title, 20 for the authors and 10 for the year.
+pub fn compare(a: Profile, b: Profile) -> Likeness? {
+  years_apart: Int? = if a.year is some(first) and b.year is some(second) {
+    (first - second).abs()
+  } else {
+    none
+  }
+
+  if years_apart is some(years) and years > most_years_apart { return none }
+
+  fewer_authors = min(a.surnames.size, b.surnames.size)
+  shared = min(shared_surnames(a, b), shared_surnames(b, a))
+  if fewer_authors > 0 and shared == 0 { return none }
+
+  longer = max(a.title.size, b.title.size)
+  if longer == 0 { return none }
+  edits = try edit_distance(a.title, b.title, longer * (100 - least_title_percent) / 100)
+  title_percent = 100 * (longer - edits) / longer
+
+  author_points = if fewer_authors > 0 { 20 * shared / fewer_authors } else { 0 }
+  year_points = years_apart.map(years => 10 - 2 * years) else 0
+  Likeness {
+    score: 70 * title_percent / 100 + author_points + year_points,
+    title_percent,
+    shared_authors: if fewer_authors > 0 { shared } else { none },
+    years_apart,
+  }
+}
+
+// A name of five letters or more may have one typo.
+fn shared_surnames(a: Profile, b: Profile) -> Int {
+  a.surnames.count(name => {
+    b.surnames.any(
+      other => edit_distance(name, other, if max(name.size, other.size) >= 5 { 1 } else { 0 })
+        is not none
+    )
+  })
+}
+
+// How many characters have to be added, dropped, replaced or swapped with the next to turn one text
+// into the other. Returns none if that's over `most`.
+fn edit_distance(a: [Char], b: [Char], most: Int) -> Int? {
+  if (a.size - b.size).abs() > most { return none }
+  if most == 0 {
+    return if a == b { 0 } else { none }
+  }
+
+  // Each row has the distances from a prefix of a to every prefix of b.
+  var row = List.filled_by(b.size + 1, at => Int(at)), above = copy row, two_above = copy row
+  for i in 1..=a.size {
+    swap(edit two_above, edit above)
+    swap(edit above, edit row)
+    row[0] = i
+    for j in 1..=b.size {
+      replaced = above[j - 1] + if a[i - 1] == b[j - 1] { 0 } else { 1 }
+      row[j] = min(replaced, min(above[j], row[j - 1]) + 1)
+      if i > 1 and j > 1 and a[i - 1] == b[j - 2] and a[i - 2] == b[j - 1] {
+        row[j] = min(row[j], two_above[j - 2] + 1)
+      }
+    }
+
+    if row.all(distance => distance > most) { return none }
+  }
+
+  if row[b.size] <= most { row[b.size] } else { none }
+}

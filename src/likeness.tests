@@ -1,0 +1,54 @@
+import ./record { Author, Title, Year }
+
+fn profile(title: Title, authors: List<Author>, year: Year?) -> Profile {
+  Profile(Record { key: "k", kind: :article, title, authors, year, cites: [] })
+}
+
+fn article() -> Profile {
+  profile("On Formally Undecidable Propositions", ["Kurt Gödel", "Jane A. Smith"], 1931)
+}
+
+test "case, accents, punctuation and the form of a name make no difference" {
+  other = profile("on formally-undecidable propositions.", ["Smith JA", "GODEL, K."], 1931)
+  expect compare(article(), other)
+    == Likeness { score: 100, title_percent: 100, shared_authors: 2, years_apart: 0 }
+}
+
+test "an early manuscript and a misspelled reference look like the article" {
+  manuscript = profile("Formally Undecidable Propositions", ["K. Gödel"], 1928)
+  expect compare(article(), manuscript)
+    == Likeness { score: 87, title_percent: 91, shared_authors: 1, years_apart: 3 }
+  expect compare(article(), profile("On formaly undecidible propostions", ["Goedel"], none))?.score
+    == 83
+  expect compare(article(), profile("On Formally Undecidable Propositions", [], none))?.score == 70
+}
+
+test "another title, other authors or a distant year is another paper" {
+  title = "On Formally Undecidable Propositions"
+  expect compare(article(), profile("On Computable Numbers", ["Kurt Gödel"], 1931)) is none
+  expect compare(article(), profile(title, ["Kurt Turing", "Jane Doe"], 1931)) is none
+  expect compare(article(), profile(title, ["Kurt Gödel"], each(1927, 1935))) is none
+  expect compare(profile("?", [], none), profile("!", [], none)) is none
+}
+
+expect surname(each("Wei Li", "Li, Wei", "Li W", "LI W.", "W. Li", "Li et al.")) == "li"
+expect surname(each("...", ", Wei")) is none
+
+type Letter = a | b | c
+
+fn plain_distance(a: [Char], b: [Char]) -> Int {
+  if a.is_empty() or b.is_empty() { return a.size + b.size }
+  replaced = plain_distance(a[1..], b[1..]) + if a[0] == b[0] { 0 } else { 1 }
+  best = min(replaced, 1 + min(plain_distance(a[1..], b), plain_distance(a, b[1..])))
+  can_swap = a.size > 1 and b.size > 1 and a[0] == b[1] and a[1] == b[0]
+  if can_swap { min(best, 1 + plain_distance(a[2..], b[2..])) } else { best }
+}
+
+type Word = List<Letter> where it.size <= 6
+type Most = Int where 0 <= it <= 6
+
+test "the edit distance agrees with its definition" (first: Word, second: Word, most: Most) {
+  (a, b) = (first.flat_map(it => it.name.char_list()), second.flat_map(it => it.name.char_list()))
+  distance = plain_distance(a, b)
+  expect edit_distance(a, b, most) == if distance <= most { some(distance) } else { none }
+}
