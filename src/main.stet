@@ -14,10 +14,12 @@ import ./imports
 import ./readers
 import ./releases
 import ./state { chief_role, database }
+import ./suggestions
 
 fn add_routes(edit router: http.Router<Text>) {
   accounts.add_routes(edit router)
   imports.add_routes(edit router)
+  suggestions.add_routes(edit router)
   decisions.add_routes(edit router)
   releases.add_routes(edit router)
   readers.add_routes(edit router)

@@ -1,0 +1,53 @@
+// Finds the earlier records that a record may duplicate, without comparing it with all of them.
+import ./grouping { Group, Grouping }
+import ./likeness { Likeness, Profile }
+import ./record { Record, RecordId }
+
+const max_candidates = 100
+
+// The records so far, by the words of their titles and their authors' surnames.
+pub type Finder {
+  by_term: Map<Text, List<RecordId>>,
+  profiles: Map<RecordId, Profile>,
+  pub readonly comparisons: Int,
+}
+
+pub data Match { record: RecordId, likeness: Likeness }
+
+pub fn Finder.new() -> Finder { Finder { by_term: Map(), profiles: Map(), comparisons: 0 } }
+
+pub fn Finder.add(edit self, id: RecordId, record: Record) {
+  for term in likeness.terms(record) { @by_term.get_or_insert(term, []).push(id) }
+  @profiles[id] = Profile(record)
+}
+
+// The closest record of each work that `record` looks like and could be merged with, best first.
+pub fn Finder.matches(edit self, id: RecordId, record: Record, grouping: Grouping) -> List<Match> {
+  profile = Profile(record)
+  var best = Map<Group, Match>()
+  for candidate in @candidates(record) {
+    @comparisons += 1
+    found = likeness.compare(profile, @profiles[candidate]) else continue
+    work = grouping.group_of[candidate]
+    if best.get(work) is some(other) and other.likeness.score >= found.score { continue }
+    best[work] = Match { record: candidate, likeness: found }
+  }
+
+  best.values()
+    .filter(it => grouping.merge_refusal(it.record, id) is none)
+    .sorted_by(it => (-it.likeness.score, it.record))
+}
+
+// A rare word says more than a common one, so the records that share one come first.
+fn Finder.candidates(self, record: Record) -> List<RecordId> {
+  known = likeness.terms(record).keys().filter(term => @by_term.has(term))
+  var found = Set<RecordId>()
+  for term in known.sorted_by(term => @by_term[term].size) {
+    for id in reverse @by_term[term] {
+      if found.size == max_candidates { break }
+      found.add(id)
+    }
+  }
+
+  found.keys().sorted()
+}

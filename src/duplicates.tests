@@ -1,0 +1,29 @@
+import ./record { Title }
+
+fn titled(title: Title) -> Record {
+  Record { key: "k", kind: :article, title, authors: [], year: none, cites: [] }
+}
+
+test "a duplicate is found among many records that share its common words" {
+  var finder = Finder()
+  finder.add(0, titled("A study of the migration of Arctic terns"))
+  for id in 1..1_000 { finder.add(id, titled("A study of the number {id}")) }
+
+  typo = titled("A study of the migraton of Artic terns")
+  expect finder.matches(1_000, typo, Grouping(1_001)).map(it => it.record) == [0]
+  expect finder.comparisons == max_candidates
+}
+
+test "each work is suggested once, and only if it could be merged" {
+  var finder = Finder(), grouping = Grouping(5)
+  for id, title in ["Arctic turns", "Arctic terns", "Arctic tern", "Arctic terns"] {
+    finder.add(id, titled(title))
+  }
+
+  record = titled("Arctic terns")
+  expect finder.matches(4, record, grouping).map(it => it.record) == [1, 3, 0, 2]
+  grouping.merge(0, 1)
+  grouping.merge(3, 4)
+  grouping.declare_distinct(2, 3)
+  expect finder.matches(4, record, grouping).map(it => it.record) == [1]
+}

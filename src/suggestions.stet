@@ -1,0 +1,59 @@
+// The route that suggests duplicates to curators.
+import format
+import json { Json }
+import server/http { Request, SignedIn }
+import server/verbs { Verbs }
+import ./draft
+import ./duplicates { Finder }
+import ./likeness { Likeness }
+import ./paging { Page, Wanted }
+import ./state { database, State }
+import ./views { RecordView }
+
+// A page ends early after this many, so that a large index with few duplicates still gets a reply.
+const comparisons_per_page = 100_000
+
+pub fn add_routes(edit router: http.Router<Text>) {
+  router.with(http.Options { cpu: 30s, time_limit: 120s, memory: 1 << 30 }, group => {
+    group.read("GET /draft/suggestions", list)
+  })
+}
+
+// With `new_only`, only the draft's records are looked up, though they may match released ones.
+data Scope is http.Query { new_only: Bool = false }
+
+data MatchView { record: RecordView, likeness: format.Flat<Likeness> }
+data Suggestion is Json { record: RecordView, matches: List<MatchView> }
+
+fn list(_: SignedIn<Text>, request: Request, scope: Scope, wanted: Wanted) -> Page<Suggestion> {
+  database.read(request, state => {
+    first = if scope.new_only { max(wanted.from, state.latest().next_record) } else { wanted.from }
+    find(state, Wanted { ..wanted, from: first }, comparisons_per_page)
+  })
+}
+
+fn find(state: State, wanted: Wanted, max_comparisons: Int) -> Page<Suggestion> {
+  works = draft.grouping(state)
+  var finder = Finder(), items = List<Suggestion>()
+  for row in state.records.all() {
+    (id, record) = (row.key(), row.value())
+    if items.size == wanted.limit or finder.comparisons >= max_comparisons {
+      return Page { items, next: id }
+    }
+
+    if id >= wanted.from {
+      matches = finder.matches(id, record, works).map(it => MatchView {
+        record: views.record(state, state.record(it.record)),
+        likeness: format.Flat(it.likeness),
+      })
+
+      if not matches.is_empty() {
+        items.push(Suggestion { record: views.record(state, record), matches })
+      }
+    }
+
+    finder.add(id, record)
+  }
+
+  Page { items, next: none }
+}
