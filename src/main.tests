@@ -1,7 +1,9 @@
 // These tests run the real server on a simulated network, disk and clock.
 import json
+import random
 import tasks
 import server/scenarios { Reply, TestClient, anonymous, as_user, kill, start }
+import ./model { Model, ModelEdition }
 
 fn with_server(scene: fn()) {
   scenarios.run(main, settings: ["CHIEF_NAME=chief", "CHIEF_PASSWORD=chief password"], scene)
@@ -366,5 +368,124 @@ test "duplicates are suggested until they're merged or declared distinct" with s
 
     _ = decide(chief, ["merge early final", "distinct typo early"])
     expect chief.get("/draft/suggestions").int_at("items.size") == 0
+  })
+}
+
+fn keys(records: [Int]) -> List<Text> { records.map(record => "r{record}") }
+
+// Adds some records that cite at random, drafts random decisions, and releases them. The server has
+// to accept just the decisions that the model does.
+fn release_at_random(
+  chief: TestClient,
+  earlier: ModelEdition,
+  edit rng: random.Rng,
+) -> ModelEdition {
+  var start = earlier.model(), lines = List<Text>()
+  size = start.cites.size + if start.cites.is_empty() { 5 } else { 1 }
+  for record in start.cites.size..size {
+    cites = List.filled_by(rng.below(4), _ => Int(rng.below(size)))
+    lines.push(keys([Int(record)] + cites).join(" "))
+    start.add(cites)
+  }
+
+  expect add_records(chief, lines.map(line => line[..])).status() == 201
+
+  var steps: List<Model> = [start], decisions = List<Int>()
+  actions = [
+    "merge", "merge", "merge", "split", "split", "split", "distinct", "retract", "reinstate",
+  ]
+  for _ in 0..rng.below(9) {
+    action = actions[rng.below(actions.size)]
+    count = match action {
+      "merge" | "distinct" => 2
+      "split" => 1 + rng.below(2)
+      else => 1
+    }
+
+    records = List.filled_by(count, _ => Int(rng.below(size)))
+    reply = decide(chief, ["{action} {keys(records).join(" ")}"])
+    next = steps[steps.size - 1].after(action, records)
+    expect reply.status() == if next is none { 409 } else { 201 }
+    steps.push(next else continue)
+    decisions.push(reply.int_at("ids.0"))
+  }
+
+  release(chief)
+  identifiers = model.next_identifiers(earlier.identifiers, steps[steps.size - 1])
+  ModelEdition { steps, decisions, identifiers }
+}
+
+// Every identifier leads to the works that hold its records, and those have the right counts.
+fn expect_works(number: Int, edition: ModelEdition) {
+  now = edition.model()
+  for at, identifier in edition.identifiers {
+    reply = anonymous().get("/works/W{at + 1}?edition={number}")
+    expect reply.text_at("status") == identifier.status
+    var shown = 0
+    for index, work in edition.identifiers {
+      if work.status != "current" or not work.records.any(it => identifier.records.has(it)) {
+        continue
+      }
+
+      citing = now.citing(work.records[0])
+      expect reply.text_at("works.{shown}.id") == "W{index + 1}"
+      expect reply.json_at("works.{shown}.records") == json.encode(keys(work.records))
+      expect reply.json_at("works.{shown}.retracted") == "{now.is_retracted(work.records)}"
+      expect reply.int_at("works.{shown}.citations") == citing.size
+      expect reply.int_at("works.{shown}.citations_from_retracted")
+        == citing.count(it => now.is_retracted(it))
+      shown += 1
+    }
+
+    expect reply.int_at("works.size") == shown
+  }
+}
+
+// Each count's changes are just what a full recount after each step would find.
+fn expect_explanations(number: Int, earlier: ModelEdition, edition: ModelEdition) {
+  listed = json.parse(anonymous().get("/editions/{number}/changes").body)
+  for at, work in edition.identifiers {
+    if work.status != "current" { continue }
+    anchor = (earlier.identifiers.get(at) else work).records[0]
+    previous = if anchor < earlier.model().cites.size {
+      earlier.model().citing(anchor).size
+    } else {
+      0
+    }
+
+    counts = [previous] + edition.steps.map(step => step.citing(anchor).size)
+    causes = [0] + edition.decisions  // 0 stands for the new records.
+    expected = List.filled_by(causes.size, step => (causes[step], counts[step + 1] - counts[step]))
+
+    var found = List<(Int, Int)>()
+    for item in listed.at("items").items() {
+      if item.at("id").text() != "W{at + 1}" { continue }
+      expect (item.at("previous").at("citations").opt_int() else 0) == previous
+      for change in item.at("changes").items() {
+        found.push((change.at("decision").at("id").opt_int() else 0, change.at("delta").int()))
+      }
+    }
+
+    expect found.filter(it => it.1 != 0) == expected.filter(it => it.1 != 0)
+  }
+}
+
+test "every edition agrees with a plain model, and still does after later ones" (seed: u32)
+    with scenarios {
+  set_time_limit(5m)
+  with_server(() => {
+    chief = log_in("chief")
+    var rng = random.new(seed)
+    var editions: List<ModelEdition> = [
+      ModelEdition { steps: [Model {}], decisions: [], identifiers: [] },
+    ]
+    for at in 0..4 {
+      editions.push(release_at_random(chief, editions[at], edit rng))
+    }
+
+    for number in 1..editions.size {
+      expect_works(number, editions[number])
+      expect_explanations(number, editions[number - 1], editions[number])
+    }
   })
 }

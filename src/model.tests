@@ -1,0 +1,94 @@
+// A slow, plain index, written from SPEC.md and README.md. It calls nothing of the server's, and
+// main.tests compares the two. A record is a number here, and a work is a sorted list of them.
+
+pub data Model {
+  cites: List<List<Int>> = [],
+  works: List<List<Int>> = [],
+  distinct: List<(Int, Int)> = [],
+  retracted: List<Int> = [],
+}
+
+pub fn Model.add(edit self, cites: [Int]) {
+  @works.push([@cites.size])
+  @cites.push(copy cites)
+}
+
+pub fn Model.work_of(self, record: Int) -> List<Int> {
+  @works.first_where(work => work.has(record)) else panic("every record is in a work")
+}
+
+// The model after a decision, or none if it has to be refused.
+pub fn Model.after(self, action: Str, records: [Int]) -> Model? {
+  var next = copy self
+  work = @work_of(records[0])
+  match action {
+    "merge" => {
+      other = @work_of(records[1])
+      if work == other { return none }
+      next.works = @works.filter(it => it != work and it != other) + [(work + other).sorted()]
+    }
+    "split" => {
+      (moved, left) = (work.filter(it => records.has(it)), work.filter(it => not records.has(it)))
+      if left.is_empty() or not records.all(it => work.has(it)) { return none }
+      next.works = @works.filter(it => it != work) + [moved, left]
+    }
+    "distinct" => {
+      pair = (min(records[0], records[1]), max(records[0], records[1]))
+      if @distinct.has(pair) { return none }
+      next.distinct.push(pair)
+    }
+    "retract" => {
+      if @retracted.has(records[0]) { return none }
+      next.retracted.push(records[0])
+    }
+    else => {
+      if not @retracted.has(records[0]) { return none }
+      next.retracted.retain(it => it != records[0])
+    }
+  }
+
+  if next.distinct.any(((a, b)) => next.work_of(a).has(b)) { none } else { next }
+}
+
+// The distinct works that refer to this record's work.
+pub fn Model.citing(self, record: Int) -> List<List<Int>> {
+  work = @work_of(record)
+  @works.filter(
+    other => other != work and other.any(it => @cites[it].any(cited => work.has(cited)))
+  )
+}
+
+pub fn Model.is_retracted(self, work: [Int]) -> Bool { work.any(it => @retracted.has(it)) }
+
+// An edition. `steps` has the model after its new records, and then after each of its decisions.
+pub data ModelEdition { steps: List<Model>, decisions: List<Int>, identifiers: List<Identifier> }
+
+// The records that an identifier names, or last named.
+pub data Identifier { status: Text, records: List<Int> }
+
+pub fn ModelEdition.model(self) -> Model { @steps[@steps.size - 1] }
+
+// The identifiers once `model` is released. W1 comes first.
+pub fn next_identifiers(earlier: [Identifier], model: Model) -> List<Identifier> {
+  var next = List<Identifier>()
+  for it in earlier {
+    work = model.work_of(it.records[0])
+    next.push(
+      if it.status != "current" {
+        it
+      } else if not it.records.all(record => work.has(record)) {
+        Identifier { ..it, status: "split" }
+      } else if next.has(Identifier { status: "current", records: work }) {
+        Identifier { ..it, status: "merged" }
+      } else {
+        Identifier { status: "current", records: work }
+      }
+    )
+  }
+
+  for work in model.works.sorted() {
+    next.push_unique(Identifier { status: "current", records: work })
+  }
+
+  next
+}
