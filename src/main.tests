@@ -2,7 +2,10 @@
 import json
 import random
 import tasks
+import server/access_test { Customer }
+import server/request_search
 import server/scenarios { Reply, TestClient, anonymous, as_user, kill, start }
+import server/two_worlds
 import ./model { Model, ModelEdition }
 
 fn with_server(scene: fn()) {
@@ -368,6 +371,100 @@ test "duplicates are suggested until they're merged or declared distinct" with s
 
     _ = decide(chief, ["merge early final", "distinct typo early"])
     expect chief.get("/draft/suggestions").int_at("items.size") == 0
+  })
+}
+
+test "whatever fails, an edition is released whole and only once" with scenarios {
+  with_server(() => {
+    chief = log_in("chief")
+    _ = add_records(chief, ["a", "b", "c a b"])
+    _ = decide(chief, ["merge a b"])
+    (previewed, keyed) = (revision_of(chief), chief.with_header("idempotency-key", "first"))
+    reply = simulate(() => keyed.post("/editions", previewed))
+
+    editions = anonymous().get("/editions").int_at("items.size")
+    if reply.end is :status(201) { expect editions == 1 }
+    expect anonymous().get("/works").int_at("items.size") == 2 * editions
+
+    // A chief who got no reply can't tell if it was released, and tries again.
+    expect keyed.post("/editions", previewed).int_at("edition") == 1
+    expect anonymous().get("/works/W1").int_at("works.0.citations") == 1
+  })
+}
+
+// This runs in two worlds, of which only one has a draft, and fails if a reader can tell which.
+test "a reader can't tell what's in the draft" with scenarios {
+  two_worlds.run(with_server, worlds => {
+    chief = log_in("chief")
+    _ = add_records(chief, ["a", "b a", "c b"])
+    _ = decide(chief, ["merge a b"])
+    release(chief)
+    _ = worlds.secretly(owner: chief, outsiders: [anonymous()], () => {
+      _ = add_records(chief, ["hidden a c"])
+      decide(chief, ["split a", "merge hidden c", "retract b", "distinct a c"])
+    })
+
+    worlds.also_get([
+      "/records/hidden",
+      "/records/a",
+      "/records/a?edition=2",
+      "/works/W1",
+      "/works/W1/history",
+      "/works/W3",
+      "/works/W3/history",
+      "/editions/1/decisions",
+      "/editions/2/decisions",
+      "/editions/2/changes",
+    ])
+  })
+}
+
+// Takes one curator's records through every route, for the next test to copy and vary.
+fn set_up_curator(name: Str) -> Customer {
+  chief = log_in("chief")
+  (curator, spare) = (add_curator(chief, name), add_curator(chief, "{name}spare"))
+  (a, b, c, d) = ("{name}a", "{name}b", "{name}c", "{name}d")
+  _ = add_records(curator, [a, "{b} {a}", "{c} {a} {b}"])
+  _ = decide(curator, ["merge {a} {b}", "distinct {a} {c}"])
+  release(chief)
+  _ = add_records(curator, ["{d} {a}", "{name}e"])
+  _ = curator.put("/draft/records/{d}", `{"kind":"article","title":"T","key":"` + d + `"}`)
+  _ = decide(curator, ["split {b}", "merge {b} {c}", "retract {a}"])
+  for path in ["/works/W1", "/works/W1/history", "/records/{a}", "/draft/records/{a}"] {
+    _ = curator.get(path)
+  }
+
+  Customer {
+    people: [curator],
+    staff: [chief],
+    leavers: [(spare, chief.new_request("DELETE", "/curators/{name}spare", ""))],
+  }
+}
+
+// This sends thousands of generated requests, and fails if one breaks a rule in state.stet, causes
+// a panic or gets a 500.
+test "no sequence of requests breaks a rule" (seed: request_search.Seed) with scenarios {
+  set_time_limit(5m)
+  request_search.run(with_server, seed, set_up_curator)
+}
+
+test "the draft's routes are closed to readers" with scenarios {
+  with_server(() => {
+    for route in [
+      "GET /draft/records",
+      "POST /draft/records",
+      "GET /draft/records/a",
+      "PUT /draft/records/a",
+      "DELETE /draft/records/a",
+      "GET /draft/suggestions",
+      "GET /draft/decisions",
+      "POST /draft/decisions",
+      "DELETE /draft/decisions/1",
+      "GET /draft/preview",
+    ] {
+      (method, path) = route.cut(' ')
+      expect anonymous().call(method, path else "", "").status() == 401
+    }
   })
 }
 

@@ -1,0 +1,93 @@
+// These tests break each rule in `State.rules` on purpose. The routes never do, so nothing else
+// would notice if a rule were weakened or removed.
+import ./decision { Action }
+import ./draft
+import ./work { Retired }
+
+fn add_record(edit state: State, id: RecordId) {
+  record = Record { key: "r{id}", kind: :article, title: "T", authors: [], year: none, cites: [] }
+  state.records.put(id, record)
+  state.revision += 1
+}
+
+fn add_decision(edit state: State, action: Action, records: List<RecordId>) {
+  state.last_decision += 1
+  state.decisions.put(state.last_decision, Decision {
+    action,
+    records,
+    reason: "why",
+    curator: "ann",
+  })
+
+  state.revision += 1
+}
+
+fn release(edit state: State) {
+  draft.release(edit state, draft.changes(state), "", Moment.epoch())
+}
+
+// Returns the rule that an edit breaks, or "". It starts from an edition in which records 0 and 1
+// are W1 and record 2 is W2, with 0 and 2 declared distinct, and a draft that has record 3.
+fn broken_by(make_edit: fn(edit State), role: Int = chief_role) -> Text {
+  var before = State {}
+  for id in 0..3 { add_record(edit before, id) }
+  add_decision(edit before, :merge, [0, 1])
+  add_decision(edit before, :distinct, [0, 2])
+  release(edit before)
+  add_record(edit before, 3)
+
+  var after = copy before, tx = saved_state.fake_tx("ann", Moment.epoch(), role)
+  make_edit(edit after)
+  saved_state.run_rules(before, after, edit tx)
+  broken = tx.broken_rule else return ""
+  "{broken.text()}"
+}
+
+test "only the chief curator releases an edition" {
+  expect broken_by(release) == ""
+  expect broken_by(release, role: 0).contains("only the chief")
+}
+
+test "what's been released never changes" {
+  expect broken_by(state => state.editions.put(1, edition.empty)).contains("edition never changes")
+  expect broken_by(state => state.versions.remove((2, 1))).contains("edition never changes")
+  expect broken_by(state => state.placements.put((1, 1), 2)).contains("edition never changes")
+  expect broken_by(state => state.placements.put((3, 1), 2)).contains("edition never changes")
+  expect broken_by(state => state.records.remove(2)).contains("records and decisions")
+  expect broken_by(state => state.decisions.remove(2)).contains("records and decisions")
+}
+
+test "no edition joins records that were declared distinct" {
+  broken = broken_by(state => {
+    release(edit state)
+    state.placements.put((2, 2), 1)
+  })
+
+  expect broken.contains("declared distinct")
+}
+
+test "an identifier keeps all of its records, and stays retired" {
+  retired: Version = :retired(Retired { fate: :split, records: [0], decisions: [] })
+  broken = broken_by(state => {
+    release(edit state)
+    state.versions.put((1, 2), retired)
+  })
+
+  expect broken.contains("keeps all of its records")
+  expect not may_follow(retired, retired)
+}
+
+test "each change to the draft makes a new revision" {
+  expect broken_by(state => state.records.remove(3)).contains("new revision")
+  expect broken_by(state => state.revision -= 1).contains("new revision")
+}
+
+test "the quotas hold" {
+  set_time_limit(2m)
+  expect broken_by(state => state.reference_count += 1).contains("references are counted")
+  expect broken_by(state => for id in 4..100_000 { add_record(edit state, id) }) == ""
+  expect broken_by(state => for id in 4..100_001 { add_record(edit state, id) }).contains("100,000")
+  expect broken_by(state => for _ in 0..10_000 { add_decision(edit state, :retract, [3]) }) == ""
+  expect broken_by(state => for _ in 0..10_001 { add_decision(edit state, :retract, [3]) })
+    .contains("10,000")
+}
