@@ -2,7 +2,7 @@
 // leaves nothing behind.
 import ./citations { References }
 import ./decision { DecisionId }
-import ./edition { Edition, Note }
+import ./edition { Edition, EditionNumber, Note }
 import ./grouping { Grouping }
 import ./record { RecordId }
 import ./recount { Baseline, Changes, Draft }
@@ -76,8 +76,24 @@ pub fn changes(state: State) -> Changes {
 // Makes the draft the next edition. `changes` has to come from this revision of the draft.
 pub fn release(edit state: State, changes: Changes, note: Note, now: Moment) {
   number = state.editions.size() + 1
-  for (id, version) in changes.versions { state.versions.insert((id, number), version) }
-  for (record, id) in changes.moves { state.placements.insert((record, number), id) }
+  for (id, version) in changes.versions {
+    invariant every key: (WorkId, EditionNumber) {
+      identical(state.versions.row(key), (old state).versions.row(key))
+        or (key.1 == number and (old state).versions.row(key) is none)
+    }
+
+    state.versions.insert((id, number), version)
+  }
+
+  for (record, id) in changes.moves {
+    invariant every key: (RecordId, EditionNumber) {
+      state.placements.row(key) == (old state).placements.row(key)
+        or (key.1 == number and (old state).placements.row(key) is none)
+    }
+
+    state.placements.insert((record, number), id)
+  }
+
   state.editions.insert(number, Edition {
     released_at: now,
     note,
