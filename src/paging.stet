@@ -11,11 +11,29 @@ pub data Wanted is http.Query { from: Size = 0, limit: PageSize = 100 }
 pub data Page<T> { items: List<T>, next: Size? }
 pub Page<T: Json> is Json { writes_null = true }
 
-// Makes a page from numbered rows, of which there should be one more than `limit` unless they ran
-// out.
-pub fn page_of<Row, T>(rows: [(Size, Row)], limit: PageSize, show: fn(Size, Row) -> T) -> Page<T> {
-  Page {
-    items: rows.first_items(limit).map(((number, row)) => show(number, row)),
-    next: if rows.size > limit { rows[limit].0 } else { none },
+// One work's explanation can list thousands of decisions, so a page also ends at this size.
+const full_page_bytes = 1 << 20
+
+// Makes a page from numbered rows. Pass more than `limit` of them, unless there are no more.
+pub fn page_of<Row, T: Json>(
+  rows: [(Size, Row)],
+  limit: PageSize,
+  show: fn(Size, Row) -> T,
+) -> Page<T> {
+  var items = List<T>(), bytes = 0
+  for (number, row) in rows {
+    if items.size == limit or bytes >= full_page_bytes { return Page { items, next: number } }
+    item = show(number, row)
+    bytes += json.encode(item).size
+    items.push(item)
   }
+
+  Page { items, next: none }
+}
+
+test "a page ends at its limit, or once it's large" {
+  rows: List<(Size, Size)> = [(3, 600_000), (5, 600_000), (8, 1)]
+  expect page_of(rows, 3, (_, size) => size) == Page { items: [600_000, 600_000, 1], next: none }
+  expect page_of(rows, 1, (_, size) => size).next == 5
+  expect page_of(rows, 3, (_, size) => "a".repeat(size)).next == 8
 }
