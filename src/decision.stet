@@ -24,6 +24,15 @@ pub data Decision { action: Action, records: List<RecordId>, reason: Reason, cur
 
 // Fails with a grouping.Refusal if the decision doesn't fit.
 pub fn Decision.apply(self, edit grouping: Grouping) {
+  // A declaration is noted, and no later decision erases it. Grouping then keeps the two apart.
+  claim if succeeds and @action is :distinct {
+    grouping.distinct_from[@records[0]].has(@records[1])
+  }
+
+  claim every record, others in old grouping.distinct_from {
+    every other in others { grouping.distinct_from[record].has(other) }
+  }
+
   match @action {
     :merge => grouping.merge(@records[0], @records[1])
     :split => grouping.split(@records)

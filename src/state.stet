@@ -126,10 +126,11 @@ pub State is saved_state.Stored {
         and decisions.all_changes(before.decisions, (id, _, _) => id > released.last_decision),
     )
 
-    tx.guard_rule(
+    kept_only_chief = tx.keeps_rule(
       "only the chief curator releases an edition",
       editions.all_changes(before.editions, (_, _, _) => tx.role >= chief_role),
     )
+    proved require kept_only_chief
 
     tx.guard_rule(
       "no edition joins records that were declared distinct",
