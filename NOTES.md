@@ -8,6 +8,8 @@
   withdrawn until it's released. For that reason a split doesn't declare its parts distinct.
 - **Is a draft private to one curator?** It's taken to be private from readers. The curators share
   one draft, which becomes the next edition.
+- **Where does a merged identifier lead if the merged work is later split?** It's taken to follow
+  its own records. So after a mistaken merge is undone, it doesn't lead to the other paper too.
 
 ## Rules that must always hold
 1. One work counts at most once toward another, and never toward itself.
@@ -19,3 +21,28 @@
 5. Readers see nothing of the draft until it's released.
 6. Only the chief curator releases an edition, and only the draft that they previewed.
 7. A released edition never changes.
+
+## Other rules
+- In a merge, the oldest identifier whose records stayed together survives. A split retires the
+  identifier, and each part gets a new one, unless it joins a work that has one. A retired identifier
+  never names a work again.
+- Identifiers are given out at release, so a preview's new ones may still change, and a split that
+  the same draft undoes retires nothing.
+- In an explanation, the draft's new records enter first, each as a work of its own, and then its
+  decisions take effect in order. A part of a split work starts from the count of the whole.
+- A merge, split or mark is listed for the work that it's about, even if it changed the count by 0.
+- A work is retracted if any of its records is marked. After a split, the mark stays with its record.
+- A work shows the title and year of its oldest article, or else manuscript, or else reference.
+- A record can only cite records that are in the index or in the same request. A reference to
+  anything else enters as a record of the kind `reference`.
+- A batch of records or decisions is saved whole or not at all. Keys are case-sensitive.
+- A released record is never corrected or removed. Add the right one, and merge the two.
+- Any curator may withdraw anything from the draft, unless the rest of the draft depends on it. An
+  empty draft can't be released.
+- Readers see a released decision's reason, but not its curator. A withdrawn decision leaves a gap in
+  the numbers.
+- Two records are suggested if their titles are at least 80% alike, their years are at most 3 apart,
+  and they share a surname, give or take a typo. A missing year or author list doesn't count against
+  them. A pair that couldn't be merged isn't suggested.
+- A record is compared with at most 100 earlier ones, chosen by the rarest words and surnames that
+  they share with it, and on just the first 300 characters of the title and the first 10 authors.
