@@ -24,6 +24,33 @@ pub data Decision { action: Action, records: List<RecordId>, reason: Reason, cur
 
 // Fails with a grouping.Refusal if the decision doesn't fit.
 pub fn Decision.apply(self, edit grouping: Grouping) {
+  // Each action is accepted just when it makes sense.
+  claim succeeds == match @action {
+    :merge => (old grouping).may_merge(@records[0], @records[1])
+    :split => (old grouping).may_split(@records)
+    :distinct => (old grouping).may_declare_distinct(@records[0], @records[1])
+    :retract => not (old grouping).retracted.has(@records[0])
+    :reinstate => (old grouping).retracted.has(@records[0])
+  }
+
+  claim if succeeds and @action is :merge { grouping.work_of(@records[0]).has(@records[1]) }
+  claim if succeeds and @action is :split {
+    every record: RecordId {
+      grouping.work_of(@records[0]).has(record) == @records.has(record)
+    }
+  }
+
+  // Only a merge or a split regroups records, and only a retraction or its lifting changes a mark.
+  claim @action is :merge | :split or grouping.group_of == old grouping.group_of
+  claim every record: RecordId {
+    grouping.retracted.has(record)
+      == if @action is :retract | :reinstate and record == @records[0] {
+        @action is :retract
+      } else {
+        (old grouping).retracted.has(record)
+      }
+  }
+
   // A declaration is noted, and no later decision erases it. Grouping then keeps the two apart.
   claim if succeeds and @action is :distinct {
     grouping.distinct_from[@records[0]].has(@records[1])

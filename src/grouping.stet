@@ -18,6 +18,8 @@ pub type Grouping {
   claim every group, records in @members {
     every record in records { record < @group_of.size and @group_of[record] == group }
   }
+  // No work lists a record twice, so the size of a list is the size of its work.
+  claim every records in @members { records.all_distinct(record => record) }
   // A declaration is listed under both of its records.
   claim every record, others in @distinct_from {
     every other in others {
@@ -54,6 +56,10 @@ pub fn Grouping.work_of(self, record: RecordId) -> [RecordId] { @members[@group_
 
 // The works that have a record which is marked as retracted.
 pub fn Grouping.retracted_works(self) -> Set<Group> {
+  claim every group: Group {
+    result.has(group) == any record in @retracted { @group_of.get(record) == group }
+  }
+
   Set.of(@retracted.keys().map(record => @group_of[record]))
 }
 
@@ -75,7 +81,7 @@ fn Grouping.distinct_pair(self, first: Group, second: Group) -> (RecordId, Recor
   none
 }
 
-spec fn Grouping.may_merge(self, a: RecordId, b: RecordId) -> Bool {
+pub spec fn Grouping.may_merge(self, a: RecordId, b: RecordId) -> Bool {
   @group_of[a] != @group_of[b]
     and @work_of(a).size + @work_of(b).size <= max_work_size
     and every x in @work_of(a) {
@@ -112,8 +118,16 @@ pub fn Grouping.merge(edit self, a: RecordId, b: RecordId) {
   @members[kept].append(moved)
 }
 
+// The records are all in one work, which has some other record too.
+pub spec fn Grouping.may_split(self, records: [RecordId]) -> Bool {
+  records.size > 0
+    and (every record in records { @work_of(records[0]).has(record) })
+    and any other in @work_of(records[0]) { not records.has(other) }
+}
+
 // Moves some of one work's records into a work of their own.
 pub fn Grouping.split(edit self, records: [RecordId]) {
+  claim succeeds == (old self).may_split(records)
   claim if fails { identical(self, old self) }
   claim @distinct_from == old @distinct_from and @retracted == old @retracted
   claim if succeeds {
@@ -143,11 +157,25 @@ fn relabel(edit group_of: List<Group>, records: [RecordId], group: Group) {
   for record in records { group_of[record] = group }
 }
 
+pub spec fn Grouping.may_declare_distinct(self, a: RecordId, b: RecordId) -> Bool {
+  not @work_of(a).has(b) and not @distinct_from[b].has(a)
+}
+
 pub fn Grouping.declare_distinct(edit self, a: RecordId, b: RecordId) {
+  claim succeeds == (old self).may_declare_distinct(a, b)
   claim if fails { identical(self, old self) } else { @distinct_from[a].has(b) }
-  claim @group_of == old @group_of
+  claim @group_of == old @group_of and @members == old @members and @retracted == old @retracted
   claim every record, others in old @distinct_from {
     every other in others { @distinct_from[record].has(other) }
+  }
+
+  // No other pair is declared distinct.
+  claim every record, others in @distinct_from {
+    every other in others {
+      (old @distinct_from)[record].has(other)
+        or (record == a and other == b)
+        or (record == b and other == a)
+    }
   }
 
   if @group_of[a] == @group_of[b] { fail Refusal.same_work }
@@ -158,11 +186,27 @@ pub fn Grouping.declare_distinct(edit self, a: RecordId, b: RecordId) {
 
 // The mark is on a record, so after a split it only stays on the work that has that record.
 pub fn Grouping.retract(edit self, record: RecordId) {
+  claim succeeds == not (old @retracted).has(record)
+  claim every other: RecordId {
+    @retracted.has(other) == (other == record or (old @retracted).has(other))
+  }
+
+  claim @group_of == old @group_of and @members == old @members
+  claim @distinct_from == old @distinct_from
+
   if @retracted.has(record) { fail Refusal.already_retracted }
   @retracted.add(record)
 }
 
 pub fn Grouping.reinstate(edit self, record: RecordId) {
+  claim succeeds == (old @retracted).has(record)
+  claim every other: RecordId {
+    @retracted.has(other) == (other != record and (old @retracted).has(other))
+  }
+
+  claim @group_of == old @group_of and @members == old @members
+  claim @distinct_from == old @distinct_from
+
   if not @retracted.has(record) { fail Refusal.not_retracted }
   _ = @retracted.swap_remove(record)
 }
