@@ -1,6 +1,7 @@
 // The stored data, and the rules that every change to it has to pass.
 import server/saved_state { Tx }
 import server/store
+import ./audit
 import ./decision { Decision, DecisionId }
 import ./edition { Edition, EditionNumber }
 import ./record { Record, RecordId }
@@ -75,10 +76,14 @@ pub fn State.version(self, id: WorkId, number: EditionNumber) -> Version? {
   @versions.all().under(id).through((id, number)).reversed().limit(1).values().pop()
 }
 
-// The work that a record is part of in an edition, which has to have that record.
+// The work that a record is part of in an edition, or none if it hadn't been released yet.
+pub fn State.placement(self, record: RecordId, number: EditionNumber) -> WorkId? {
+  @placements.all().under(record).through((record, number)).reversed().limit(1).values().pop()
+}
+
+// The same, for a record that the edition has.
 pub fn State.work_of(self, record: RecordId, number: EditionNumber) -> WorkId {
-  placements = @placements.all().under(record).through((record, number))
-  placements.reversed().limit(1).values().first() else panic("a released record is in a work")
+  @placement(record, number) else panic("a released record is in a work")
 }
 
 pub fn State.draft_record_count(self) -> Size { @records.all().from(@latest().next_record).count() }
@@ -134,14 +139,25 @@ pub State is saved_state.Stored {
 
     tx.guard_rule(
       "no edition joins records that were declared distinct",
-      editions.all_changes(before.editions, (number, _, _) => after.keeps_distinct_apart(number)),
+      editions.all_changes(
+        before.editions,
+        (number, _, _) => audit.keeps_distinct_apart(after, number),
+      ),
     )
 
     tx.guard_rule(
       "an identifier keeps all of its records, and stays retired",
       versions.all_changes(before.versions, ((id, _), _, version) => {
-        may_follow(before.version(id, before.editions.size()), version)
+        audit.may_follow(before.version(id, before.editions.size()), version)
       }),
+    )
+
+    tx.guard_rule(
+      "each released record is in exactly one work",
+      editions.all_changes(
+        before.editions,
+        (number, _, _) => audit.places_each_record(after, number),
+      ),
     )
 
     is_same_draft = records.all_changes(before.records, (_, _, _) => false)
@@ -169,22 +185,5 @@ pub State is saved_state.Stored {
       after.draft_decision_count() <= max_draft_decisions,
       message: "A draft holds at most 10,000 decisions.",
     )
-  }
-}
-
-// This reads the stored rows alone, so it doesn't depend on Grouping or on the recount.
-fn State.keeps_distinct_apart(self, number: EditionNumber) -> Bool {
-  @decisions.all().all(row => {
-    decision = row.value()
-    decision.action is not :distinct
-      or @work_of(decision.records[0], number) != @work_of(decision.records[1], number)
-  })
-}
-
-fn may_follow(earlier: Version?, later: Version?) -> Bool {
-  match (earlier, later) {
-    (none, _) => true
-    (some(:current(work)), some(version)) => Set.of(version.records()).has_all(Set.of(work.records))
-    (some(:retired(_)), _) | (_, none) => false
   }
 }

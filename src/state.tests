@@ -2,7 +2,7 @@
 // would notice if a rule were weakened or removed.
 import ./decision { Action }
 import ./draft
-import ./work { Retired }
+import ./work { Retired, Work }
 
 fn add_record(edit state: State, id: RecordId) {
   record = Record { key: "r{id}", kind: :article, title: "T", authors: [], year: none, cites: [] }
@@ -43,6 +43,20 @@ fn broken_by(make_edit: fn(edit State), role: Int = chief_role) -> Text {
   "{broken.text()}"
 }
 
+// The same, for a release whose rows are then spoiled. It gives record 3 the identifier W3.
+fn broken_by_release(spoil: fn(edit State)) -> Text {
+  broken_by(state => {
+    release(edit state)
+    spoil(edit state)
+  })
+}
+
+// Gives a work a new version in the second edition.
+fn edit_work(edit state: State, id: WorkId, change: fn(Work) -> Work) {
+  some(:current(work)) = state.version(id, 2) else panic("the work is current")
+  state.versions.put((id, 2), :current(change(work)))
+}
+
 test "only the chief curator releases an edition" {
   expect broken_by(release) == ""
   expect broken_by(release, role: 0).contains("only the chief")
@@ -66,6 +80,27 @@ test "no edition joins records that were declared distinct" {
   expect broken.contains("declared distinct")
 }
 
+test "each released record is in exactly one work" {
+  rule = "exactly one work"
+
+  // W2 shows a record that's declared distinct from its own, though the placements keep them apart.
+  expect broken_by_release(state => edit_work(edit state, 2, it => Work { ..it, records: [0, 2] }))
+    .contains(rule)
+
+  // W3 has no record, has its record twice, or has one that doesn't exist.
+  expect broken_by_release(state => {
+    edit_work(edit state, 3, it => Work { ..it, records: each<List<RecordId>>([], [3, 3], [3, 4]) })
+  }).contains(rule)
+
+  expect broken_by_release(state => state.versions.remove((3, 2))).contains(rule)
+  expect broken_by_release(state => state.placements.remove((3, 2))).contains(rule)
+  expect broken_by_release(state => state.placements.put((each(1, 3), 2), 2)).contains(rule)
+  expect broken_by_release(state => _ = state.editions.update(2, it => it.work_count += 1))
+    .contains(rule)
+  expect broken_by_release(state => _ = state.editions.update(2, it => it.record_count += 1))
+    .contains(rule)
+}
+
 test "an identifier keeps all of its records, and stays retired" {
   retired: Version = :retired(Retired { fate: :split, records: [0], decisions: [] })
   broken = broken_by(state => {
@@ -74,7 +109,7 @@ test "an identifier keeps all of its records, and stays retired" {
   })
 
   expect broken.contains("keeps all of its records")
-  expect not may_follow(retired, retired)
+  expect not audit.may_follow(retired, retired)
 }
 
 test "each change to the draft makes a new revision" {
