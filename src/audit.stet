@@ -34,6 +34,116 @@ pub fn places_each_record(state: State, number: EditionNumber) -> Bool {
     and edition.work_count == works.size
 }
 
+// Whether each of an edition's counts is right. That includes those that it didn't save again.
+pub fn has_true_counts(state: State, number: EditionNumber) -> Bool {
+  are_true_counts(state, current_works(state, number).values())
+}
+
+// Whether a stored record has a reference to some record of the work `to`.
+spec fn cites(state: State, citing: RecordId, to: Work) -> Bool {
+  state.records.row(citing) is some(record) and any cited in record.cites { to.records.has(cited) }
+}
+
+spec fn refers(state: State, from: Work, to: Work) -> Bool {
+  any citing in from.records { cites(state, citing, to) }
+}
+
+// How many of the first `among` works refer to the one at `to`, apart from that one itself.
+spec fn citation_count(state: State, works: [Work], among: Int, to: Int) -> Int {
+  require 0 <= among <= works.size, 0 <= to < works.size
+
+  range_list(0, among).count(from => from != to and refers(state, works[from], works[to]))
+}
+
+fn are_true_counts(state: State, works: [Work]) -> Bool {
+  claim if result {
+    every at, work in works {
+      work.citations == citation_count(state, works, works.size, at)
+    }
+  }
+
+  holders = holders_of(works) else return false
+  var counts = List.filled(works.size, 0)
+  for from, work in works {
+    invariant every to, count in counts { count == citation_count(state, works, from, to) }
+
+    var cited = cited_works(state, work, works, holders) else return false
+    _ = cited.swap_remove(from)
+    add_one(edit counts, cited)
+  }
+
+  counts == works.map(work => Int(work.citations))
+}
+
+fn add_one(edit counts: List<Int>, chosen: Set<Size>) {
+  claim counts.size == (old counts).size
+  claim every at, count in counts { count == (old counts)[at] + Int(chosen.has(at)) }
+
+  for next in chosen {
+    invariant every at, count in counts {
+      count == (old counts)[at] + Int(chosen.has(at) and not _rest.has(at))
+    }
+
+    counts[next] += 1
+  }
+}
+
+// `holders` has the position of the one work that holds each record.
+spec fn are_holders(holders: Map<RecordId, Size>, works: [Work]) -> Bool {
+  (every record, at in holders { at < works.size and works[at].records.has(record) })
+    and every at, work in works {
+      every record in work.records { holders.get(record) == at }
+    }
+}
+
+// Returns none if a record is listed twice.
+fn holders_of(works: [Work]) -> Map<RecordId, Size>? {
+  claim if result is some(holders) { are_holders(holders, works) }
+
+  var holders = Map<RecordId, Size>()
+  for at, work in works {
+    for record in work.records {
+      if holders.has(record) { return none }
+      holders[record] = at
+    }
+  }
+
+  holders
+}
+
+// The positions of the works that `from` refers to, or none if it refers to a record outside them.
+fn cited_works(
+  state: State,
+  from: Work,
+  works: [Work],
+  holders: Map<RecordId, Size>,
+) -> Set<Size>? {
+  proved require are_holders(holders, works)
+  claim if result is some(found) {
+    every to, work in works { found.has(to) == refers(state, from, work) }
+  }
+
+  var found = Set<Size>()
+  for done, citing in from.records {
+    invariant every to, work in works {
+      found.has(to) == any at in 0..done { cites(state, from.records[at], work) }
+    }
+
+    spec before = found
+    record = try state.records.get(citing)
+    for seen, cited in record.cites {
+      invariant every to, work in works {
+        found.has(to)
+          == (before.has(to) or any at in 0..seen { work.records.has(record.cites[at]) })
+      }
+
+      found.add(try holders.get(cited))
+    }
+  }
+
+  found
+}
+
 // This reads the placements, which `places_each_record` ties to the works that readers see.
 pub fn keeps_distinct_apart(state: State, number: EditionNumber) -> Bool {
   state.decisions.all().all(row => {

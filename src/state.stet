@@ -160,6 +160,11 @@ pub State is saved_state.Stored {
       ),
     )
 
+    tx.guard_rule(
+      "each count is the number of other works that refer to the work",
+      editions.all_changes(before.editions, (number, _, _) => audit.has_true_counts(after, number)),
+    )
+
     is_same_draft = records.all_changes(before.records, (_, _, _) => false)
       and decisions.all_changes(before.decisions, (_, _, _) => false)
     kept_revision = tx.keeps_rule(

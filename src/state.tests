@@ -4,9 +4,10 @@ import ./decision { Action }
 import ./draft
 import ./work { Retired, Work }
 
-fn add_record(edit state: State, id: RecordId) {
-  record = Record { key: "r{id}", kind: :article, title: "T", authors: [], year: none, cites: [] }
+fn add_record(edit state: State, id: RecordId, cites: List<RecordId> = []) {
+  record = Record { key: "r{id}", kind: :article, title: "T", authors: [], year: none, cites }
   state.records.put(id, record)
+  state.reference_count += cites.size
   state.revision += 1
 }
 
@@ -28,13 +29,14 @@ fn release(edit state: State) {
 
 // Returns the rule that an edit breaks, or "". It starts from an edition in which records 0 and 1
 // are W1 and record 2 is W2, with 0 and 2 declared distinct, and a draft that has record 3.
+// Every record cites records 0 and 1.
 fn broken_by(make_edit: fn(edit State), role: Int = chief_role) -> Text {
   var before = State {}
-  for id in 0..3 { add_record(edit before, id) }
+  for id in 0..3 { add_record(edit before, id, [0, 1]) }
   add_decision(edit before, :merge, [0, 1])
   add_decision(edit before, :distinct, [0, 2])
   release(edit before)
-  add_record(edit before, 3)
+  add_record(edit before, 3, [0, 1])
 
   var after = copy before, tx = saved_state.fake_tx("ann", Moment.epoch(), role)
   make_edit(edit after)
@@ -99,6 +101,22 @@ test "each released record is in exactly one work" {
     .contains(rule)
   expect broken_by_release(state => _ = state.editions.update(2, it => it.record_count += 1))
     .contains(rule)
+}
+
+test "each count is the number of other works that refer to the work" {
+  rule = "number of other works"
+
+  // W1's count goes from 1 to 2. Any other is refused, even if its explanation adds up.
+  expect broken_by_release(state => edit_work(edit state, 1, it => {
+    added = each<Size>(0, 2, 3)
+    Work { ..it, citations: 1 + added, from_new_records: added }
+  })).contains(rule)
+
+  // The release overlooks W1, which so keeps its old count.
+  expect broken_by_release(state => state.versions.remove((1, 2))).contains(rule)
+
+  // A released record cites one that doesn't exist.
+  expect broken_by_release(state => add_record(edit state, 3, [0, 4])).contains(rule)
 }
 
 test "an identifier keeps all of its records, and stays retired" {
