@@ -1,9 +1,10 @@
 // The checks that `State.rules` makes of a new edition. They read the stored rows as a reader's
 // request would, and use nothing of Grouping or the recount, so a slip there can't hide here.
+import ./decision { DecisionId }
 import ./edition { EditionNumber }
 import ./record { RecordId }
 import ./state { State }
-import ./work { Version, Work, WorkId }
+import ./work { Origin, Version, Work, WorkId }
 
 // The works that an edition shows.
 fn current_works(state: State, number: EditionNumber) -> Map<WorkId, Work> {
@@ -160,4 +161,33 @@ pub fn may_follow(earlier: Version?, later: Version?) -> Bool {
     (some(:current(work)), some(version)) => Set.of(version.records()).has_all(Set.of(work.records))
     (some(:retired(_)), _) | (_, none) => false
   }
+}
+
+// Whether a new version is explained from what the last edition showed, by the decisions of the
+// draft in `before`. That a count's explanation adds up is a rule of Work.
+pub fn is_explained(before: State, id: WorkId, version: Version) -> Bool {
+  match version {
+    :current(work) => work.origin == last_shown(before, id, work)
+      and are_in_draft(before, work.effects.map(effect => effect.decision))
+    :retired(retired) =>
+      not retired.decisions.is_empty() and are_in_draft(before, retired.decisions)
+  }
+}
+
+// An identifier is compared with itself, and a new one with the work that its oldest record was in.
+fn last_shown(before: State, id: WorkId, work: Work) -> Origin? {
+  last = before.editions.size()
+  earlier_id = if id <= before.latest().last_work {
+    id
+  } else {
+    try before.placement(try work.records.first(), last)
+  }
+
+  some(:current(earlier)) = before.version(earlier_id, last) else return none
+  Origin { work: earlier_id, citations: earlier.citations }
+}
+
+fn are_in_draft(before: State, decisions: [DecisionId]) -> Bool {
+  released = before.latest().last_decision
+  decisions.all(id => id > released and before.decisions.has(id))
 }

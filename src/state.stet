@@ -165,6 +165,13 @@ pub State is saved_state.Stored {
       editions.all_changes(before.editions, (number, _, _) => audit.has_true_counts(after, number)),
     )
 
+    tx.guard_rule(
+      "an explanation starts from the last edition's count, and lists this edition's decisions",
+      versions.all_changes(before.versions, ((id, _), _, now) => {
+        now is some(version) and audit.is_explained(before, id, version)
+      }),
+    )
+
     is_same_draft = records.all_changes(before.records, (_, _, _) => false)
       and decisions.all_changes(before.decisions, (_, _, _) => false)
     kept_revision = tx.keeps_rule(

@@ -2,7 +2,8 @@
 // would notice if a rule were weakened or removed.
 import ./decision { Action }
 import ./draft
-import ./work { Retired, Work }
+import ./trail { Effect }
+import ./work { Origin, Retired, Work }
 
 fn add_record(edit state: State, id: RecordId, cites: List<RecordId> = []) {
   record = Record { key: "r{id}", kind: :article, title: "T", authors: [], year: none, cites }
@@ -117,6 +118,26 @@ test "each count is the number of other works that refer to the work" {
 
   // A released record cites one that doesn't exist.
   expect broken_by_release(state => add_record(edit state, 3, [0, 4])).contains(rule)
+}
+
+test "an explanation starts from the last edition's count, and lists this edition's decisions" {
+  rule = "an explanation starts"
+
+  // W1 had 1 citation and W2 had none. Each of these adds up to the true count of 2.
+  expect broken_by_release(state => edit_work(edit state, 1, it => {
+    origin = each<Origin?>(none, Origin { work: 1, citations: 2 }, Origin { work: 2, citations: 0 })
+    Work { ..it, origin, from_new_records: 2 - (origin?.citations else 0) }
+  })).contains(rule)
+
+  // W3's only record is new, so it has no previous count.
+  expect broken_by_release(state => {
+    edit_work(edit state, 3, it => Work { ..it, origin: Origin { work: 2, citations: 0 } })
+  }).contains(rule)
+
+  // Decision 1 belongs to the first edition, and there's no decision 3.
+  expect broken_by_release(state => edit_work(edit state, 1, it => {
+    Work { ..it, from_new_records: 0, effects: [Effect { decision: each(1, 3), delta: 1 }] }
+  })).contains(rule)
 }
 
 test "an identifier keeps all of its records, and stays retired" {
