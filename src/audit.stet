@@ -4,7 +4,7 @@ import ./decision { DecisionId }
 import ./edition { EditionNumber }
 import ./record { RecordId }
 import ./state { State }
-import ./work { Origin, Version, Work, WorkId }
+import ./work { Origin, Retired, Version, Work, WorkId }
 
 // The works that an edition shows.
 fn current_works(state: State, number: EditionNumber) -> Map<WorkId, Work> {
@@ -155,12 +155,21 @@ pub fn keeps_distinct_apart(state: State, number: EditionNumber) -> Bool {
   })
 }
 
+// Whether an identifier may go from one version to the next. A retired one leads to wherever its
+// records are, so with one more or fewer it would lead to a stranger or miss a successor.
 pub fn may_follow(earlier: Version?, later: Version?) -> Bool {
   match (earlier, later) {
-    (none, _) => true
-    (some(:current(work)), some(version)) => Set.of(version.records()).has_all(Set.of(work.records))
-    (some(:retired(_)), _) | (_, none) => false
+    (none, some(:current(_))) => true
+    (some(:current(was)), some(:current(work))) => Set.of(work.records).has_all(Set.of(was.records))
+    (some(:current(was)), some(:retired(retired))) => retired.records == was.records
+    else => false
   }
+}
+
+// Whether an identifier that an edition retires is called split just if its records went apart.
+pub fn has_true_fate(state: State, number: EditionNumber, retired: Retired) -> Bool {
+  successors = Set.of(retired.records.filter_map(record => state.placement(record, number)))
+  (retired.fate is :split) == (successors.size > 1)
 }
 
 // Whether a new version is explained from what the last edition showed, by the decisions of the

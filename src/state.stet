@@ -152,6 +152,22 @@ pub State is saved_state.Stored {
       }),
     )
 
+    last_work = after.latest().last_work
+    tx.guard_rule(
+      "a new identifier is a new number, within its edition's mark",
+      last_work >= released.last_work and versions.all_changes(before.versions, ((id, _), _, _) => {
+        id <= last_work and (id > released.last_work or before.versions.count_under(id) > 0)
+      }),
+    )
+
+    tx.guard_rule(
+      "a retired identifier says whether it was split",
+      versions.all_changes(before.versions, ((_, number), _, now) => match now {
+        some(:retired(retired)) => audit.has_true_fate(after, number, retired)
+        else => true
+      }),
+    )
+
     tx.guard_rule(
       "each released record is in exactly one work",
       editions.all_changes(

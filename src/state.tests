@@ -30,14 +30,19 @@ fn release(edit state: State) {
 
 // Returns the rule that an edit breaks, or "". It starts from an edition in which records 0 and 1
 // are W1 and record 2 is W2, with 0 and 2 declared distinct, and a draft that has record 3.
-// Every record cites records 0 and 1.
-fn broken_by(make_edit: fn(edit State), role: Int = chief_role) -> Text {
+// Every record cites records 0 and 1. The draft's `decisions` are numbered from 3.
+fn broken_by(
+  make_edit: fn(edit State),
+  role: Int = chief_role,
+  decisions: List<(Action, List<RecordId>)> = [],
+) -> Text {
   var before = State {}
   for id in 0..3 { add_record(edit before, id, [0, 1]) }
   add_decision(edit before, :merge, [0, 1])
   add_decision(edit before, :distinct, [0, 2])
   release(edit before)
   add_record(edit before, 3, [0, 1])
+  for (action, records) in decisions { add_decision(edit before, action, records) }
 
   var after = copy before, tx = saved_state.fake_tx("ann", Moment.epoch(), role)
   make_edit(edit after)
@@ -149,6 +154,48 @@ test "an identifier keeps all of its records, and stays retired" {
 
   expect broken.contains("keeps all of its records")
   expect not audit.may_follow(retired, retired)
+}
+
+// The rule that a spoiled release breaks, if its draft merges record 3 into W2 and splits W1.
+fn broken_by_split(spoil: fn(edit State)) -> Text {
+  broken_by(
+    state => {
+      release(edit state)
+      spoil(edit state)
+    },
+    decisions: [(:merge, [2, 3]), (:split, [1])],
+  )
+}
+
+test "a retired identifier leads to its own successors, and says whether it was split" {
+  split = Retired { fate: :split, records: [0, 1], decisions: [4] }
+  expect broken_by_split(state => state.versions.put((1, 2), :retired(split))) == ""
+  expect broken_by_split(state => {
+    state.versions.put((1, 2), :retired(Retired { ..split, records: [0, 1, 2] }))
+  }).contains("keeps all of its records")
+
+  expect broken_by_split(state => {
+    state.versions.put((1, 2), :retired(Retired { ..split, fate: :merged }))
+  }).contains("whether it was split")
+
+  expect broken_by_split(state => {
+    state.versions.put((1, 2), :retired(Retired { ..split, decisions: each<List<Size>>([], [1]) }))
+  }).contains("this edition's decisions")
+
+  // W2 may gain a record, but not lose one, and an identifier can't start out retired.
+  expect broken_by_split(state => edit_work(edit state, 2, it => Work { ..it, records: [3] }))
+    .contains("keeps all of its records")
+  expect broken_by_split(state => state.versions.put((3, 2), :retired(split)))
+    .contains("keeps all of its records")
+}
+
+test "a new identifier is a new number, within its edition's mark" {
+  expect broken_by_release(state => {
+    state.versions.put((each(0, 4), 2), state.version(3, 2) else panic("W3 is released"))
+  }).contains("a new identifier")
+
+  expect broken_by_release(state => _ = state.editions.update(2, it => it.last_work = each(1, 2)))
+    .contains("a new identifier")
 }
 
 test "each change to the draft makes a new revision" {
