@@ -57,7 +57,13 @@ fn add(caller: SignedIn<Text>, request: Request, batch: Batch) -> Response {
     var works = draft.grouping(state)
     state.revision += 1
     var ids = List<DecisionId>()
+    spec start = state
     for at, new in batch.decisions {
+      invariant state.last_decision >= start.last_decision
+      invariant every id: DecisionId {
+        id > start.last_decision or identical(state.decisions.row(id), start.decisions.row(id))
+      }
+
       decision = new.to_decision(state, curator, "decisions[{at}]")
       decision.apply(edit works) catch refusal { return refuse(state, refusal, "decisions[{at}]") }
 

@@ -58,6 +58,10 @@ fn add_records(edit state: State, batch: [NewRecord]) {
   }
 
   for at, new in batch {
+    invariant every id: RecordId {
+      id >= first or identical(state.records.row(id), (old state).records.row(id))
+    }
+
     record = new.to_record("records[{at}].", key => ids.get(key) else state.find_record(key))
     state.reference_count += record.cites.size
     state.records.insert(first + at, record)

@@ -60,6 +60,9 @@ pub fn State.keys_of(self, ids: [RecordId]) -> List<Text> { ids.map(id => @recor
 
 // Every record's id is below this.
 pub fn State.next_record(self) -> RecordId {
+  claim every id: RecordId { id < result or @records.row(id) is none }
+  claim result == 0 or @records.row(result - 1) is not none
+
   last = @records.all().reversed().limit(1).keys().first() else return 0
   last + 1
 }
@@ -92,6 +95,15 @@ pub fn State.draft_decision_count(self) -> Size {
   @decisions.all().after(@latest().last_decision).count()
 }
 
+// The next record and the next decision get numbers beyond the latest edition's marks.
+spec fn State.is_past_marks(self) -> Bool {
+  latest = @editions.row(@editions.size()) else return true
+  latest.last_decision <= @last_decision
+    and (latest.next_record == 0 or @records.row(latest.next_record - 1) is not none)
+}
+
+pub proof fn new_state_is_past_marks() { claim State {}.is_past_marks() }
+
 pub State is saved_state.Stored {
   keeps_members = true
 
@@ -110,7 +122,7 @@ pub State is saved_state.Stored {
 
     // What's been released can't be edited, removed or added to.
     released = before.latest()
-    next = before.editions.size() + 1
+    next = EditionNumber(before.editions.size() + 1)
     kept_editions = tx.keeps_rule(
       "a released edition never changes",
       editions.all_changes(before.editions, (number, was, _) => was is none and number == next)
@@ -125,11 +137,21 @@ pub State is saved_state.Stored {
     )
     proved require kept_editions
 
-    tx.guard_rule(
-      "released records and decisions never change",
-      records.all_changes(before.records, (id, _, _) => id >= released.next_record)
-        and decisions.all_changes(before.decisions, (id, _, _) => id > released.last_decision),
+    keeps_released = records.all_changes(before.records, (id, _, _) => id >= released.next_record)
+      and decisions.all_changes(before.decisions, (id, _, _) => id > released.last_decision)
+    tx.guard_rule("released records and decisions never change", keeps_released)
+    if not tx.skips_proof {
+      proved require if before.is_past_marks() { after.is_past_marks() }
+      proved require if before.is_past_marks() { keeps_released }
+    }
+
+    // A work's history shows all of its rows, so none may come ahead of its edition.
+    kept_with_edition = tx.keeps_rule(
+      "works only change in a release",
+      versions.all_changes(before.versions, (_, _, _) => editions.has(next))
+        and placements.all_changes(before.placements, (_, _, _) => editions.has(next)),
     )
+    proved require kept_with_edition
 
     kept_only_chief = tx.keeps_rule(
       "only the chief curator releases an edition",
@@ -195,6 +217,18 @@ pub State is saved_state.Stored {
       revision > before.revision or (revision == before.revision and is_same_draft),
     )
     proved require kept_revision
+
+    kept_whole_draft = tx.keeps_rule(
+      "a release takes the whole draft as it stands, and makes a new revision",
+      editions.all_changes(before.editions, (_, _, now) => {
+        now is some(edition)
+          and edition.next_record == before.next_record()
+          and edition.last_decision == before.last_decision
+          and is_same_draft
+          and revision > before.revision
+      }),
+    )
+    proved require kept_whole_draft
 
     added_references = records.total_change(before.records, record => record.cites.size)
     tx.guard_rule(

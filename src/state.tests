@@ -79,6 +79,36 @@ test "what's been released never changes" {
   expect broken_by(state => state.decisions.remove(2)).contains("records and decisions")
 }
 
+test "works only change in a release" {
+  rule = "only change in a release"
+  expect broken_by(state => state.placements.put((3, 2), 2)).contains(rule)
+  expect broken_by(state => {
+    state.versions.put((2, 2), state.version(2, 1) else panic("W2 is released"))
+  }).contains(rule)
+}
+
+test "a release takes the whole draft as it stands, and makes a new revision" {
+  rule = "takes the whole draft"
+  expect broken_by_release(state => state.revision -= 1).contains(rule)
+
+  // A decision slips in with the release, or is left out of it.
+  expect broken_by(state => {
+    add_decision(edit state, :distinct, [2, 3])
+    release(edit state)
+  }).contains(rule)
+
+  expect broken_by_split(state => _ = state.editions.update(2, it => it.last_decision -= 1))
+    .contains(rule)
+
+  // A record is rewritten on its way out, or is left behind.
+  expect broken_by_release(state => _ = state.records.update(3, it => it.title = "Unseen"))
+    .contains(rule)
+  expect broken_by(state => {
+    state.editions.put(2, state.latest())
+    state.revision += 1
+  }).contains(rule)
+}
+
 test "no edition joins records that were declared distinct" {
   broken = broken_by(state => {
     release(edit state)
