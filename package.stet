@@ -8,3 +8,4 @@ limits src/main.stet
   may edit ($DATA or data) including $MORE_DATA
   // That would let a route go round the proofs in src/state.stet.
   nobody may use saved_state.Tx.skip_proof
+  only src/releases may use src/draft.release

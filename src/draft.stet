@@ -51,8 +51,16 @@ fn released_grouping(state: State) -> Grouping {
   works
 }
 
-// What releasing the draft would change.
-pub fn changes(state: State) -> Changes {
+// What releasing one revision of the draft would change. Other modules can't pair the two wrongly.
+pub type Proposal { pub readonly revision: Int, pub readonly changes: Changes }
+
+pub fn Proposal.new(state: State) -> Proposal {
+  claim result.revision == state.revision
+
+  Proposal { revision: state.revision, changes: changes(state) }
+}
+
+fn changes(state: State) -> Changes {
   var references = References(state.next_record())
   for row in state.records.all() {
     for cited in row.value().cites { references.add(row.key(), cited) }
@@ -73,8 +81,24 @@ pub fn changes(state: State) -> Changes {
   recount.changes(baseline, draft, references)
 }
 
-// Makes the draft the next edition. `changes` has to come from this revision of the draft.
-pub fn release(edit state: State, changes: Changes, note: Note, now: Moment) {
+pub type Unreleasable = stale_revision | empty_draft
+
+// Makes the draft the next edition, if it's still at the revision that the chief `approved`.
+pub fn release(edit state: State, proposal: Proposal, approved: Int, note: Note, now: Moment) {
+  claim succeeds
+    == (approved == old state.revision
+      and proposal.revision == approved
+      and (old state).has_draft())
+  claim if fails { identical(state, old state) }
+  claim if succeeds { state.editions.size() == (old state).editions.size() + 1 }
+
+  if approved != state.revision or proposal.revision != state.revision {
+    fail Unreleasable.stale_revision
+  }
+
+  if not state.has_draft() { fail Unreleasable.empty_draft }
+
+  changes = proposal.changes
   number = state.editions.size() + 1
   for (id, version) in changes.versions {
     invariant every key: (WorkId, EditionNumber) {

@@ -213,6 +213,31 @@ test "only the chief releases, and only the draft that was previewed" with scena
   })
 }
 
+test "any change to the draft spoils its preview, even one that's then undone" with scenarios {
+  with_server(() => {
+    chief = log_in("chief")
+    _ = add_records(chief, ["a", "b", "c"])
+    _ = decide(chief, ["merge a b"])
+    previewed = revision_of(chief)
+    edited = match each(0..5) {
+      0 => add_records(chief, ["d"])
+      1 => chief.put("/draft/records/c", `{"key":"c","kind":"article","title":"Unseen"}`)
+      2 => chief.delete("/draft/records/c")
+      3 => chief.delete("/draft/decisions/1")
+      else => {
+        _ = decide(chief, ["retract c"])
+        chief.delete("/draft/decisions/2")
+      }
+    }
+
+    expect edited.status() < 300
+    expect refusal(chief.post("/editions", previewed)) == "409 stale_revision"
+    expect refusal(chief.post("/editions", `{"revision":99}`)) == "409 stale_revision"
+    expect anonymous().get("/editions").int_at("items.size") == 0
+    release(chief)
+  })
+}
+
 test "records stay distinct in later editions" with scenarios {
   with_server(() => {
     chief = log_in("chief")

@@ -3,7 +3,7 @@ import error
 import json { Json }
 import server/http { Created, Reply, Request, Response, SignedIn, Staff }
 import server/verbs { Verbs }
-import ./draft
+import ./draft { Proposal, Unreleasable }
 import ./edition { Note }
 import ./paging { Page, Wanted }
 import ./state { database }
@@ -28,12 +28,13 @@ data Preview is Json {
 
 fn preview(_: SignedIn<Text>, request: Request, wanted: Wanted) -> Preview {
   database.read(request, state => {
-    changes = draft.changes(state)
+    proposal = Proposal(state)
+    changes = proposal.changes
     edition = state.editions.size() + 1
     moves = Map.of_pairs(changes.moves)
     rows = changes.versions[changes.versions.partition_point(((id, _)) => id < wanted.from)..]
     Preview {
-      revision: state.revision,
+      revision: proposal.revision,
       edition,
       new_records: state.draft_record_count(),
       decisions: state.draft_decision_count(),
@@ -50,19 +51,24 @@ fn preview(_: SignedIn<Text>, request: Request, wanted: Wanted) -> Preview {
 data Release is Json { revision: Int, note: Note = "" }
 
 fn release(chief: Staff<Text>, request: Request, wanted: Release) -> Response {
+  claim before draft.release(_, _, approved, _, _) { approved == wanted.revision }
+
   // Other writers would have to wait for a recount inside the change. Every refusal is left to the
   // change, so that a repeat of an idempotency key gets the first response.
-  (recounted, changes) = database.read(request, state => (state.revision, draft.changes(state)))
+  proposal = database.read(request, state => Proposal(state))
   database.write(request, chief, (state, tx) => {
-    if wanted.revision != state.revision or recounted != state.revision {
-      fail error.conflict("the draft has changed, so preview it again", code: "stale_revision")
+    draft.release(edit state, proposal, wanted.revision, wanted.note, tx.now) catch why {
+      fail refusal(why)
     }
 
-    if state.draft_record_count() == 0 and state.draft_decision_count() == 0 {
-      fail error.conflict("the draft is empty", code: "empty_draft")
-    }
-
-    draft.release(edit state, changes, wanted.note, tx.now)
     Created(views.edition(state.editions.size(), state.latest())).respond()
   })
+}
+
+fn refusal(why: Unreleasable) -> error.Error {
+  match why {
+    :stale_revision =>
+      error.conflict("the draft has changed, so preview it again", code: "stale_revision")
+    :empty_draft => error.conflict("the draft is empty", code: "empty_draft")
+  }
 }

@@ -95,6 +95,18 @@ pub fn State.draft_decision_count(self) -> Size {
   @decisions.all().after(@latest().last_decision).count()
 }
 
+// Whether there's a record or a decision that hasn't been released.
+pub fn State.has_draft(self) -> Bool {
+  claim result
+    == ((any id: RecordId { id >= @latest().next_record and @records.row(id) is not none })
+      or any id: DecisionId {
+        id > @latest().last_decision and @decisions.row(id) is not none
+      })
+
+  @records.all().from(@latest().next_record).limit(1).keys().first() is not none
+    or @decisions.all().after(@latest().last_decision).limit(1).keys().first() is not none
+}
+
 // The next record and the next decision get numbers beyond the latest edition's marks.
 spec fn State.is_past_marks(self) -> Bool {
   latest = @editions.row(@editions.size()) else return true

@@ -25,7 +25,9 @@ fn add_decision(edit state: State, action: Action, records: List<RecordId>) {
 }
 
 fn release(edit state: State) {
-  draft.release(edit state, draft.changes(state), "", Moment.epoch())
+  draft.release(edit state, draft.Proposal(state), state.revision, "", Moment.epoch()) catch _ {
+    panic("the draft can be released")
+  }
 }
 
 // Returns the rule that an edit breaks, or "". It starts from an edition in which records 0 and 1
