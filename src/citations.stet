@@ -29,6 +29,22 @@ pub fn References.add(edit self, citing: RecordId, cited: RecordId) {
   @cited_by[cited].push(citing)
 }
 
+pub fn References.add_all(edit self, citing: RecordId, cited: [RecordId]) {
+  claim @cites.size == (old @cites).size
+  claim every record, targets in old @cites {
+    @cites[record] == if record == citing { targets + cited } else { targets }
+  }
+
+  for at, target in cited {
+    invariant @cites.size == (old @cites).size
+    invariant every record, targets in old @cites {
+      @cites[record] == if record == citing { targets + cited[..at] } else { targets }
+    }
+
+    @add(citing, target)
+  }
+}
+
 // Whether some record of the work `from` refers to some record of the work `to`.
 spec fn refers(references: References, grouping: Grouping, from: Int, to: Int) -> Bool {
   any citing, targets in references.cites {

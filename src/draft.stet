@@ -60,12 +60,26 @@ pub fn Proposal.new(state: State) -> Proposal {
   Proposal { revision: state.revision, changes: changes(state) }
 }
 
-fn changes(state: State) -> Changes {
+fn references_of(state: State) -> References {
+  // Each record has just the references that are stored with it, and a gap in the numbers has none.
+  claim result.cites.size == state.next_record()
+  claim every id, cites in result.cites { cites == (state.records.row(id)?.cites else []) }
+
   var references = References(state.next_record())
-  for row in state.records.all() {
-    for cited in row.value().cites { references.add(row.key(), cited) }
+  for id in 0..references.cites.size {
+    invariant references.cites.size == state.next_record()
+    invariant every other, cites in references.cites {
+      cites == if other < id { state.records.row(other)?.cites else [] } else { [] }
+    }
+
+    record = state.records.get(id) else continue
+    references.add_all(id, record.cites)
   }
 
+  references
+}
+
+fn changes(state: State) -> Changes {
   latest = state.latest()
   var works = Map<WorkId, Work>()
   for id in 1..=latest.last_work {
@@ -78,7 +92,7 @@ fn changes(state: State) -> Changes {
     decisions: state.decisions.all().after(latest.last_decision).to_list(),
   }
 
-  recount.changes(baseline, draft, references)
+  recount.changes(baseline, draft, references_of(state))
 }
 
 pub type Unreleasable = stale_revision | empty_draft

@@ -119,6 +119,12 @@ fn citations_from(
 // The work that `anchor` ends up in. Its count is explained by following that record from the last
 // edition. The count itself is made afresh, so Work's `where` checks one against the other.
 fn Outcome.work(self, references: References, anchor: RecordId) -> Work {
+  claim every record: RecordId {
+    result.records.has(record) == @grouping.work_of(anchor).has(record)
+  }
+
+  claim result.citations == references.citing_works(@grouping, @grouping.group_of[anchor]).size
+
   group = @grouping.group_of[anchor]
   records = @grouping.members[group].sorted()
   citing = references.citing_works(@grouping, group)

@@ -67,6 +67,10 @@ pub data WorkView is Json {
 }
 
 pub fn work(state: State, id: WorkId, work: Work) -> WorkView {
+  claim result.id == identifier(id) and result.retracted == work.is_retracted
+  claim result.citations == work.citations
+    and result.citations_from_retracted == work.from_retracted
+
   records = work.records.map(record => state.record(record))
   best = records.min_by(record => rank(record.kind)) else panic("a work has a record")
   WorkView {
@@ -130,6 +134,16 @@ pub fn version(
   version: Version,
   work_of: fn(RecordId) -> WorkId,
 ) -> VersionView {
+  // What's shown is the saved count and the saved previous one, and the listed changes make up the
+  // difference.
+  claim if version is :current(saved) {
+    result is :current(shown)
+      and shown.work.value.citations == saved.citations
+      and shown.previous?.citations == saved.origin?.citations
+      and (shown.previous?.citations else 0) + shown.changes.sum(change => change.delta)
+        == saved.citations
+  }
+
   match version {
     :current(current) => :current(CurrentView {
       edition,
@@ -158,12 +172,18 @@ pub fn version(
 }
 
 fn count_changes(state: State, work: Work) -> List<CountChange> {
+  claim result.sum(change => change.delta)
+    == work.from_new_records + work.effects.sum(effect => effect.delta)
+
   var changes = List<CountChange>()
   if work.from_new_records > 0 {
     changes.push(CountChange { cause: :new_records, delta: work.from_new_records, decision: none })
   }
 
-  for effect in work.effects {
+  for at, effect in work.effects {
+    invariant changes.sum(change => change.delta)
+      == work.from_new_records + work.effects[..at].sum(it => it.delta)
+
     changes.push(CountChange {
       cause: :decision,
       delta: effect.delta,
