@@ -76,12 +76,50 @@ pub fn State.latest(self) -> Edition { @edition(@editions.size()) }
 
 // What an edition says about an identifier, or none if that hadn't been given out yet.
 pub fn State.version(self, id: WorkId, number: EditionNumber) -> Version? {
-  @versions.all().under(id).through((id, number)).reversed().limit(1).values().pop()
+  // It's the last row that was saved in that edition or before it.
+  claim result is none
+    or any at: EditionNumber { at <= number and @versions.row((id, at)) is not none }
+  claim every at: EditionNumber {
+    if at <= number and @versions.row((id, at)) is not none and every later: EditionNumber {
+      not at < later <= number or @versions.row((id, later)) is none
+    } {
+      identical(result, @versions.row((id, at)))
+    }
+  }
+
+  rows = @versions.all().under(id).through((id, number))
+  (key, saved) = try rows.reversed().limit(1).to_list().pop()
+  prove key.0 == id and key.1 <= number
+  prove identical(@versions.row((id, key.1)), some(saved))
+  prove every at: EditionNumber {
+    at > number or @versions.row((id, at)) is none or at <= key.1
+  }
+
+  saved
 }
 
 // The work that a record is part of in an edition, or none if it hadn't been released yet.
 pub fn State.placement(self, record: RecordId, number: EditionNumber) -> WorkId? {
-  @placements.all().under(record).through((record, number)).reversed().limit(1).values().pop()
+  // It's the last row that was saved in that edition or before it.
+  claim result is none
+    or any at: EditionNumber { at <= number and @placements.row((record, at)) is not none }
+  claim every at: EditionNumber {
+    if at <= number and @placements.row((record, at)) is not none and every later: EditionNumber {
+      not at < later <= number or @placements.row((record, later)) is none
+    } {
+      identical(result, @placements.row((record, at)))
+    }
+  }
+
+  rows = @placements.all().under(record).through((record, number))
+  (key, saved) = try rows.reversed().limit(1).to_list().pop()
+  prove key.0 == record and key.1 <= number
+  prove identical(@placements.row((record, key.1)), some(saved))
+  prove every at: EditionNumber {
+    at > number or @placements.row((record, at)) is none or at <= key.1
+  }
+
+  saved
 }
 
 // The same, for a record that the edition has.
