@@ -9,3 +9,6 @@ limits src/main.stet
   // That would let a route go round the proofs in src/state.stet.
   nobody may use saved_state.Tx.skip_proof
   only src/releases may use src/draft.release
+  // Without signing in, a caller can only sign in or read what's Published.
+  only src/accounts, src/readers may use http.Anyone.admit
+  nobody may use http.IfSignedIn.admit, http.Visitor.admit

@@ -9,6 +9,7 @@ import ./grouping { Refusal }
 import ./paging { Page, Wanted }
 import ./record { RecordId, RecordKey, unknown_record }
 import ./state { database, State }
+import ./views
 
 pub fn add_routes(edit router: http.Router<Text>) {
   router.read("GET /draft/decisions", list)
@@ -32,7 +33,7 @@ fn show(state: State, id: DecisionId, decision: Decision) -> DraftDecision {
   DraftDecision {
     id,
     action: decision.action,
-    records: state.keys_of(decision.records),
+    records: views.keys_of(state, decision.records),
     reason: decision.reason,
     curator: decision.curator,
   }
@@ -108,7 +109,7 @@ fn refuse(state: State, refusal: Refusal, field: Str) -> Response {
   }
 
   distinct: List<Text>? = if refusal is :declared_distinct(a, b) {
-    state.keys_of([a, b])
+    views.keys_of(state, [a, b])
   } else {
     none
   }

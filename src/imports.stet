@@ -110,8 +110,8 @@ fn show(_: SignedIn<Text>, request: Request, key: http.WithSlashes) -> DraftedRe
       record: format.Flat(views.record(state, state.record(id))),
       released: id < state.latest().next_record,
       retracted: works.retracted.has(id),
-      work_records: state.keys_of(works.work_of(id).sorted()),
-      distinct_from: state.keys_of(works.distinct_from[id]),
+      work_records: views.keys_of(state, works.work_of(id).sorted()),
+      distinct_from: views.keys_of(state, works.distinct_from[id]),
     }
   })
 }

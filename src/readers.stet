@@ -1,17 +1,20 @@
-// The routes that anyone may read. Each stays within the marks of a released edition, so nothing in
-// the draft shows.
+// The routes that anyone may read. They're only given what's Published, so nothing in the draft
+// shows.
 import error
 import format
 import json { Json }
 import server/http { Anyone, Request }
+import server/saved_state
 import server/verbs { Verbs }
 import ./edition { EditionNumber }
 import ./paging { Page, Wanted }
-import ./state { database, State }
+import ./published { Published }
 import ./views { DecisionView, EditionView, RecordView, VersionView, WorkView }
 import ./work { Work, WorkId }
 
 pub fn add_routes(edit router: http.Router<Text>) {
+  claim never uses saved_state.Store except [published.read]
+
   router.read("GET /editions", list_editions)
   router.read("GET /editions/:number", show_edition)
   router.read("GET /editions/:number/decisions", list_decisions)
@@ -23,14 +26,14 @@ pub fn add_routes(edit router: http.Router<Text>) {
 }
 
 fn list_editions(_: Anyone, request: Request, wanted: Wanted) -> Page<EditionView> {
-  database.read(request, state => {
-    rows = state.editions.all().from(wanted.from).limit(wanted.limit + 1).to_list()
+  published.read(request, index => {
+    rows = index.editions().all().from(wanted.from).limit(wanted.limit + 1).to_list()
     paging.page_of(rows, wanted.limit, views.edition)
   })
 }
 
 fn show_edition(_: Anyone, request: Request, number: EditionNumber) -> EditionView {
-  database.read(request, state => views.edition(number, error.found(state.editions.get(number))))
+  published.read(request, index => views.edition(number, error.found(index.editions().get(number))))
 }
 
 fn list_decisions(
@@ -39,11 +42,11 @@ fn list_decisions(
   number: EditionNumber,
   wanted: Wanted,
 ) -> Page<DecisionView> {
-  database.read(request, state => {
-    last = error.found(state.editions.get(number)).last_decision
-    first = max(wanted.from, state.edition(number - 1).last_decision + 1)
-    rows = state.decisions.all().from(first).through(last).limit(wanted.limit + 1).to_list()
-    paging.page_of(rows, wanted.limit, (id, _) => views.decision(state, id))
+  published.read(request, index => {
+    last = error.found(index.editions().get(number)).last_decision
+    first = max(wanted.from, index.edition(number - 1).last_decision + 1)
+    rows = index.decision_ids(first, last).map(id => (id, ()))
+    paging.page_of(rows, wanted.limit, (id, _) => views.decision(index, id))
   })
 }
 
@@ -54,12 +57,12 @@ fn list_changes(
   number: EditionNumber,
   wanted: Wanted,
 ) -> Page<VersionView> {
-  database.read(request, state => {
-    if not state.editions.has(number) { fail error.not_found() }
-    changed = state.versions.all_by(it => it.edition).under(number).from((number, wanted.from))
+  published.read(request, index => {
+    if not index.editions().has(number) { fail error.not_found() }
+    changed = index.versions().all_by(it => it.edition).under(number).from((number, wanted.from))
     rows = changed.limit(wanted.limit + 1).map(row => (row.key().0, row.value()))
     paging.page_of(rows, wanted.limit, (id, version) => {
-      views.version(state, id, number, version, record => state.work_of(record, number))
+      views.version(index, id, number, version, record => index.work_of(record, number))
     })
   })
 }
@@ -67,22 +70,22 @@ fn list_changes(
 // Which edition to read. It's the latest if none is given.
 data AsOf is http.Query { edition: EditionNumber? }
 
-fn AsOf.number(self, state: State) -> EditionNumber {
-  number = @edition else return state.editions.size()
-  if not state.editions.has(number) { fail error.not_found("there's no such edition") }
+fn AsOf.number(self, index: Published) -> EditionNumber {
+  number = @edition else return index.editions().size()
+  if not index.editions().has(number) { fail error.not_found("there's no such edition") }
   number
 }
 
 fn list_works(_: Anyone, request: Request, as_of: AsOf, wanted: Wanted) -> Page<WorkView> {
-  database.read(request, state => {
-    number = as_of.number(state)
+  published.read(request, index => {
+    number = as_of.number(index)
     var rows = List<(WorkId, Work)>()
-    for id in wanted.from..=state.edition(number).last_work {
-      if state.version(id, number) is some(:current(work)) { rows.push((id, work)) }
+    for id in wanted.from..=index.edition(number).last_work {
+      if index.version(id, number) is some(:current(work)) { rows.push((id, work)) }
       if rows.size > wanted.limit { break }
     }
 
-    paging.page_of(rows, wanted.limit, (id, work) => views.work(state, id, work))
+    paging.page_of(rows, wanted.limit, (id, work) => views.work(index, id, work))
   })
 }
 
@@ -93,18 +96,18 @@ data Followed is Json { id: Text, edition: Int, status: Status, works: List<Work
 
 fn follow(_: Anyone, request: Request, id: Str, as_of: AsOf) -> Followed {
   work_id = error.found(views.parse_identifier(id))
-  database.read(request, state => {
-    number = as_of.number(state)
-    version = error.found(state.version(work_id, number))
+  published.read(request, index => {
+    number = as_of.number(index)
+    version = error.found(index.version(work_id, number))
     status: Status = match version {
       :current(_) => :current
       :retired(retired) => if retired.fate is :merged { :merged } else { :split }
     }
 
-    works = version.leads_to(record => state.work_of(record, number)).map(successor => {
+    works = version.leads_to(record => index.work_of(record, number)).map(successor => {
       some(:current(work)) =
-        state.version(successor, number) else panic("a record is in a current work")
-      views.work(state, successor, work)
+        index.version(successor, number) else panic("a record is in a current work")
+      views.work(index, successor, work)
     })
 
     Followed { id, edition: number, status, works }
@@ -114,12 +117,12 @@ fn follow(_: Anyone, request: Request, id: Str, as_of: AsOf) -> Followed {
 // One item for each edition that changed the work.
 fn history(_: Anyone, request: Request, id: Str, wanted: Wanted) -> Page<VersionView> {
   work_id = error.found(views.parse_identifier(id))
-  database.read(request, state => {
-    if state.versions.count_under(work_id) == 0 { fail error.not_found() }
-    versions = state.versions.all().under(work_id).from((work_id, wanted.from))
+  published.read(request, index => {
+    if index.versions().count_under(work_id) == 0 { fail error.not_found() }
+    versions = index.versions().all().under(work_id).from((work_id, wanted.from))
     rows = versions.limit(wanted.limit + 1).map(row => (row.key().1, row.value()))
     paging.page_of(rows, wanted.limit, (number, version) => {
-      views.version(state, work_id, number, version, record => state.work_of(record, number))
+      views.version(index, work_id, number, version, record => index.work_of(record, number))
     })
   })
 }
@@ -127,14 +130,14 @@ fn history(_: Anyone, request: Request, id: Str, wanted: Wanted) -> Page<Version
 data PlacedRecord is Json { edition: Int, work: Text, record: format.Flat<RecordView> }
 
 fn show_record(_: Anyone, request: Request, key: http.WithSlashes, as_of: AsOf) -> PlacedRecord {
-  database.read(request, state => {
-    number = as_of.number(state)
-    id = error.found(state.find_record(key.text))
-    if id >= state.edition(number).next_record { fail error.not_found() }
+  published.read(request, index => {
+    number = as_of.number(index)
+    id = error.found(index.find_record(key.text))
+    if id >= index.edition(number).next_record { fail error.not_found() }
     PlacedRecord {
       edition: number,
-      work: views.identifier(state.work_of(id, number)),
-      record: format.Flat(views.record(state, state.record(id))),
+      work: views.identifier(index.work_of(id, number)),
+      record: format.Flat(views.record(index, index.record(id))),
     }
   })
 }

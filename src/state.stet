@@ -5,6 +5,7 @@ import ./audit
 import ./decision { Decision, DecisionId }
 import ./edition { Edition, EditionNumber }
 import ./record { Record, RecordId }
+import ./views { Source }
 import ./work { Version, WorkId }
 
 pub const chief_role = 1  // Other curators have role 0.
@@ -52,11 +53,15 @@ pub fn State.find_record(self, key: Str) -> RecordId? {
   id
 }
 
-pub fn State.record(self, id: RecordId) -> Record {
-  @records.get(id) else panic("a record that's referred to is kept")
-}
+pub State is Source {
+  fn record(self, id: RecordId) -> Record {
+    @records.get(id) else panic("a record that's referred to is kept")
+  }
 
-pub fn State.keys_of(self, ids: [RecordId]) -> List<Text> { ids.map(id => @record(id).key) }
+  fn decision(self, id: DecisionId) -> Decision {
+    @decisions.get(id) else panic("a decision that's referred to is kept")
+  }
+}
 
 // Every record's id is below this.
 pub fn State.next_record(self) -> RecordId {

@@ -1,11 +1,21 @@
 // How works and their changes are shown, both in a preview and to readers.
 import format
 import json { Json }
-import ./decision { Action, DecisionId }
+import ./decision { Action, Decision, DecisionId }
 import ./edition { Edition, EditionNumber }
 import ./record { Kind, Record, RecordId }
-import ./state { State }
 import ./work { Version, Work, WorkId }
+
+// Where a view looks up the rows that it names. A curator's is the State, and a reader's is
+// Published.
+pub trait Source {
+  record(self, id: RecordId) -> Record
+  decision(self, id: DecisionId) -> Decision
+}
+
+pub fn keys_of(source: any Source, ids: [RecordId]) -> List<Text> {
+  ids.map(id => source.record(id).key)
+}
 
 pub fn identifier(id: WorkId) -> Text { "W{id}" }
 
@@ -27,14 +37,14 @@ pub data RecordView is Json {
   cites: List<Text>,
 }
 
-pub fn record(state: State, record: Record) -> RecordView {
+pub fn record(source: any Source, record: Record) -> RecordView {
   RecordView {
     key: record.key,
     kind: record.kind,
     title: record.title,
     authors: record.authors.map(author => copy author),
     year: record.year,
-    cites: state.keys_of(record.cites),
+    cites: keys_of(source, record.cites),
   }
 }
 
@@ -66,12 +76,12 @@ pub data WorkView is Json {
   citations_from_retracted: Int,
 }
 
-pub fn work(state: State, id: WorkId, work: Work) -> WorkView {
+pub fn work(source: any Source, id: WorkId, work: Work) -> WorkView {
   claim result.id == identifier(id) and result.retracted == work.is_retracted
   claim result.citations == work.citations
     and result.citations_from_retracted == work.from_retracted
 
-  records = work.records.map(record => state.record(record))
+  records = work.records.map(record => source.record(record))
   best = records.min_by(record => rank(record.kind)) else panic("a work has a record")
   WorkView {
     id: identifier(id),
@@ -94,12 +104,12 @@ table rank(kind: Kind) -> Int {
 // This leaves out who made the decision, which only curators see.
 pub data DecisionView is Json { id: DecisionId, action: Action, records: List<Text>, reason: Text }
 
-pub fn decision(state: State, id: DecisionId) -> DecisionView {
-  made = state.decisions.get(id) else panic("a decision that's referred to is kept")
+pub fn decision(source: any Source, id: DecisionId) -> DecisionView {
+  made = source.decision(id)
   DecisionView {
     id,
     action: made.action,
-    records: state.keys_of(made.records),
+    records: keys_of(source, made.records),
     reason: made.reason,
   }
 }
@@ -128,7 +138,7 @@ pub VersionView is Json { tag = :member("status") }
 
 // `work_of` gives the identifier that a record has in `edition`.
 pub fn version(
-  state: State,
+  source: any Source,
   id: WorkId,
   edition: Int,
   version: Version,
@@ -147,20 +157,20 @@ pub fn version(
   match version {
     :current(current) => :current(CurrentView {
       edition,
-      work: format.Flat(work(state, id, current)),
+      work: format.Flat(work(source, id, current)),
       previous: current.origin.map(it => Previous {
         id: identifier(it.work),
         citations: it.citations,
       }),
-      changes: count_changes(state, current),
+      changes: count_changes(source, current),
     })
     :retired(retired) => {
       view = RetiredView {
         edition,
         id: identifier(id),
-        records: state.keys_of(retired.records),
+        records: keys_of(source, retired.records),
         leads_to: version.leads_to(work_of).map(identifier),
-        decisions: retired.decisions.map(it => decision(state, it)),
+        decisions: retired.decisions.map(it => decision(source, it)),
       }
 
       match retired.fate {
@@ -171,7 +181,7 @@ pub fn version(
   }
 }
 
-fn count_changes(state: State, work: Work) -> List<CountChange> {
+fn count_changes(source: any Source, work: Work) -> List<CountChange> {
   claim result.sum(change => change.delta)
     == work.from_new_records + work.effects.sum(effect => effect.delta)
 
@@ -187,7 +197,7 @@ fn count_changes(state: State, work: Work) -> List<CountChange> {
     changes.push(CountChange {
       cause: :decision,
       delta: effect.delta,
-      decision: decision(state, effect.decision),
+      decision: decision(source, effect.decision),
     })
   }
 

@@ -1,0 +1,61 @@
+// What has been released, which is all that a reader's route can see. The State inside is private,
+// so a reply can only depend on the methods below.
+import error
+import server/http { Request }
+import server/store
+import ./decision { Decision, DecisionId }
+import ./edition { Edition, EditionNumber }
+import ./record { Record, RecordId }
+import ./state { database, State, VersionIndexes }
+import ./views { Source }
+import ./work { Version, WorkId }
+
+pub type Published { state: read State }
+
+pub fn Published.new(state: State) -> Published { Published { state } }
+
+pub fn read<T: Copy + Owned>(request: Request, f: pure fn(Published) -> T fails error.Error) -> T {
+  database.read(request, state => f(Published(state)))
+}
+
+// Only a release adds rows to these two tables, or to the placements.
+pub fn Published.editions(self) -> read store.Table<EditionNumber, Edition> { @state.editions }
+
+pub fn Published.versions(
+  self,
+) -> read store.Table<(WorkId, EditionNumber), Version, store.InMemory, VersionIndexes> {
+  @state.versions
+}
+
+pub fn Published.edition(self, number: EditionNumber) -> Edition { @state.edition(number) }
+
+pub fn Published.version(self, id: WorkId, number: EditionNumber) -> Version? {
+  @state.version(id, number)
+}
+
+pub fn Published.work_of(self, record: RecordId, number: EditionNumber) -> WorkId {
+  @state.work_of(record, number)
+}
+
+// The other tables hold the draft too, beyond the latest edition's marks.
+pub fn Published.find_record(self, key: Str) -> RecordId? {
+  id = try @state.find_record(key)
+  if id < @state.latest().next_record { id } else { none }
+}
+
+// The released decisions from `first` through `last`, in order.
+pub fn Published.decision_ids(self, first: DecisionId, last: DecisionId) -> List<DecisionId> {
+  @state.decisions.all().from(first).through(min(last, @state.latest().last_decision)).keys()
+}
+
+pub Published is Source {
+  fn record(self, id: RecordId) -> Record {
+    if id >= @state.latest().next_record { panic("a released row only names released records") }
+    @state.record(id)
+  }
+
+  fn decision(self, id: DecisionId) -> Decision {
+    if id > @state.latest().last_decision { panic("a released row only names released decisions") }
+    @state.decision(id)
+  }
+}
