@@ -444,6 +444,29 @@ test "a reader can't tell what's in the draft" with scenarios {
   })
 }
 
+test "a reader can't tell what's being prepared for the first edition" with scenarios {
+  two_worlds.run(with_server, worlds => {
+    chief = log_in("chief")
+    _ = worlds.secretly(owner: chief, outsiders: [anonymous()], () => {
+      _ = add_records(chief, ["hidden", "fan hidden", "slip"])
+      _ = chief.put("/draft/records/fan", `{"key":"fan","kind":"article","title":"Mended"}`)
+      _ = chief.delete("/draft/records/slip")
+      _ = decide(chief, ["merge hidden fan", "retract hidden"])
+      chief.delete("/draft/decisions/1")
+    })
+
+    worlds.also_get([
+      "/records/hidden",
+      "/records/hidden?edition=0",
+      "/works?edition=0",
+      "/works/W1",
+      "/editions/0/decisions",
+      "/editions/1/decisions",
+      "/editions/1/changes",
+    ])
+  })
+}
+
 // Takes one curator's records through every route, for the next test to copy and vary.
 fn set_up_curator(name: Str) -> Customer {
   chief = log_in("chief")

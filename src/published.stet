@@ -1,5 +1,6 @@
 // What has been released, which is all that a reader's route can see. The State inside is private,
-// so a reply can only depend on the methods below.
+// so a reply can only depend on the methods below, and privacy.stet proves that none of them
+// depends on the draft. If you add one, add it there too.
 import error
 import server/http { Request }
 import server/store
@@ -37,14 +38,24 @@ pub fn Published.work_of(self, record: RecordId, number: EditionNumber) -> WorkI
   @state.work_of(record, number)
 }
 
-// The other tables hold the draft too, beyond the latest edition's marks.
-pub fn Published.find_record(self, key: Str) -> RecordId? {
+// The other tables hold the draft too, beyond the latest edition's marks. These say
+// `fails nothing` since their proofs only compare results, and would miss a refusal.
+pub fn Published.find_record(self, key: Str) -> RecordId? fails nothing {
   id = try @state.find_record(key)
   if id < @state.latest().next_record { id } else { none }
 }
 
 // The released decisions from `first` through `last`, in order.
-pub fn Published.decision_ids(self, first: DecisionId, last: DecisionId) -> List<DecisionId> {
+pub fn Published.decision_ids(self, first: DecisionId, last: DecisionId) -> List<DecisionId>
+    fails nothing {
+  claim result.strictly_sorted((a, b) => a < b)
+  claim every id: DecisionId {
+    result.has(id)
+      == (first <= id <= last
+        and id <= @state.marks().last_decision
+        and @state.decisions.row(id) is not none)
+  }
+
   @state.decisions.all().from(first).through(min(last, @state.latest().last_decision)).keys()
 }
 

@@ -4,6 +4,7 @@ import server/store
 import ./audit
 import ./decision { Decision, DecisionId }
 import ./edition { Edition, EditionNumber }
+import ./privacy
 import ./record { Record, RecordId }
 import ./views { Source }
 import ./work { Version, WorkId }
@@ -49,6 +50,10 @@ pub State is store.Tables
 pub const database = saved_state.Database<State>.new()
 
 pub fn State.find_record(self, key: Str) -> RecordId? {
+  claim every id: RecordId {
+    (result == id) == (@records.row(id) is some(record) and record.key == key)
+  }
+
   (id, _) = try @records.find(it => it.key, key)
   id
 }
@@ -78,6 +83,9 @@ pub fn State.edition(self, number: EditionNumber) -> Edition {
 }
 
 pub fn State.latest(self) -> Edition { @edition(@editions.size()) }
+
+// The same for claims, which need it to have a value in every State.
+pub spec fn State.marks(self) -> Edition { @editions.row(@editions.size()) else edition.empty }
 
 // What an edition says about an identifier, or none if that hadn't been given out yet.
 pub fn State.version(self, id: WorkId, number: EditionNumber) -> Version? {
@@ -141,9 +149,9 @@ pub fn State.draft_decision_count(self) -> Size {
 // Whether there's a record or a decision that hasn't been released.
 pub fn State.has_draft(self) -> Bool {
   claim result
-    == ((any id: RecordId { id >= @latest().next_record and @records.row(id) is not none })
+    == ((any id: RecordId { id >= @marks().next_record and @records.row(id) is not none })
       or any id: DecisionId {
-        id > @latest().last_decision and @decisions.row(id) is not none
+        id > @marks().last_decision and @decisions.row(id) is not none
       })
 
   @records.all().from(@latest().next_record).limit(1).keys().first() is not none
@@ -152,7 +160,7 @@ pub fn State.has_draft(self) -> Bool {
 
 // The next record and the next decision get numbers beyond the latest edition's marks.
 spec fn State.is_past_marks(self) -> Bool {
-  latest = @editions.row(@editions.size()) else return true
+  latest = @marks()
   latest.last_decision <= @last_decision
     and (latest.next_record == 0 or @records.row(latest.next_record - 1) is not none)
 }
@@ -198,6 +206,11 @@ pub State is saved_state.Stored {
     if not tx.skips_proof {
       proved require if before.is_past_marks() { after.is_past_marks() }
       proved require if before.is_past_marks() { keeps_released }
+
+      // Until the next release, no write changes anything that a reader is given.
+      proved require if before.is_past_marks() and editions.row(next) is none {
+        privacy.differ_only_in_draft(before, after)
+      }
     }
 
     // A work's history shows all of its rows, so none may come ahead of its edition.

@@ -1,0 +1,69 @@
+// Proves that nothing a reader is given depends on the draft. Nothing here runs.
+// It covers each method of Published. It doesn't cover how long a call takes, or one that panics,
+// as when it's asked for an edition that doesn't exist.
+import ./decision { DecisionId }
+import ./edition { EditionNumber }
+import ./published { Published }
+import ./record { RecordId }
+import ./state { State }
+import ./work { WorkId }
+
+// The two have released the same things. Their drafts, revisions and counters may be anything.
+pub spec fn differ_only_in_draft(a: State, b: State) -> Bool {
+  identical(a.editions, b.editions)
+    and identical(a.versions, b.versions)
+    and identical(a.placements, b.placements)
+    and (every id: RecordId {
+      id >= a.marks().next_record or identical(a.records.row(id), b.records.row(id))
+    })
+    and every id: DecisionId {
+      id > a.marks().last_decision or identical(a.decisions.row(id), b.decisions.row(id))
+    }
+}
+
+pub proof fn editions_hide_the_draft(
+  a: State,
+  b: State,
+  number: EditionNumber,
+  id: WorkId,
+  record: RecordId,
+) {
+  require differ_only_in_draft(a, b)
+  claim identical(Published(a).editions(), Published(b).editions())
+  claim identical(Published(a).versions(), Published(b).versions())
+  claim identical(Published(a).edition(number), Published(b).edition(number))
+  claim identical(Published(a).version(id, number), Published(b).version(id, number))
+  claim Published(a).work_of(record, number) == Published(b).work_of(record, number)
+}
+
+// A record or a decision beyond the marks is a panic, whether or not the draft has it.
+pub proof fn rows_hide_the_draft(a: State, b: State, record: RecordId, decision: DecisionId) {
+  require differ_only_in_draft(a, b)
+  claim if Published(a).record(record) returns first {
+    if Published(b).record(record) returns second { identical(first, second) }
+  }
+
+  claim if Published(a).decision(decision) returns first {
+    if Published(b).decision(decision) returns second { identical(first, second) }
+  }
+}
+
+pub proof fn keys_hide_the_draft(a: State, b: State, key: Str) {
+  require differ_only_in_draft(a, b)
+  claim if Published(a).find_record(key) returns first {
+    if Published(b).find_record(key) returns second { first == second }
+  }
+}
+
+pub proof fn lists_hide_the_draft(a: State, b: State, from: DecisionId, to: DecisionId) {
+  require differ_only_in_draft(a, b)
+  claim if Published(a).decision_ids(from, to) returns first {
+    if Published(b).decision_ids(from, to) returns second { first == second }
+  }
+
+  if Published(a).decision_ids(from, to) returns first {
+    if Published(b).decision_ids(from, to) returns second {
+      same_members_sorted(first, second, (x, y) => x < y)
+    }
+  }
+}
