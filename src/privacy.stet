@@ -48,22 +48,28 @@ pub proof fn rows_hide_the_draft(a: State, b: State, record: RecordId, decision:
   }
 }
 
+// The proofs below only compare results, so `fails nothing` rules out a refusal that would tell.
+// Source does the same for the two methods above.
+fn found(state: State, key: Str) -> RecordId? fails nothing { Published(state).find_record(key) }
+
+fn listed(state: State, from: DecisionId, to: DecisionId) -> List<DecisionId> fails nothing {
+  Published(state).decision_ids(from, to)
+}
+
 pub proof fn keys_hide_the_draft(a: State, b: State, key: Str) {
   require differ_only_in_draft(a, b)
-  claim if Published(a).find_record(key) returns first {
-    if Published(b).find_record(key) returns second { first == second }
+  claim if found(a, key) returns first {
+    if found(b, key) returns second { first == second }
   }
 }
 
 pub proof fn lists_hide_the_draft(a: State, b: State, from: DecisionId, to: DecisionId) {
   require differ_only_in_draft(a, b)
-  claim if Published(a).decision_ids(from, to) returns first {
-    if Published(b).decision_ids(from, to) returns second { first == second }
+  claim if listed(a, from, to) returns first {
+    if listed(b, from, to) returns second { first == second }
   }
 
-  if Published(a).decision_ids(from, to) returns first {
-    if Published(b).decision_ids(from, to) returns second {
-      same_members_sorted(first, second, (x, y) => x < y)
-    }
+  if listed(a, from, to) returns first {
+    if listed(b, from, to) returns second { same_members_sorted(first, second, (x, y) => x < y) }
   }
 }

@@ -38,16 +38,14 @@ pub fn Published.work_of(self, record: RecordId, number: EditionNumber) -> WorkI
   @state.work_of(record, number)
 }
 
-// The other tables hold the draft too, beyond the latest edition's marks. These say
-// `fails nothing` since their proofs only compare results, and would miss a refusal.
-pub fn Published.find_record(self, key: Str) -> RecordId? fails nothing {
+// The other tables hold the draft too, beyond the latest edition's marks.
+pub fn Published.find_record(self, key: Str) -> RecordId? {
   id = try @state.find_record(key)
   if id < @state.latest().next_record { id } else { none }
 }
 
 // The released decisions from `first` through `last`, in order.
-pub fn Published.decision_ids(self, first: DecisionId, last: DecisionId) -> List<DecisionId>
-    fails nothing {
+pub fn Published.decision_ids(self, first: DecisionId, last: DecisionId) -> List<DecisionId> {
   claim result.strictly_sorted((a, b) => a < b)
   claim every id: DecisionId {
     result.has(id)
