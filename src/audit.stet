@@ -7,7 +7,7 @@ import ./state { State }
 import ./work { Origin, Retired, Version, Work, WorkId }
 
 // The works that an edition shows.
-fn current_works(state: State, number: EditionNumber) -> Map<WorkId, Work> {
+pub fn current_works(state: State, number: EditionNumber) -> Map<WorkId, Work> {
   var works = Map<WorkId, Work>()
   for id in 1..=state.edition(number).last_work {
     if state.version(id, number) is some(:current(work)) { works[id] = work }
@@ -18,10 +18,9 @@ fn current_works(state: State, number: EditionNumber) -> Map<WorkId, Work> {
 
 // Whether the works list each of the edition's records once, the placements say the same, and the
 // edition's totals count them.
-pub fn places_each_record(state: State, number: EditionNumber) -> Bool {
+pub fn places_each_record(state: State, number: EditionNumber, works: Map<WorkId, Work>) -> Bool {
   edition = state.edition(number)
   records = state.records.all().before(edition.next_record).keys()
-  works = current_works(state, number)
 
   var listed = List<RecordId>()
   for id, work in works {
@@ -33,11 +32,6 @@ pub fn places_each_record(state: State, number: EditionNumber) -> Bool {
   listed.sorted() == records
     and edition.record_count == records.size
     and edition.work_count == works.size
-}
-
-// Whether each of an edition's counts is right. That includes those that it didn't save again.
-pub fn has_true_counts(state: State, number: EditionNumber) -> Bool {
-  are_true_counts(state, current_works(state, number).values())
 }
 
 // Whether a stored record has a reference to some record of the work `to`.
@@ -56,7 +50,8 @@ spec fn citation_count(state: State, works: [Work], among: Int, to: Int) -> Int 
   range_list(0, among).count(from => from != to and refers(state, works[from], works[to]))
 }
 
-fn are_true_counts(state: State, works: [Work]) -> Bool {
+// Whether each work's count is right. These have to be all of an edition's works.
+pub fn has_true_counts(state: State, works: [Work]) -> Bool {
   claim if result {
     every at, work in works {
       work.citations == citation_count(state, works, works.size, at)

@@ -258,18 +258,18 @@ pub State is saved_state.Stored {
       }),
     )
 
-    tx.guard_rule(
-      "each released record is in exactly one work",
-      editions.all_changes(
-        before.editions,
-        (number, _, _) => audit.places_each_record(after, number),
-      ),
-    )
-
-    tx.guard_rule(
-      "each count is the number of other works that refer to the work",
-      editions.all_changes(before.editions, (number, _, _) => audit.has_true_counts(after, number)),
-    )
+    // These go through the whole edition, and so also cover the works that it didn't save again.
+    if editions.has(next) {
+      works = audit.current_works(after, next)
+      tx.guard_rule(
+        "each released record is in exactly one work",
+        audit.places_each_record(after, next, works),
+      )
+      tx.guard_rule(
+        "each count is the number of other works that refer to the work",
+        audit.has_true_counts(after, works.values()),
+      )
+    }
 
     tx.guard_rule(
       "an explanation starts from the last edition's count, and lists this edition's decisions",
