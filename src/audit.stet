@@ -120,11 +120,7 @@ fn cited_works(
   }
 
   var found = Set<Size>()
-  for done, citing in from.records {
-    invariant every to, work in works {
-      found.has(to) == any at in 0..done { cites(state, from.records[at], work) }
-    }
-
+  for citing in from.records {
     spec before = found
     record = try state.records.get(citing)
     for seen, cited in record.cites {

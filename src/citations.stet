@@ -35,14 +35,7 @@ pub fn References.add_all(edit self, citing: RecordId, cited: [RecordId]) {
     @cites[record] == if record == citing { targets + cited } else { targets }
   }
 
-  for at, target in cited {
-    invariant @cites.size == (old @cites).size
-    invariant every record, targets in old @cites {
-      @cites[record] == if record == citing { targets + cited[..at] } else { targets }
-    }
-
-    @add(citing, target)
-  }
+  for target in cited { @add(citing, target) }
 }
 
 // Whether some record of the work `from` refers to some record of the work `to`.

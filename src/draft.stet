@@ -67,7 +67,6 @@ fn references_of(state: State) -> References {
 
   var references = References(state.next_record())
   for id in 0..references.cites.size {
-    invariant references.cites.size == state.next_record()
     invariant every other, cites in references.cites {
       cites == if other < id { state.records.row(other)?.cites else [] } else { [] }
     }

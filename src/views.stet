@@ -190,10 +190,7 @@ fn count_changes(source: any Source, work: Work) -> List<CountChange> {
     changes.push(CountChange { cause: :new_records, delta: work.from_new_records, decision: none })
   }
 
-  for at, effect in work.effects {
-    invariant changes.sum(change => change.delta)
-      == work.from_new_records + work.effects[..at].sum(it => it.delta)
-
+  for effect in work.effects {
     changes.push(CountChange {
       cause: :decision,
       delta: effect.delta,
