@@ -81,27 +81,50 @@ empty, so pass `next` as `from` until it's null. An error is `{error, message, f
 repeats an `idempotency-key` header gets the first reply.
 
 The index holds 100,000 records with 3,000,000 references between them. A work holds 1,000 records,
-a draft 10,000 decisions, and one request 10,000 records in 8 MB.
+a draft 10,000 decisions, and one request 10,000 records in 8 MB. Other writes wait while a release is
+checked and saved, which takes a second or two for a full index.
 
 ## What's proved, and what's tested
-These follow the rules in NOTES.md.
+These follow the rules in NOTES.md. A *check* runs on the rows that a release is about to save, and
+saves nothing if it fails (src/audit.stet). A preview isn't checked, unless this says so.
 
-1. **Counting.** It's proved that the works found to cite a work are exactly the other works that
-   refer to it, each once. Loading the references, and saving and showing the count, are only tested.
+1. **Counting.** It's proved that the references which are loaded are the stored records' own, that
+   the works found to cite a work are exactly the other works that refer to it, that its count is
+   how many those are, and that a work's view has the count that it's given. That the right works
+   are recounted and saved isn't proved. Instead every release checks every count, changed or not,
+   against the stored references, and that check is proved to accept only true counts. Listing the
+   works for it, and picking the work that a route shows, are only tested.
 2. **Distinct records.** It's proved that no sequence of decisions puts records declared distinct in
-   one work. Carrying the declarations from one edition to the next is tested, and every release
-   checks all of them against the rows that it saves.
+   one work, and exactly when a merge, split, declaration, retraction or reinstatement fits. Carrying
+   the declarations and marks from one edition to the next is tested. Every release checks all the
+   declarations, and that each record is listed in exactly one work, the one that it's placed in.
 3. **Identifiers.** It's proved that an identifier leads to the work of each of its records, and to
-   no other. Giving out identifiers, and looking up a record's work, are only tested. Every release
-   checks that no identifier loses a record.
+   no other, and that looking up an identifier or a record finds the last row saved up to that
+   edition. Every release checks that a new identifier was never used, that none loses a record, and
+   that a retired one keeps just its own, stays retired, and says whether it was split. Which
+   identifier survives a merge is only tested.
 4. **Explanations.** Every preview and release checks that each changed work's explanation adds up
-   to a fresh count. That each change is put down to the right decision is only tested.
-5. **Privacy** of the draft is only tested.
-6. **Releasing.** It's proved that only the chief adds an edition, and that every change to the draft
-   makes a new revision. Refusing an old revision is only tested.
-7. **Released editions.** It's proved that no route edits or removes an edition, or what it says of
-   its works. That released records and decisions stay as they are is checked on every write.
+   to a fresh count, and it's proved that the view's previous count and changes then add up too.
+   Every release checks that a previous count is the one that the last edition showed, and that the
+   decisions listed are the new edition's. That each change is put down to the right decision is
+   only tested.
+5. **Privacy.** The compiler lets only the readers' and the accounts' routes do without signing in,
+   and lets the readers' see the data only through `Published`. It's proved that nothing which that
+   returns depends on the draft, and that no write but a release changes it (src/privacy.stet). The
+   proof names each of its methods, so a new one has to be added. It says nothing of timing or
+   panics, or of the replies to `/login` and `/healthz`. Tests compare whole replies with and without
+   a draft. Once released, a gap in the decisions' numbers shows that one was withdrawn.
+6. **Releasing.** It's proved that only the chief adds an edition, that an edition takes the whole
+   draft as it stands, and that every change to the draft makes a new revision. It's also proved that
+   the release step of `POST /editions` succeeds exactly when the revision that was sent and the one
+   that was recounted are both the current one, and the draft isn't empty. That the checks then let a
+   good release through, and that a preview shows its own revision and what the release saves, are
+   only tested.
+7. **Released editions.** It's proved that no route edits or removes an edition, what it says of its
+   works, or a released record or decision, and that a work only gets new rows with a new edition.
 
-The proofs take the store and sign-in on trust. Suggestions are only tested. The tests also compare
-random editions with a plain model, race curators against a release, crash the server during one, and
-run the built server at its quotas (test/largest.stet).
+The proofs take the store and sign-in on trust, and stop before a reply is written as JSON. Those
+about released records and the draft's privacy also assume that only this server has written the data.
+Suggestions are only tested. The tests also break each stored rule on purpose, compare random editions
+with a plain model, race curators against a release, crash the server during one, and run the built
+server at its quotas (test/largest.stet).
