@@ -108,12 +108,12 @@ saves nothing if it fails (src/audit.stet). A preview isn't checked, unless this
    Every release checks that a previous count is the one that the last edition showed, and that the
    decisions listed are the new edition's. That each change is put down to the right decision is
    only tested.
-5. **Privacy.** The compiler lets only the readers' and the accounts' routes do without signing in,
-   and lets the readers' see the data only through `Published`. It's proved that nothing which that
-   returns depends on the draft, and that no write but a release changes it (src/privacy.stet). The
-   proof names each of its methods, so a new one has to be added. It says nothing of timing or
-   panics, or of the replies to `/login` and `/healthz`. Tests compare whole replies with and without
-   a draft. Once released, a gap in the decisions' numbers shows that one was withdrawn.
+5. **Privacy.** Apart from `/healthz`, the compiler lets only the readers' and the accounts' routes
+   do without signing in, and lets the readers' see the data only through `Published`. It's proved
+   that nothing which that returns depends on the draft, and that no write but a release changes it
+   (src/privacy.stet). The proof names each of its methods, so a new one has to be added. It says
+   nothing of timing or panics, or of the replies to `/login`. Tests compare whole replies with and
+   without a draft. Once released, a gap in the decisions' numbers shows that one was withdrawn.
 6. **Releasing.** It's proved that only the chief adds an edition, that an edition takes the whole
    draft as it stands, and that every change to the draft makes a new revision. It's also proved that
    the release step of `POST /editions` succeeds exactly when the revision that was sent and the one
