@@ -1,4 +1,7 @@
-// Previews and releases full drafts about large, heavily cited works, on the built server.
+// Previews and releases full drafts on the built server, with each way that a decision can meet a
+// large work that has many references: to it or from it, merged or split, named or left behind.
+import json
+import random
 import web
 import ./client { NewRecord, add_records, call, decide, key, release }
 
@@ -9,9 +12,12 @@ const copy_count = 999  // of each classic, which fills its work
 // The preview route's CPU limit. A busy server stops a preview that needs more.
 const longest_preview = 30s
 
-// Records 0 to 9 are classics that every paper cites. Their copies come next, and then the papers.
+// Records 0 to 9 are classics. Their copies come next, and then the papers.
 const first_paper = classic_count * (1 + copy_count)
 
+fn copy_of(classic: Int, number: Int) -> Int { classic_count * (1 + number) + classic }
+
+// Every paper cites each classic.
 fn record(id: Int) -> NewRecord {
   cites = List.filled_by(if id < first_paper { 0 } else { classic_count }, classic => key(classic))
   NewRecord { key: key(id), title: "Paper {id}", cites }
@@ -34,14 +40,43 @@ fn main() {
   api = client.log_in()
   add_records(api, 0, record_count, record)
 
-  // Each classic takes in its copies.
-  decide(api, classic_count * copy_count, at => ("merge", [at % classic_count, classic_count + at]))
+  // The classics cite half of the papers too.
+  for id in 0..classic_count {
+    cites = List.filled_by(10_000, at => key(first_paper + 2 * at))
+    _ = call(api, "PUT", "/draft/records/{key(id)}", json.encode(NewRecord { ..record(id), cites }))
+  }
+
+  // Each classic takes in its copies, and is named first or second at random.
+  var rng = random.new(1)
+  decide(api, classic_count * copy_count, at => {
+    var pair: List<Int> = [at % classic_count, classic_count + at]
+    rng.shuffle(edit pair)
+    ("merge", pair)
+  })
+
   release_promptly(api, 20_010)
   expect_citations(api, "W1", 20_000)
 
   // The papers merge in pairs, and each merge lowers the count of all ten large works.
   decide(api, 10_000, at => ("merge", [first_paper + 2 * at, first_paper + 2 * at + 1]))
   release_promptly(api, 10_010)
+  expect_citations(api, "W1", 10_000)
+
+  // The copies leave again one at a time. The first classic's splits name all that stays instead.
+  decide(api, classic_count * copy_count, at => {
+    (classic, number) = (at % classic_count, at / classic_count)
+    (
+      "split",
+      if classic == 0 {
+        [classic]
+          + List.filled_by(copy_count - number - 1, later => copy_of(classic, number + 1 + later))
+      } else {
+        [copy_of(classic, number)]
+      },
+    )
+  })
+
+  release_promptly(api, 20_000)
   expect_citations(api, "W1", 10_000)
 
   client.stop(server)
