@@ -81,11 +81,9 @@ fn has_news(work: Work, earlier: Work) -> Bool {
 }
 
 fn Outcome.new(baseline: Baseline, draft: Draft, references: References) -> Outcome {
-  var grouping = baseline.grouping, trail = Trail(grouping.group_of.size)
-  for (id, decision) in draft.decisions {
-    trail.follow(edit grouping, references, id, decision) catch _ {
-      panic("a saved draft always fits")
-    }
+  var grouping = baseline.grouping
+  followed = trail.follow(edit grouping, references, draft.decisions) catch _ {
+    panic("a saved draft always fits")
   }
 
   var origins = Map<RecordId, Origin>()
@@ -97,7 +95,7 @@ fn Outcome.new(baseline: Baseline, draft: Draft, references: References) -> Outc
 
   retracted = grouping.retracted_works()
   from_new_records = citations_from(draft.records, baseline.grouping, references)
-  Outcome { grouping, trail, retracted, origins, from_new_records }
+  Outcome { grouping, trail: followed, retracted, origins, from_new_records }
 }
 
 // For each record, how many of `new_records` refer to its work. Each of those is a work of its own.
