@@ -88,8 +88,8 @@ fn NewRecord.to_record(self, path: Str, find: fn(Str) -> RecordId?) -> Record {
 fn list(_: SignedIn<Text>, request: Request, wanted: Wanted) -> Page<RecordView> {
   database.read(request, state => {
     first = max(wanted.from, state.latest().next_record)
-    rows = state.records.all().from(first).limit(wanted.limit + 1).to_list()
-    paging.page_of(rows, wanted.limit, (_, record) => views.record(state, record))
+    rows = state.records.all().from(first).limit(wanted.limit + 1).keys().map(id => (id, ()))
+    paging.page_of(rows, wanted.limit, (id, _) => views.record(state, state.record(id)))
   })
 }
 

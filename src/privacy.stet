@@ -4,7 +4,7 @@
 import ./decision { DecisionId }
 import ./edition { EditionNumber }
 import ./published { Published }
-import ./record { RecordId }
+import ./record { Record, RecordId }
 import ./state { State }
 import ./work { WorkId }
 
@@ -39,8 +39,12 @@ pub proof fn editions_hide_the_draft(
 // A record or a decision beyond the marks is a panic, whether or not the draft has it.
 pub proof fn rows_hide_the_draft(a: State, b: State, record: RecordId, decision: DecisionId) {
   require differ_only_in_draft(a, b)
-  claim if Published(a).record(record) returns first {
-    if Published(b).record(record) returns second { identical(first, second) }
+  claim if loaded(a, record) returns first {
+    if loaded(b, record) returns second { identical(first, second) }
+  }
+
+  claim if Published(a).heading(record) returns first {
+    if Published(b).heading(record) returns second { identical(first, second) }
   }
 
   claim if Published(a).decision(decision) returns first {
@@ -48,8 +52,10 @@ pub proof fn rows_hide_the_draft(a: State, b: State, record: RecordId, decision:
   }
 }
 
-// The proofs below only compare results, so `fails nothing` rules out a refusal that would tell.
-// Source does the same for the two methods above.
+// These proofs only compare results, so `fails nothing` rules out a refusal that would tell.
+// Source does the same for `heading` and `decision`.
+fn loaded(state: State, id: RecordId) -> Record fails nothing { Published(state).record(id) }
+
 fn found(state: State, key: Str) -> RecordId? fails nothing { Published(state).find_record(key) }
 
 fn listed(state: State, from: DecisionId, to: DecisionId) -> List<DecisionId> fails nothing {

@@ -6,7 +6,7 @@ import server/http { Request }
 import server/store
 import ./decision { Decision, DecisionId }
 import ./edition { Edition, EditionNumber }
-import ./record { Record, RecordId }
+import ./record { Heading, Record, RecordId }
 import ./state { database, State, VersionIndexes }
 import ./views { Source }
 import ./work { Version, WorkId }
@@ -57,10 +57,15 @@ pub fn Published.decision_ids(self, first: DecisionId, last: DecisionId) -> List
   @state.decisions.all().from(first).through(min(last, @state.latest().last_decision)).keys()
 }
 
+pub fn Published.record(self, id: RecordId) -> Record {
+  if id >= @state.latest().next_record { panic("a released row only names released records") }
+  @state.record(id)
+}
+
 pub Published is Source {
-  fn record(self, id: RecordId) -> Record {
+  fn heading(self, id: RecordId) -> Heading {
     if id >= @state.latest().next_record { panic("a released row only names released records") }
-    @state.record(id)
+    @state.heading(id)
   }
 
   fn decision(self, id: DecisionId) -> Decision {

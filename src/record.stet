@@ -34,6 +34,13 @@ pub data Record {
   cites: List<RecordId>,
 }
 
+// A record without its lists, which can be thousands of times as large.
+pub data Heading { key: RecordKey, kind: Kind, title: Title, year: Year? }
+
+pub fn Record.heading(self) -> Heading {
+  Heading { key: @key, kind: @kind, title: @title, year: @year }
+}
+
 // The error for a request whose `field` has a key that no record has.
 pub fn unknown_record(field: Str) -> error.Error {
   error.with_field(error.bad_request("no record has this key", code: "unknown_record"), field)

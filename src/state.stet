@@ -5,7 +5,7 @@ import ./audit
 import ./decision { Decision, DecisionId }
 import ./edition { Edition, EditionNumber }
 import ./privacy
-import ./record { Record, RecordId }
+import ./record { Heading, Record, RecordId }
 import ./views { Source }
 import ./work { Version, WorkId }
 
@@ -58,9 +58,13 @@ pub fn State.find_record(self, key: Str) -> RecordId? {
   id
 }
 
+pub fn State.record(self, id: RecordId) -> Record {
+  @records.get(id) else panic("a record that's referred to is kept")
+}
+
 pub State is Source {
-  fn record(self, id: RecordId) -> Record {
-    @records.get(id) else panic("a record that's referred to is kept")
+  fn heading(self, id: RecordId) -> Heading {
+    @records.read(id, record => record.heading()) else panic("a record that's referred to is kept")
   }
 
   fn decision(self, id: DecisionId) -> Decision {

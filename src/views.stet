@@ -3,18 +3,18 @@ import format
 import json { Json }
 import ./decision { Action, Decision, DecisionId }
 import ./edition { Edition, EditionNumber }
-import ./record { Kind, Record, RecordId }
+import ./record { Heading, Kind, Record, RecordId }
 import ./work { Version, Work, WorkId }
 
 // Where a view looks up the rows that it names. A curator's is the State, and a reader's is
-// Published.
+// Published. One view can name thousands of records, so it's only given their headings.
 pub trait Source {
-  record(self, id: RecordId) -> Record
+  heading(self, id: RecordId) -> Heading
   decision(self, id: DecisionId) -> Decision
 }
 
 pub fn keys_of(source: any Source, ids: [RecordId]) -> List<Text> {
-  ids.map(id => source.record(id).key)
+  ids.map(id => source.heading(id).key)
 }
 
 pub fn identifier(id: WorkId) -> Text { "W{id}" }
@@ -81,7 +81,7 @@ pub fn work(source: any Source, id: WorkId, work: Work) -> WorkView {
   claim result.citations == work.citations
     and result.citations_from_retracted == work.from_retracted
 
-  records = work.records.map(record => source.record(record))
+  records = work.records.map(record => source.heading(record))
   best = records.min_by(record => rank(record.kind)) else panic("a work has a record")
   WorkView {
     id: identifier(id),
