@@ -1,4 +1,5 @@
-import ./record { Record }
+import json
+import ./record { Author, Record }
 
 test "pages that end early still reach every suggestion once" {
   var state = State {}
@@ -25,4 +26,31 @@ test "pages that end early still reach every suggestion once" {
   }
 
   expect keys == ["k1", "k2", "k3", "k4", "k5"]
+}
+
+// A large collaboration's papers have the same authors, and titles that differ by a word.
+test "a page of suggestions ends once it's large" {
+  var state = State {}
+  authors = List.filled_by(1_000, at => Author("A. Name{at}"))
+  for id in 0..30 {
+    title = "A search for particle {id} in proton collisions"
+    state.records.insert(id, Record {
+      key: "k{id}",
+      kind: :article,
+      title,
+      authors,
+      year: none,
+      cites: [],
+    })
+  }
+
+  var found = 0, next: Size? = 0
+  while next is some(from) {
+    page = find(state, Wanted { from }, comparisons_per_page)
+    expect json.encode(page).size < 2 << 20
+    found += page.items.size
+    next = page.next
+  }
+
+  expect found == 29
 }
