@@ -7,12 +7,28 @@ pub type PageSize = Int where 1 <= it <= 1_000
 // Lists are in the order of some number, and `from` is the number to start at.
 pub data Wanted is http.Query { from: Size = 0, limit: PageSize = 100 }
 
-// `next` is the `from` of the following page.
-pub data Page<T> { items: List<T>, next: Size? }
+// `next` is the `from` of the following page. Only a Filling can make one, so none is too large.
+pub type Page<T> { pub readonly items: List<T>, pub readonly next: Size? }
 pub Page<T: Json> is Json { writes_null = true }
 
 // One work's explanation can list thousands of decisions, so a page also ends at this size.
 const full_page_bytes = 1 << 20
+
+// A page that's still taking items.
+pub type Filling<T> { limit: PageSize, items: List<T>, bytes: Int }
+
+pub fn Filling.new<T>(limit: PageSize) -> Filling<T> { Filling { limit, items: [], bytes: 0 } }
+
+pub fn Filling.is_full(self) -> Bool { @items.size == @limit or @bytes >= full_page_bytes }
+
+pub fn Filling.push<T: Json>(edit self, take item: T) {
+  require not @is_full()
+
+  @bytes += json.encode(item).size
+  @items.push(item)
+}
+
+pub fn Filling.finish(take self, next: Size?) -> Page<T> { Page { items: take @items, next } }
 
 // Makes a page from numbered rows. Pass more than `limit` of them, unless there are no more.
 pub fn page_of<Row, T: Json>(
@@ -20,15 +36,13 @@ pub fn page_of<Row, T: Json>(
   limit: PageSize,
   show: fn(Size, Row) -> T,
 ) -> Page<T> {
-  var items = List<T>(), bytes = 0
+  var page = Filling<T>(limit)
   for (number, row) in rows {
-    if items.size == limit or bytes >= full_page_bytes { return Page { items, next: number } }
-    item = show(number, row)
-    bytes += json.encode(item).size
-    items.push(item)
+    if page.is_full() { return page.finish(next: number) }
+    page.push(show(number, row))
   }
 
-  Page { items, next: none }
+  page.finish(next: none)
 }
 
 test "a page ends at its limit, or once it's large" {
