@@ -6,7 +6,7 @@ import server/verbs { Verbs }
 import ./draft
 import ./duplicates { Finder }
 import ./likeness { Likeness }
-import ./paging { Page, Wanted }
+import ./paging { Filling, Page, Wanted }
 import ./state { database, State }
 import ./views { RecordView }
 
@@ -34,12 +34,10 @@ fn list(_: SignedIn<Text>, request: Request, scope: Scope, wanted: Wanted) -> Pa
 
 fn find(state: State, wanted: Wanted, max_comparisons: Int) -> Page<Suggestion> {
   works = draft.grouping(state)
-  var finder = Finder(), items = List<Suggestion>()
+  var finder = Finder(), page = Filling<Suggestion>(wanted.limit)
   for row in state.records.all() {
     (id, record) = (row.key(), row.value())
-    if items.size == wanted.limit or finder.comparisons >= max_comparisons {
-      return Page { items, next: id }
-    }
+    if page.is_full() or finder.comparisons >= max_comparisons { return page.finish(next: id) }
 
     if id >= wanted.from {
       matches = finder.matches(id, record, works).map(it => MatchView {
@@ -48,12 +46,12 @@ fn find(state: State, wanted: Wanted, max_comparisons: Int) -> Page<Suggestion> 
       })
 
       if not matches.is_empty() {
-        items.push(Suggestion { record: views.record(state, record), matches })
+        page.push(Suggestion { record: views.record(state, record), matches })
       }
     }
 
     finder.add(id, record)
   }
 
-  Page { items, next: none }
+  page.finish(next: none)
 }
