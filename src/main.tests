@@ -371,6 +371,13 @@ test "a record can be corrected or withdrawn until it's released" with scenarios
   })
 }
 
+test "a key that looks like a relative path is refused" with scenarios {
+  with_server(() => {
+    refused = add_records(log_in("chief"), ["papers/../1"])
+    expect refused.status() == 400 and refused.text_at("field") == "records[0].key"
+  })
+}
+
 test "duplicates are suggested until they're merged or declared distinct" with scenarios {
   with_server(() => {
     chief = log_in("chief")
