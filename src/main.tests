@@ -378,6 +378,37 @@ test "a key that looks like a relative path is refused" with scenarios {
   })
 }
 
+// Adds a record, and then names it in a path. Returns false if its key is refused.
+fn takes_key(chief: TestClient, key: Str) -> Bool {
+  added = add_records(chief, [key])
+  if added.status() == 400 { return false }
+
+  expect added.status() == 201
+  path = "/draft/records/{key.percent_encode()}"
+  expect chief.get(path).text_at("key") == key
+  expect chief.delete(path).status() == 204
+  true
+}
+
+test "a path can name every key that's accepted" with scenarios {
+  set_time_limit(2m)
+  with_server(() => {
+    chief = log_in("chief")
+    expect takes_key(chief, "10.1002/(SICI)1097-0258(19980815/30)17:15/16<1661::AID>3.0.CO;2-2")
+    expect takes_key(chief, "https://example.org/a..b/.../.c?d=1#e.")
+
+    pieces = ["", "b", ".", "..", "/", "\\", ";", "?", "%2F"]
+    for first in pieces {
+      for second in pieces {
+        for third in pieces {
+          key = "a{first}{second}{third}"
+          expect takes_key(chief, key) or key.contains(".")
+        }
+      }
+    }
+  })
+}
+
 test "duplicates are suggested until they're merged or declared distinct" with scenarios {
   with_server(() => {
     chief = log_in("chief")
