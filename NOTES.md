@@ -36,6 +36,8 @@
 - A record can only cite records that are in the index or in the same request. A reference to
   anything else enters as a record of the kind `reference`.
 - A batch of records or decisions is saved whole or not at all. Keys are case-sensitive.
+- A new record's key can't have `.` or `..` as a part between `/`, `\` or `;`, since no path could
+  name it.
 - A released record is never corrected or removed. Add the right one, and merge the two.
 - Any curator may withdraw anything from the draft, unless the rest of the draft depends on it. An
   empty draft can't be released.

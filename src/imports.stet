@@ -20,11 +20,19 @@ pub fn add_routes(edit router: http.Router<Text>) {
   })
 }
 
+// The server refuses a path with such a part, however it's escaped. This isn't a rule of RecordKey,
+// since a stored record may already have such a key.
+type NewKey = RecordKey where not has_dot_part(it), "can't have . or .. as a part, as a/../b does"
+
+const separators = ascii_set(`/\;`)
+
+fn has_dot_part(key: Str) -> Bool { key.split_in(separators).any(part => part is "." | "..") }
+
 type Authors = List<Author> where it.size <= 10_000, "must have at most 10,000 names"
 type Cites = List<RecordKey> where it.size <= 10_000, "must have at most 10,000 keys"
 
 data NewRecord is Json {
-  key: RecordKey,
+  key: NewKey,
   kind: Kind,
   title: Title,
   authors: Authors = [],
