@@ -31,6 +31,14 @@ test "another title, other authors or a distant year is another paper" {
   expect compare(profile("?", [], none), profile("!", [], none)) is none
 }
 
+fn is_same_author(a: Author, b: Author) -> Bool {
+  compare(profile("Terns", [a], none), profile("Terns", [b], none)) is not none
+}
+
+test "a short surname in capitals isn't mistaken for initials, nor a suffix for a surname" {
+  expect is_same_author("Ann Lee", each<Author>("A. LEE", "ANN LEE", "Ann LEE", "Ann Lee Jr."))
+}
+
 expect surname(each("Wei Li", "Li, Wei", "Li W", "LI W.", "W. Li", "Li et al.")) == "li"
 expect surname(each("...", ", Wei")) is none
 
