@@ -39,6 +39,34 @@ test "a short surname in capitals isn't mistaken for initials, nor a suffix for 
   expect is_same_author("Ann Lee", each<Author>("A. LEE", "ANN LEE", "Ann LEE", "Ann Lee Jr."))
 }
 
+// One person's name in each of the ways that a reference list might have it.
+fn spellings(given: Str, family: Str) -> List<Author> {
+  initial = given.first_bytes(1)
+  forms: List<Text> = [
+    "{given} {family}",
+    "{given} {unicode.upper(family)}",
+    "{family} {given}",
+    "{family}, {given}",
+    "{initial}. {family}",
+    "{initial}.{family}",
+    "{family} {initial}",
+    "{family} {initial}.B.C.D.",
+    "{family}\u{a0}{initial}{initial}",
+  ]
+
+  forms
+    .flat_map(form => ["", " Jr.", " et al."].map(ending => "{form}{ending}"))
+    .flat_map(name => [Author(name), Author(unicode.upper(name)), Author(unicode.lower(name))])
+}
+
+test "an author is recognized however the name is written, and isn't taken for another" {
+  (given, family) = (each("Ann", "Amélie"), each("Li", "Lee", "Gödel", "Smith-Jones"))
+  for name in spellings(given, family) {
+    expect is_same_author(name, Author("{given} {family}"))
+    expect not is_same_author(name, each<Author>("A. Turing Jr.", "TURING A. ET AL."))
+  }
+}
+
 expect surname(each("Wei Li", "Li, Wei", "Li W", "LI W.", "W. Li", "Li et al.")) == "li"
 expect surname(each("...", ", Wei")) is none
 
