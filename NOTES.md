@@ -46,5 +46,7 @@
 - Two records are suggested if their titles are at least 80% alike, their years are at most 3 apart,
   and they share a surname, give or take a typo. A missing year or author list doesn't count against
   them. A pair that couldn't be merged isn't suggested.
+- Two authors share a surname if what looks like one's surname is any word of the other's name,
+  before a comma. So "Li Wei" matches "Wei Li".
 - A record is compared with at most 100 earlier ones, chosen by the rarest words and surnames that
   they share with it, and on just the first 300 characters of the title and the first 10 authors.

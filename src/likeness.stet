@@ -12,13 +12,15 @@ const least_title_percent = 80
 const most_years_apart = 3  // A manuscript often comes a few years before its article.
 
 // A record without its case, accents and punctuation.
-pub type Profile { title: List<Char>, surnames: List<List<Char>>, year: Int? }
+pub type Profile { title: List<Char>, authors: List<Name>, year: Int? }
+
+// The surname is only a guess, as in "ANN LEE" or "Li Wei", so the other words are kept too.
+data Name { surname: List<Char>, words: List<List<Char>> }
 
 pub fn Profile.new(record: Record) -> Profile {
   Profile {
     title: copy words_of(record.title).join(" ").char_list().first_items(compared_chars),
-    surnames: record.authors.first_items(compared_authors)
-      .filter_map(author => surname(author)?.char_list()),
+    authors: record.authors.first_items(compared_authors).filter_map(author => name_of(author)),
     year: record.year,
   }
 }
@@ -36,11 +38,29 @@ fn words_of(text: Str) -> List<Text> {
   parts.filter_map(part => if part.is_empty() { none } else { copy part })
 }
 
+fn name_of(author: Str) -> Name? {
+  Name {
+    surname: (try surname(author)).char_list(),
+    words: name_words(with_surname(author)).map(word => word.char_list()),
+  }
+}
+
 // Finds "Smith" in "Jane A. Smith", "Smith, Jane", "Smith JA" or "Smith et al."
-fn surname(name: Str) -> Text? {
-  parts = name.cut(',').0.cut_text(" et al").0.words().list()
+fn surname(author: Str) -> Text? {
+  parts = unicode.words(with_surname(author)).filter(part => not name_words(part).is_empty())
   part = parts.last_where(it => not is_initials(it)) else try parts.first()
-  words_of(part).pop()
+  name_words(part).pop()
+}
+
+// The start of a name, up to any comma or "et al."
+fn with_surname(author: Str) -> Str {
+  name = author.cut(',').0
+  name[..name.lower_ascii().cut_text(" et al").0.size]
+}
+
+// Leaves out what's never a surname.
+fn name_words(text: Str) -> List<Text> {
+  words_of(text).filter(word => word.size > 1 and word is not "jr" | "sr")
 }
 
 fn is_initials(word: Str) -> Bool {
@@ -67,7 +87,7 @@ pub fn compare(a: Profile, b: Profile) -> Likeness? {
 
   if years_apart is some(years) and years > most_years_apart { return none }
 
-  fewer_authors = min(a.surnames.size, b.surnames.size)
+  fewer_authors = min(a.authors.size, b.authors.size)
   shared = min(shared_surnames(a, b), shared_surnames(b, a))
   if fewer_authors > 0 and shared == 0 { return none }
 
@@ -86,13 +106,17 @@ pub fn compare(a: Profile, b: Profile) -> Likeness? {
   }
 }
 
-// A name of five letters or more may have one typo.
 fn shared_surnames(a: Profile, b: Profile) -> Int {
-  a.surnames.count(name => {
-    b.surnames.any(
-      other => edit_distance(name, other, if max(name.size, other.size) >= 5 { 1 } else { 0 })
-        is not none
-    )
+  a.authors.count(
+    name => b.authors.any(other => name.has(other.surname) or other.has(name.surname))
+  )
+}
+
+// A word of five letters or more may have one typo.
+fn Name.has(self, surname: [Char]) -> Bool {
+  @words.any(word => {
+    typos = if max(word.size, surname.size) >= 5 { 1 } else { 0 }
+    edit_distance(word, surname, typos) is not none
   })
 }
 

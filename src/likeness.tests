@@ -63,7 +63,8 @@ test "an author is recognized however the name is written, and isn't taken for a
   (given, family) = (each("Ann", "Amélie"), each("Li", "Lee", "Gödel", "Smith-Jones"))
   for name in spellings(given, family) {
     expect is_same_author(name, Author("{given} {family}"))
-    expect not is_same_author(name, each<Author>("A. Turing Jr.", "TURING A. ET AL."))
+    expect not is_same_author(name, "A. Turing Jr.")
+    expect not is_same_author(name, "TURING A. ET AL.")
   }
 }
 
