@@ -14,6 +14,14 @@ test "a duplicate is found among many records that share its common words" {
   expect finder.comparisons == max_candidates
 }
 
+test "a copy is found though each of its words is common" {
+  var finder = Finder()
+  finder.add(0, titled("Deep learning"))
+  for id in 1..=200 { finder.add(id, titled("Learning about deep lake {id}")) }
+
+  expect finder.matches(201, titled("Deep learning"), Grouping(202)).map(it => it.record) == [0]
+}
+
 test "each work is suggested once, and only if it could be merged" {
   var finder = Finder(), grouping = Grouping(5)
   for id, title in ["Arctic turns", "Arctic terns", "Arctic tern", "Arctic terns"] {
