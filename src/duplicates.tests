@@ -1,3 +1,4 @@
+import random
 import ./record { Title }
 
 fn titled(title: Title) -> Record {
@@ -20,6 +21,23 @@ test "a copy is found though each of its words is common" {
   for id in 1..=200 { finder.add(id, titled("Learning about deep lake {id}")) }
 
   expect finder.matches(201, titled("Deep learning"), Grouping(202)).map(it => it.record) == [0]
+}
+
+test "among titles of only common words, each is found from a copy with a typo" (seed: u32) {
+  words = ["arctic", "terns", "gulls", "nest", "migrate", "winter", "coast", "study"]
+  var rng = random.new(seed), finder = Finder()
+  titles = List.filled_by(500, _ => {
+    List.filled_by(3 + rng.below(6), _ => words[rng.below(words.size)]).join(" ")
+  })
+
+  for id, title in titles { finder.add(id, titled(title)) }
+
+  // The oldest are the hardest to find.
+  for id, title in titles[..10] {
+    at = rng.below(title.size)
+    typo = if title[at] == ' ' { title } else { "{title[..at]}q{title[at + 1..]}" }
+    expect finder.matches(500, titled(typo), Grouping(501)).any(it => it.record == id)
+  }
 }
 
 test "each work is suggested once, and only if it could be merged" {
