@@ -48,5 +48,6 @@
   them. A pair that couldn't be merged isn't suggested.
 - Two authors share a surname if what looks like one's surname is any word of the other's name,
   before a comma. So "Li Wei" matches "Wei Li".
-- A record is compared with at most 100 earlier ones, chosen by the rarest words and surnames that
-  they share with it, and on just the first 300 characters of the title and the first 10 authors.
+- A record is compared with at most 100 earlier ones, chosen by the rarest things that they share
+  with it: a word, a surname, the title or half of it. Only the first 300 characters of the title
+  and the first 10 authors are compared.

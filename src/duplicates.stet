@@ -5,7 +5,7 @@ import ./record { Record, RecordId }
 
 const max_candidates = 100
 
-// The records so far, by the words of their titles and their authors' surnames.
+// The records so far, by the words and phrases of their titles and their authors' surnames.
 pub type Finder {
   by_term: Map<Text, List<RecordId>>,
   profiles: Map<RecordId, Profile>,
@@ -38,7 +38,7 @@ pub fn Finder.matches(edit self, id: RecordId, record: Record, grouping: Groupin
     .sorted_by(it => (-it.likeness.score, it.record))
 }
 
-// A rare word says more than a common one, so the records that share one come first.
+// A rare term says more than a common one, so the records that share one come first.
 fn Finder.candidates(self, record: Record) -> List<RecordId> {
   known = likeness.terms(record).keys().filter(term => @by_term.has(term))
   var found = Set<RecordId>()

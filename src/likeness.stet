@@ -25,10 +25,19 @@ pub fn Profile.new(record: Record) -> Profile {
   }
 }
 
-// The words that a record can be looked up by.
+// What a record can be looked up by. Common words can make a rare title, so that's a term too, and
+// so is each of its halves, one of which a typo leaves whole.
 pub fn terms(record: Record) -> Set<Text> {
   surnames = record.authors.first_items(compared_authors).filter_map(author => surname(author))
-  Set.of(words_of(record.title) + surnames)
+  words = words_of(record.title)
+  half = words.size / 2
+  phrases: List<Text> = [
+    "title: {words.join(" ")}",
+    "start: {words[..half].join(" ")}",
+    "end: {words[half..].join(" ")}",
+  ]
+
+  Set.of(phrases + words + surnames)
 }
 
 fn words_of(text: Str) -> List<Text> {
