@@ -29,9 +29,24 @@ fn main() {
   api = client.log_in()
   var rng = random.new(1)
 
-  // The titles of a series only differ near their ends.
+  // The authors' names are one long word, a few or many, which only differ near their ends.
+  for at, word_count in [1, 9, 30] {
+    start = "x".repeat(300 / word_count - 9)
+    suggest_promptly(api, at * record_count, id => NewRecord {
+      key: key(id),
+      title: "Team{at} {letters(20, edit rng)}",
+      authors: List.filled_by(10, _ => {
+        List.filled_by(word_count, _ => start + letters(8, edit rng)).join(" ")
+      }),
+    })
+  }
+
+  // So do the titles of a series.
   series = "Report of the panel ".repeat(10)
-  suggest_promptly(api, 0, id => NewRecord { key: key(id), title: series + letters(100, edit rng) })
+  suggest_promptly(api, 3 * record_count, id => NewRecord {
+    key: key(id),
+    title: series + letters(100, edit rng),
+  })
 
   client.stop(server)
 }
