@@ -49,5 +49,5 @@
 - Two authors share a surname if what looks like one's surname is any word of the other's name,
   before a comma. So "Li Wei" matches "Wei Li".
 - A record is compared with at most 100 earlier ones, chosen by the rarest things that they share
-  with it: a word, a surname, the title or half of it. Only the first 300 characters of the title
-  and the first 10 authors are compared.
+  with it: a word, a surname, the title or half of it. Only the first 300 characters of the title,
+  the first 10 authors and the first 30 letters of each word in a name are compared.

@@ -4,17 +4,19 @@ import ./likeness { Likeness, Profile }
 import ./record { Record, RecordId }
 
 const max_candidates = 100
+const steps_per_candidate = 100  // to find and load it
 
 // The records so far, by the words and phrases of their titles and their authors' surnames.
 pub type Finder {
   by_term: Map<Text, List<RecordId>>,
   profiles: Map<RecordId, Profile>,
-  pub readonly comparisons: Int,
+  // The work done so far. A step takes about as long as a pair of letters.
+  pub readonly steps: Int,
 }
 
 pub data Match { record: RecordId, likeness: Likeness }
 
-pub fn Finder.new() -> Finder { Finder { by_term: Map(), profiles: Map(), comparisons: 0 } }
+pub fn Finder.new() -> Finder { Finder { by_term: Map(), profiles: Map(), steps: 0 } }
 
 pub fn Finder.add(edit self, id: RecordId, record: Record) {
   for term in likeness.terms(record) { @by_term.get_or_insert(term, []).push(id) }
@@ -26,8 +28,8 @@ pub fn Finder.matches(edit self, id: RecordId, record: Record, grouping: Groupin
   profile = Profile(record)
   var best = Map<Group, Match>()
   for candidate in @candidates(record) {
-    @comparisons += 1
-    found = likeness.compare(profile, @profiles[candidate]) else continue
+    @steps += steps_per_candidate
+    found = likeness.compare(profile, @profiles[candidate], edit @steps) else continue
     work = grouping.group_of[candidate]
     if best.get(work) is some(other) and other.likeness.score >= found.score { continue }
     best[work] = Match { record: candidate, likeness: found }

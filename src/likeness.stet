@@ -7,6 +7,7 @@ import ./record { Record }
 // These bound the work of one comparison. A difference past them is left for a curator to notice.
 const compared_chars = 300
 const compared_authors = 10
+const compared_letters = 30  // of each word in a name
 
 const least_title_percent = 80
 const most_years_apart = 3  // A manuscript often comes a few years before its article.
@@ -49,10 +50,12 @@ fn words_of(text: Str) -> List<Text> {
 
 fn name_of(author: Str) -> Name? {
   Name {
-    surname: (try surname(author)).char_list(),
-    words: name_words(with_surname(author)).map(word => word.char_list()),
+    surname: letters_of(try surname(author)),
+    words: name_words(with_surname(author)).map(word => letters_of(word)),
   }
 }
+
+fn letters_of(word: Str) -> List<Char> { copy word.char_list().first_items(compared_letters) }
 
 // Finds "Smith" in "Jane A. Smith", "Smith, Jane", "Smith JA" or "Smith et al."
 fn surname(author: Str) -> Text? {
@@ -86,8 +89,9 @@ pub data Likeness is Json {
 }
 
 // Returns none unless the titles are close, and neither the authors nor the years disagree. The
-// score is out of 100: 70 for the title, 20 for the authors and 10 for the year.
-pub fn compare(a: Profile, b: Profile) -> Likeness? {
+// score is out of 100: 70 for the title, 20 for the authors and 10 for the year. It adds the work
+// that it does to `steps`.
+pub fn compare(a: Profile, b: Profile, edit steps: Int) -> Likeness? {
   years_apart: Int? = if a.year is some(first) and b.year is some(second) {
     (first - second).abs()
   } else {
@@ -97,12 +101,13 @@ pub fn compare(a: Profile, b: Profile) -> Likeness? {
   if years_apart is some(years) and years > most_years_apart { return none }
 
   fewer_authors = min(a.authors.size, b.authors.size)
-  shared = min(shared_surnames(a, b), shared_surnames(b, a))
+  shared = min(shared_surnames(a, b, edit steps), shared_surnames(b, a, edit steps))
   if fewer_authors > 0 and shared == 0 { return none }
 
   longer = max(a.title.size, b.title.size)
   if longer == 0 { return none }
-  edits = try edit_distance(a.title, b.title, longer * (100 - least_title_percent) / 100)
+  most_edits = longer * (100 - least_title_percent) / 100
+  edits = try edit_distance(a.title, b.title, most_edits, edit steps)
   title_percent = 100 * (longer - edits) / longer
 
   author_points = if fewer_authors > 0 { 20 * shared / fewer_authors } else { 0 }
@@ -115,23 +120,26 @@ pub fn compare(a: Profile, b: Profile) -> Likeness? {
   }
 }
 
-fn shared_surnames(a: Profile, b: Profile) -> Int {
+fn shared_surnames(a: Profile, b: Profile, edit steps: Int) -> Int {
   a.authors.count(
-    name => b.authors.any(other => name.has(other.surname) or other.has(name.surname))
+    name => b.authors.any(
+      other => name.has(other.surname, edit steps) or other.has(name.surname, edit steps)
+    )
   )
 }
 
 // A word of five letters or more may have one typo.
-fn Name.has(self, surname: [Char]) -> Bool {
+fn Name.has(self, surname: [Char], edit steps: Int) -> Bool {
   @words.any(word => {
     typos = if max(word.size, surname.size) >= 5 { 1 } else { 0 }
-    edit_distance(word, surname, typos) is not none
+    edit_distance(word, surname, typos, edit steps) is not none
   })
 }
 
 // How many characters have to be added, dropped, replaced or swapped with the next to turn one text
 // into the other. Returns none if that's over `most`.
-fn edit_distance(a: [Char], b: [Char], most: Int) -> Int? {
+fn edit_distance(a: [Char], b: [Char], most: Int, edit steps: Int) -> Int? {
+  steps += 1
   if (a.size - b.size).abs() > most { return none }
   if most == 0 {
     return if a == b { 0 } else { none }
@@ -142,6 +150,7 @@ fn edit_distance(a: [Char], b: [Char], most: Int) -> Int? {
   for i in 1..=a.size {
     swap(edit two_above, edit above)
     swap(edit above, edit row)
+    steps += row.size
     row[0] = i
     for j in 1..=b.size {
       replaced = above[j - 1] + if a[i - 1] == b[j - 1] { 0 } else { 1 }

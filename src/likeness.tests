@@ -4,35 +4,40 @@ fn profile(title: Title, authors: List<Author>, year: Year?) -> Profile {
   Profile(Record { key: "k", kind: :article, title, authors, year, cites: [] })
 }
 
+fn compared(a: Profile, b: Profile) -> Likeness? {
+  var steps = 0
+  compare(a, b, edit steps)
+}
+
 fn article() -> Profile {
   profile("On Formally Undecidable Propositions", ["Kurt Gödel", "Jane A. Smith"], 1931)
 }
 
 test "case, accents, punctuation and the form of a name make no difference" {
   other = profile("on formally-undecidable propositions.", ["Smith JA", "GODEL, K."], 1931)
-  expect compare(article(), other)
+  expect compared(article(), other)
     == Likeness { score: 100, title_percent: 100, shared_authors: 2, years_apart: 0 }
 }
 
 test "an early manuscript and a misspelled reference look like the article" {
   manuscript = profile("Formally Undecidable Propositions", ["K. Gödel"], 1928)
-  expect compare(article(), manuscript)
+  expect compared(article(), manuscript)
     == Likeness { score: 87, title_percent: 91, shared_authors: 1, years_apart: 3 }
-  expect compare(article(), profile("On formaly undecidible propostions", ["Goedel"], none))?.score
+  expect compared(article(), profile("On formaly undecidible propostions", ["Goedel"], none))?.score
     == 83
-  expect compare(article(), profile("On Formally Undecidable Propositions", [], none))?.score == 70
+  expect compared(article(), profile("On Formally Undecidable Propositions", [], none))?.score == 70
 }
 
 test "another title, other authors or a distant year is another paper" {
   title = "On Formally Undecidable Propositions"
-  expect compare(article(), profile("On Computable Numbers", ["Kurt Gödel"], 1931)) is none
-  expect compare(article(), profile(title, ["Kurt Turing", "Jane Doe"], 1931)) is none
-  expect compare(article(), profile(title, ["Kurt Gödel"], each(1927, 1935))) is none
-  expect compare(profile("?", [], none), profile("!", [], none)) is none
+  expect compared(article(), profile("On Computable Numbers", ["Kurt Gödel"], 1931)) is none
+  expect compared(article(), profile(title, ["Kurt Turing", "Jane Doe"], 1931)) is none
+  expect compared(article(), profile(title, ["Kurt Gödel"], each(1927, 1935))) is none
+  expect compared(profile("?", [], none), profile("!", [], none)) is none
 }
 
 fn is_same_author(a: Author, b: Author) -> Bool {
-  compare(profile("Terns", [a], none), profile("Terns", [b], none)) is not none
+  compared(profile("Terns", [a], none), profile("Terns", [b], none)) is not none
 }
 
 test "a short surname in capitals isn't mistaken for initials, nor a suffix for a surname" {
@@ -87,5 +92,7 @@ type Most = Int where 0 <= it <= 6
 test "the edit distance agrees with its definition" (first: Word, second: Word, most: Most) {
   (a, b) = (first.flat_map(it => it.name.char_list()), second.flat_map(it => it.name.char_list()))
   distance = plain_distance(a, b)
-  expect edit_distance(a, b, most) == if distance <= most { some(distance) } else { none }
+  var steps = 0
+  expect edit_distance(a, b, most, edit steps)
+    == if distance <= most { some(distance) } else { none }
 }

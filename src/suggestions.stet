@@ -10,8 +10,9 @@ import ./paging { Filling, Page, Wanted }
 import ./state { database, State }
 import ./views { RecordView }
 
-// A page ends early after this many, so that a large index with few duplicates still gets a reply.
-const comparisons_per_page = 100_000
+// A page ends early after a second or two of comparing, so that an index with few duplicates still
+// gets a reply.
+const steps_per_page = 300_000_000
 
 pub fn add_routes(edit router: http.Router<Text>) {
   router.with(http.Options { cpu: 30s, time_limit: 120s, memory: 1 << 30 }, group => {
@@ -28,16 +29,16 @@ data Suggestion is Json { record: RecordView, matches: List<MatchView> }
 fn list(_: SignedIn<Text>, request: Request, scope: Scope, wanted: Wanted) -> Page<Suggestion> {
   database.read(request, state => {
     first = if scope.new_only { max(wanted.from, state.latest().next_record) } else { wanted.from }
-    find(state, Wanted { ..wanted, from: first }, comparisons_per_page)
+    find(state, Wanted { ..wanted, from: first }, steps_per_page)
   })
 }
 
-fn find(state: State, wanted: Wanted, max_comparisons: Int) -> Page<Suggestion> {
+fn find(state: State, wanted: Wanted, max_steps: Int) -> Page<Suggestion> {
   works = draft.grouping(state)
   var finder = Finder(), page = Filling<Suggestion>(wanted.limit)
   for row in state.records.all() {
     (id, record) = (row.key(), row.value())
-    if page.is_full() or finder.comparisons >= max_comparisons { return page.finish(next: id) }
+    if page.is_full() or finder.steps >= max_steps { return page.finish(next: id) }
 
     if id >= wanted.from {
       matches = finder.matches(id, record, works).map(it => MatchView {

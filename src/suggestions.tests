@@ -16,10 +16,10 @@ test "pages that end early still reach every suggestion once" {
     state.records.insert(id, record)
   }
 
-  (limit, max_comparisons) = (each(1, 2, 100), each(1, 4, 100))
+  (limit, max_steps) = (each(1, 2, 100), each(1, 500, steps_per_page))
   var keys = List<Text>(), next: Size? = 0
   while next is some(from) {
-    page = find(state, Wanted { from, limit }, max_comparisons)
+    page = find(state, Wanted { from, limit }, max_steps)
     expect page.items.size <= limit
     keys += page.items.map(it => copy it.record.key)
     next = page.next
@@ -46,7 +46,7 @@ test "a page of suggestions ends once it's large" {
 
   var found = 0, next: Size? = 0
   while next is some(from) {
-    page = find(state, Wanted { from }, comparisons_per_page)
+    page = find(state, Wanted { from }, steps_per_page)
     expect json.encode(page).size < 2 << 20
     found += page.items.size
     next = page.next
