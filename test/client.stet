@@ -19,7 +19,7 @@ pub data NewRecord is Json {
 }
 
 data NewRecords is Json { records: List<NewRecord> }
-data NewDecision is Json { action: Text, records: List<Text>, reason: Text }
+pub data NewDecision is Json { action: Text, records: List<Text>, reason: Text }
 data NewDecisions is Json { decisions: List<NewDecision> }
 
 pub fn start() -> exec.Child {
@@ -58,6 +58,7 @@ pub fn call(api: web.Client, method: Str, path: Url, body: Str = "") -> json.Doc
   request = web.Request {
     method,
     body: if body.is_empty() { :empty } else { :bytes("application/json", body) },
+    max_body: 1 << 30,
   }
 
   reply = api.request(path, request)
@@ -89,6 +90,17 @@ pub fn decide(api: web.Client, count: Int, decision: fn(Int) -> (Str, List<Int>)
   })
 
   _ = call(api, "POST", "/draft/decisions", json.encode(NewDecisions { decisions }))
+}
+
+// Returns false if the batch is refused with 409.
+pub fn try_decide(api: web.Client, decisions: List<NewDecision>) -> Bool {
+  body = json.encode(NewDecisions { decisions })
+  request = web.Request { method: "POST", body: :bytes("application/json", body) }
+  match api.send("/draft/decisions", request).status() {
+    some(201) => true
+    some(409) => false
+    else => panic("the batch was neither drafted nor refused")
+  }
 }
 
 // Previews the draft and releases it. The edition has to have this many works.
