@@ -4,9 +4,18 @@ import web
 import ./client { NewDecision, NewRecord, add_records, call, release, try_decide }
 
 const work_size = 1_000
+const decision_count = 10_000
 
-fn decision(action: Str, records: [Text]) -> NewDecision {
-  NewDecision { action, records, reason: "Second thoughts" }
+// Fills the draft with decisions that split `part` off and merge it back with `other`. Returns how
+// many it took.
+fn fill_draft(api: web.Client, part: [Text], other: Str, reason: Str) -> Int {
+  batch_size = if part.size == 1 { 500 } else { 50 }  // to fit in a request
+  split = NewDecision { action: "split", records: part, reason }
+  merge = NewDecision { action: "merge", records: [part[0], other], reason }
+  batch = List.filled_by(batch_size, at => if at % 2 == 0 { split } else { merge })
+  var taken = 0
+  while try_decide(api, batch) { taken += batch_size }
+  taken
 }
 
 // Releases the draft as the edition `number`, and reads the explanation of W1.
@@ -19,18 +28,27 @@ fn release_and_read(api: web.Client, number: Int) {
 fn main() {
   server = client.start()
   api = client.log_in()
-  keys = List.filled_by(work_size, at => "r{at}".pad_end(200, 'k'))
+
+  // Long keys that JSON has to escape make the largest reply. Short ones cost more memory than
+  // text.
+  short = List.filled_by(work_size / 2, at => "{at}")
+  long = short.map(key => key.pad_end(200, '"'))
+  keys = short + long
   add_records(api, 0, work_size, at => NewRecord { key: keys[at], title: "A paper" })
-  merges = keys[1..].map(key => decision("merge", [keys[0], key]))
+  merges =
+    keys[1..].map(key => NewDecision { action: "merge", records: [keys[0], key], reason: "Same" })
   if not try_decide(api, merges) { panic("the merges were refused") }
   release_and_read(api, 1)
 
-  // Nearly all of the work is split off and put back, again and again.
-  round = [decision("split", keys[1..]), decision("merge", keys[..2])]
-  for _ in 0..30 {
-    if not try_decide(api, List.filled_by(60, at => round[at % 2])) { break }
-  }
-
+  _ = fill_draft(api, long, short[0], "Second thoughts")
   release_and_read(api, 2)
+  _ = fill_draft(api, short, long[0], "Second thoughts")
+  release_and_read(api, 3)
+
+  // However long their keys and reasons are, decisions about one or two records all fit.
+  taken = fill_draft(api, long[..1], long[1], "\u{1}".repeat(2_000))
+  if taken != decision_count { panic("an ordinary draft was refused") }
+  release_and_read(api, 4)
+
   client.stop(server)
 }
