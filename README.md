@@ -81,7 +81,8 @@ empty, so pass `next` as `from` until it's null. An error is `{error, message, f
 repeats an `idempotency-key` header gets the first reply.
 
 The index holds 100,000 records with 3,000,000 references between them. A work holds 1,000 records,
-a draft 10,000 decisions, and one request 10,000 records in 8 MB. Other writes wait while a release is
+and one request 10,000 records in 8 MB. A draft holds 10,000 decisions, with 32 MB of reasons and
+keys, where each key counts for 32 bytes more than its length. Other writes wait while a release is
 checked and saved, which takes a second or two for a full index.
 
 ## What's proved, and what's tested

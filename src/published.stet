@@ -2,7 +2,8 @@
 // so a reply can only depend on the methods below, and privacy.stet proves that none of them
 // depends on the draft. If you add one, add it there too.
 import error
-import server/http { Request }
+import json { Json }
+import server/http { Request, Response }
 import server/store
 import ./decision { Decision, DecisionId }
 import ./edition { Edition, EditionNumber }
@@ -15,8 +16,10 @@ pub type Published { state: read State }
 
 pub fn Published.new(state: State) -> Published { Published { state } }
 
-pub fn read<T: Copy + Owned>(request: Request, f: pure fn(Published) -> T fails error.Error) -> T {
-  database.read(request, state => f(Published(state)))
+// Replies with what `f` returns. A long reply can take more than a request's CPU limit to write as
+// JSON, so that's part of the read, which takes turns with other requests.
+pub fn read<T: Json>(request: Request, f: pure fn(Published) -> T fails error.Error) -> Response {
+  http.json(200, database.read(request, state => json.encode(f(Published(state)))))
 }
 
 // Only a release adds rows to these two tables, or to the placements.

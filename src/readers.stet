@@ -3,7 +3,7 @@
 import error
 import format
 import json { Json }
-import server/http { Anyone, Request }
+import server/http { Anyone, Request, Response }
 import server/saved_state
 import server/verbs { Verbs }
 import ./edition { EditionNumber }
@@ -25,23 +25,18 @@ pub fn add_routes(edit router: http.Router<Text>) {
   router.read("GET /records/:key*", show_record)
 }
 
-fn list_editions(_: Anyone, request: Request, wanted: Wanted) -> Page<EditionView> {
+fn list_editions(_: Anyone, request: Request, wanted: Wanted) -> Response {
   published.read(request, index => {
     rows = index.editions().all().from(wanted.from).limit(wanted.limit + 1).to_list()
     paging.page_of(rows, wanted.limit, views.edition)
   })
 }
 
-fn show_edition(_: Anyone, request: Request, number: EditionNumber) -> EditionView {
+fn show_edition(_: Anyone, request: Request, number: EditionNumber) -> Response {
   published.read(request, index => views.edition(number, error.found(index.editions().get(number))))
 }
 
-fn list_decisions(
-  _: Anyone,
-  request: Request,
-  number: EditionNumber,
-  wanted: Wanted,
-) -> Page<DecisionView> {
+fn list_decisions(_: Anyone, request: Request, number: EditionNumber, wanted: Wanted) -> Response {
   published.read(request, index => {
     last = error.found(index.editions().get(number)).last_decision
     first = max(wanted.from, index.edition(number - 1).last_decision + 1)
@@ -51,12 +46,7 @@ fn list_decisions(
 }
 
 // The same list that the edition's preview had.
-fn list_changes(
-  _: Anyone,
-  request: Request,
-  number: EditionNumber,
-  wanted: Wanted,
-) -> Page<VersionView> {
+fn list_changes(_: Anyone, request: Request, number: EditionNumber, wanted: Wanted) -> Response {
   published.read(request, index => {
     if not index.editions().has(number) { fail error.not_found() }
     changed = index.versions().all_by(it => it.edition).under(number).from((number, wanted.from))
@@ -76,7 +66,7 @@ fn AsOf.number(self, index: Published) -> EditionNumber {
   number
 }
 
-fn list_works(_: Anyone, request: Request, as_of: AsOf, wanted: Wanted) -> Page<WorkView> {
+fn list_works(_: Anyone, request: Request, as_of: AsOf, wanted: Wanted) -> Response {
   published.read(request, index => {
     number = as_of.number(index)
     var rows = List<(WorkId, Work)>()
@@ -94,7 +84,7 @@ type Status = current | merged | split
 // `status` says what became of the identifier itself, and `works` is where it leads.
 data Followed is Json { id: Text, edition: Int, status: Status, works: List<WorkView> }
 
-fn follow(_: Anyone, request: Request, id: Str, as_of: AsOf) -> Followed {
+fn follow(_: Anyone, request: Request, id: Str, as_of: AsOf) -> Response {
   work_id = error.found(views.parse_identifier(id))
   published.read(request, index => {
     number = as_of.number(index)
@@ -115,7 +105,7 @@ fn follow(_: Anyone, request: Request, id: Str, as_of: AsOf) -> Followed {
 }
 
 // One item for each edition that changed the work.
-fn history(_: Anyone, request: Request, id: Str, wanted: Wanted) -> Page<VersionView> {
+fn history(_: Anyone, request: Request, id: Str, wanted: Wanted) -> Response {
   work_id = error.found(views.parse_identifier(id))
   published.read(request, index => {
     if index.versions().count_under(work_id) == 0 { fail error.not_found() }
@@ -129,7 +119,7 @@ fn history(_: Anyone, request: Request, id: Str, wanted: Wanted) -> Page<Version
 
 data PlacedRecord is Json { edition: Int, work: Text, record: format.Flat<RecordView> }
 
-fn show_record(_: Anyone, request: Request, key: http.WithSlashes, as_of: AsOf) -> PlacedRecord {
+fn show_record(_: Anyone, request: Request, key: http.WithSlashes, as_of: AsOf) -> Response {
   published.read(request, index => {
     number = as_of.number(index)
     id = error.found(index.find_record(key.text))

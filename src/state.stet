@@ -16,6 +16,10 @@ pub const max_records = 100_000
 pub const max_references = 3_000_000
 pub const max_draft_decisions = 10_000
 
+// One work's explanation may show all of a draft's decisions, and has to fit in a reader's request.
+const max_draft_bytes = 32_000_000
+const extra_bytes_per_key = 32  // what it takes to hold one, however short it is
+
 pub data RecordIndexes { key: store.Index<Text> }
 
 pub RecordIndexes is store.Indexes<RecordId, Record> {
@@ -148,6 +152,18 @@ pub fn State.draft_record_count(self) -> Size { @records.all().from(@latest().ne
 
 pub fn State.draft_decision_count(self) -> Size {
   @decisions.all().after(@latest().last_decision).count()
+}
+
+// The size of the reasons and keys that the draft's decisions would show.
+fn State.draft_bytes(self) -> Int {
+  var bytes = 0
+  for row in @decisions.all().after(@latest().last_decision) {
+    decision = row.value()
+    bytes += decision.reason.size
+    bytes += decision.records.sum(id => @heading(id).key.size + extra_bytes_per_key)
+  }
+
+  bytes
 }
 
 // Whether there's a record or a decision that hasn't been released.
@@ -318,6 +334,13 @@ pub State is saved_state.Stored {
       "the draft's decisions are within their quota",
       after.draft_decision_count() <= max_draft_decisions,
       message: "A draft holds at most 10,000 decisions.",
+    )
+
+    // A draft from before this quota may be over it, and can still be trimmed or released.
+    tx.guard_rule(
+      "the draft's reasons and keys are within their quota",
+      after.last_decision == before.last_decision or after.draft_bytes() <= max_draft_bytes,
+      message: "A draft's decisions hold at most 32 MB of reasons and keys.",
     )
   }
 }
