@@ -3,13 +3,23 @@
 ## Open questions
 - **Does a retraction lower a count?** SPEC.md defines citations as "the distinct works that refer
   to each work", with no exception. So a retracted work still counts, and each work also shows how
-  many of its citations come from retracted works.
+  many of its citations come from retracted works. When that number changes, the work's history
+  doesn't list the retraction behind it.
 - **Can a mistaken "distinct" be taken back?** SPEC.md says "never joined", so it can only be
   withdrawn until it's released. For that reason a split doesn't declare its parts distinct.
 - **Is a draft private to one curator?** It's taken to be private from readers. The curators share
   one draft, which becomes the next edition.
 - **Where does a merged identifier lead if the merged work is later split?** It's taken to follow
   its own records. So after a mistaken merge is undone, it doesn't lead to the other paper too.
+- **How is a chief replaced?** A start with a new `CHIEF_NAME` adds a second chief, and neither can
+  dismiss the other. So a chief who has left can still release. The alternative is for the new name
+  to take the role from the old one.
+- **Are curators trusted with the server's memory?** They're taken to be. No quota limits the records'
+  total size, so 100,000 of the longest titles can put the last pages of suggestions past their memory
+  limit (507). So can a draft's preview, if thousands of its decisions each change thousands of
+  counts, until some are withdrawn. The alternative is more quotas, which could refuse real data.
+- **Should readers have a rate limit?** They have none, though one reply can be tens of megabytes. A
+  limit by address would also slow a library whose readers share one.
 
 ## Rules that must always hold
 1. One work counts at most once toward another, and never toward itself.

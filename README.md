@@ -14,7 +14,8 @@ release editions with stable identifiers and explained changes in citation count
     CHIEF_NAME=chief CHIEF_PASSWORD='a long password' tmp/main
 
 It listens on `HOST` and `PORT` (127.0.0.1:8080), and keeps its data in `DATA` (data/). The two
-`CHIEF_` settings create the chief curator on the first start. A full index takes about 400 MB.
+`CHIEF_` settings create the chief curator on the first start. A full index of ordinary records takes
+about 400 MB.
 
     url=127.0.0.1:8080
     token=$(curl -s $url/login --json '{"name": "chief", "password": "a long password"}' |
@@ -76,9 +77,10 @@ It listens on `HOST` and `PORT` (127.0.0.1:8080), and keeps its data in `DATA` (
 | `retract`, `reinstate` | one | Marks it as retracted, or lifts the mark |
 
 `/works`, `/works/:id` and `/records/:key` read an earlier edition with `?edition=N`. A list takes
-`limit` (100, and at most 1,000) and `from`, and returns `{items, next}`. A page may be short or
-empty, so pass `next` as `from` until it's null. An error is `{error, message, field?}`. A write that
-repeats an `idempotency-key` header gets the first reply.
+`limit` (100, and at most 1,000) and `from`, and returns `{items, next}`. A page ends with the
+item that takes it past 1 MB, and may be empty, so pass `next` as `from` until it's null. An error is
+`{error, message, field?}`. A write that repeats an `idempotency-key` header gets the first reply, or
+409 `already_done` if it has a password.
 
 The index holds 100,000 records with 3,000,000 references between them. A work holds 1,000 records,
 and one request 10,000 records in 8 MB. A draft holds 10,000 decisions, with 32 MB of reasons and
@@ -92,9 +94,10 @@ saves nothing if it fails (src/audit.stet). A preview isn't checked, unless this
 1. **Counting.** It's proved that the references which are loaded are the stored records' own, that
    the works found to cite a work are exactly the other works that refer to it, that its count is
    how many those are, and that a work's view has the count that it's given. That the right works
-   are recounted and saved isn't proved. Instead every release checks every count, changed or not,
-   against the stored references, and that check is proved to accept only true counts. Listing the
-   works for it, and picking the work that a route shows, are only tested.
+   are recounted and saved isn't proved. Instead every release checks every work's `citations`,
+   changed or not, against the stored references, and that check is proved to accept only true
+   counts. Listing the works for it, picking the work that a route shows, and a work's `retracted`
+   and `citations_from_retracted`, are only tested.
 2. **Distinct records.** It's proved that no sequence of decisions puts records declared distinct in
    one work, and exactly when a merge, split, declaration, retraction or reinstatement fits. Carrying
    the declarations and marks from one edition to the next is tested. Every release checks all the
@@ -103,7 +106,8 @@ saves nothing if it fails (src/audit.stet). A preview isn't checked, unless this
    no other, and that looking up an identifier or a record finds the last row saved up to that
    edition. Every release checks that a new identifier was never used, that none loses a record, and
    that a retired one keeps just its own, stays retired, and says whether it was split. Which
-   identifier survives a merge is only tested.
+   identifier survives a merge, and that a route looks in the edition that was asked for, are only
+   tested.
 4. **Explanations.** Every preview and release checks that each changed work's explanation adds up
    to a fresh count, and it's proved that the view's previous count and changes then add up too.
    Every release checks that a previous count is the one that the last edition showed, and that the
@@ -113,14 +117,16 @@ saves nothing if it fails (src/audit.stet). A preview isn't checked, unless this
    do without signing in, and lets the readers' see the data only through `Published`. It's proved
    that nothing which that returns depends on the draft, and that no write but a release changes it
    (src/privacy.stet). The proof names each of its methods, so a new one has to be added. It says
-   nothing of timing or panics, or of the replies to `/login`. Tests compare whole replies with and
-   without a draft. Once released, a gap in the decisions' numbers shows that one was withdrawn.
-6. **Releasing.** It's proved that only the chief adds an edition, that an edition takes the whole
-   draft as it stands, and that every change to the draft makes a new revision. It's also proved that
-   the release step of `POST /editions` succeeds exactly when the revision that was sent and the one
-   that was recounted are both the current one, and the draft isn't empty. That the checks then let a
-   good release through, and that a preview shows its own revision and what the release saves, are
-   only tested.
+   nothing of timing or panics, of the accounts' routes, or of `published.read`, which makes the
+   `Published` and writes the reply. Tests compare whole replies with and without a draft. Once
+   released, a gap in the decisions' numbers shows that one was withdrawn.
+6. **Releasing.** It's proved that only an account with the chief's role adds an edition, that an
+   edition takes the whole draft as it stands, and that every change to the draft makes a new
+   revision. It's also proved that the release step of `POST /editions` succeeds exactly when the
+   revision that was sent and the one that was recounted are both the current one, and the draft
+   isn't empty. That other curators lack the role, that the checks let a good release through, and
+   that a preview shows its own revision and what the release saves, are only tested. Nothing makes
+   the chief read the preview.
 7. **Released editions.** It's proved that no route edits or removes an edition, what it says of its
    works, or a released record or decision, and that a work only gets new rows with a new edition.
 
@@ -128,4 +134,4 @@ The proofs take the store and sign-in on trust, and stop before a reply is writt
 about released records and the draft's privacy also assume that only this server has written the data.
 Suggestions are only tested. The tests also break each stored rule on purpose, compare random editions
 with a plain model, race curators against a release, crash the server during one, and run the built
-server at its quotas (test/largest.stet).
+server at its quotas and on its costliest inputs (test/).

@@ -7,7 +7,8 @@ pub type PageSize = Int where 1 <= it <= 1_000
 // Lists are in the order of some number, and `from` is the number to start at.
 pub data Wanted is http.Query { from: Size = 0, limit: PageSize = 100 }
 
-// `next` is the `from` of the following page. Only a Filling can make one, so none is too large.
+// `next` is the `from` of the following page. Only a Filling can make one, so each ends once it's
+// large.
 pub type Page<T> { pub readonly items: List<T>, pub readonly next: Size? }
 pub Page<T: Json> is Json { writes_null = true }
 
