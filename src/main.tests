@@ -106,6 +106,61 @@ test "only the chief adds and dismisses curators" with scenarios {
   })
 }
 
+// Restarts the server on the same data. An empty setting counts as none.
+fn restart_with(name: Str, password: Str) {
+  start(["CHIEF_NAME={name}", "CHIEF_PASSWORD={password}"])
+}
+
+fn login_status(name: Str) -> Int { anonymous().post("/login", credentials(name)).status() }
+
+test "a new chief replaces the old one, and no other start changes an account" with scenarios {
+  with_server(() => {
+    chief = log_in("chief")
+    bob = add_curator(chief, "bob")
+    _ = add_records(chief, ["a"])
+    previewed = revision_of(chief)
+    expect previewed == `{"revision":1}`
+
+    restart_with("dana", "dana password")
+    expect chief.post("/editions", previewed).status() == 401
+    expect chief.get("/draft/preview").status() == 401
+    expect chief.post("/curators", credentials("eve")).status() == 401
+    expect chief.delete("/curators/bob").status() == 401
+    expect login_status("chief") == 401
+
+    preview = bob.get("/draft/preview")
+    expect preview.int_at("revision") == 1 and preview.int_at("new_records") == 1
+    expect bob.post("/editions", previewed).status() == 403
+    dana = log_in("dana")
+    released = dana.post("/editions", previewed)
+    expect released.status() == 201
+    expect released.int_at("edition") == 1 and released.int_at("records") == 1
+
+    // The first settings don't bring the former chief back.
+    restart_with("chief", "chief password")
+    expect login_status("chief") == 401
+    expect dana.post("/curators", credentials("eve")).status() == 201
+
+    for at, (name, password) in [
+      ("bob", "bob password"),
+      ("fay", "short"),
+      ("dana", "another password"),
+      ("", ""),
+    ] {
+      restart_with(name, password)
+      expect log_in("dana").post("/curators", credentials("added{at}")).status() == 201
+      expect bob.post("/curators", credentials("gil")).status() == 403
+      expect anonymous().post("/login", `{"name":"fay","password":"short"}`).status() == 401
+    }
+
+    // Nor do they promote a curator who has the former chief's name.
+    namesake = add_curator(dana, "chief")
+    restart_with("chief", "chief password")
+    expect namesake.post("/curators", credentials("gil")).status() == 403
+    expect dana.post("/curators", credentials("gil")).status() == 201
+  })
+}
+
 test "a curator replaces the password that the chief gave them" with scenarios {
   with_server(() => {
     ann = add_curator(log_in("chief"), "ann")
