@@ -4,7 +4,7 @@ import random
 import tasks
 import server/access_test { Customer }
 import server/request_search
-import server/scenarios { Reply, TestClient, anonymous, as_user, kill, start }
+import server/scenarios { Reply, TestClient, anonymous, as_user, kill, run_command, start }
 import server/two_worlds
 import ./model { Model, ModelEdition }
 
@@ -158,6 +158,215 @@ test "a new chief replaces the old one, and no other start changes an account" w
     restart_with("chief", "chief password")
     expect namesake.post("/curators", credentials("gil")).status() == 403
     expect dana.post("/curators", credentials("gil")).status() == 201
+  })
+}
+
+// Adds a chief beside any others, as a start did before it replaced them.
+fn older_build(_program: Str) -> u8 {
+  {
+    with saved_state.Store = database.open() {
+      members.add_admin_from_env("CHIEF_NAME", "CHIEF_PASSWORD", database, role: chief_role)
+    }
+  } catch _ {
+    return 1
+  }
+
+  0
+}
+
+// Runs a scene on data that already has these chiefs.
+fn with_chiefs(names: [Text], scene: fn()) {
+  scenarios.run(main, autostart: false, other_programs: older_build, () => {
+    for name in names {
+      settings = "DATA=data CHIEF_NAME={name} CHIEF_PASSWORD='{name} password'"
+      expect run_command(settings, program: "older").exit_code == 0
+    }
+
+    start([])
+    scene()
+  })
+}
+
+type Standing = chief | curator | dismissed
+
+// Tries each of the chief's routes, with a request that can't change anything. They have to agree.
+fn standing_of(client: TestClient) -> Standing {
+  statuses = [
+    client.post("/editions", `{"revision":-1}`).status(),
+    client.post("/curators", `{"name":"nobody","password":"short"}`).status(),
+    client.delete("/curators/nobody").status(),
+  ]
+
+  if statuses == [409, 400, 404] { return :chief }
+  if statuses == [403, 403, 403] { return :curator }
+  expect statuses == [401, 401, 401]
+  :dismissed
+}
+
+// Everything that a curator or a reader can see of the draft and the editions.
+fn contents(curator: TestClient) -> List<Text> {
+  paths = ["/draft/preview", "/draft/records", "/draft/decisions", "/editions", "/works"]
+  paths.map(path => {
+    reply = curator.get(path)
+    expect reply.status() == 200
+    copy reply.body
+  })
+}
+
+type Person = ann | bo | cy | di
+type Spelling = plain | capitals | padded
+type GivenPassword = usual | other | short | missing
+
+type AccountStep =
+  | start(Person, Spelling, GivenPassword)
+  | start_unnamed
+  | add(Person)
+  | dismiss(Person)
+
+// An account that was ever made, and what it should be now.
+type Account { name: Text, password: Text, client: TestClient, standing: Standing }
+
+fn try_password(name: Str, password: Str) -> Reply {
+  anonymous().post("/login", json.object().put("name", name).put("password", password).finish())
+}
+
+fn Account.new(name: Str, password: Str, standing: Standing) -> Account {
+  login = try_password(name, password)
+  expect login.status() == 200
+  Account { name, password, client: as_user(name).with_login(login), standing }
+}
+
+// Takes the steps on data that begins with `chiefs`. After each, every account has to have just the
+// rights that README.md gives it, and the draft and the editions have to be as they were.
+fn expect_succession(chiefs: [Text], steps: [AccountStep]) {
+  with_chiefs(chiefs, () => {
+    var accounts = chiefs.map(name => Account(name, "{name} password", :chief))
+    var ever_chief = Set.of(chiefs)
+    first = copy accounts[0].client
+    witness = add_curator(first, "witness")
+    _ = add_records(first, ["a", "b a"])
+    release(first)
+    _ = add_records(first, ["c a"])
+    _ = decide(first, ["merge a b"])
+    before = contents(witness)
+
+    for step in steps {
+      chief = copy (accounts.first_where(it => it.standing is :chief) else panic("no chief")).client
+      match step {
+        :start(person, spelling, given) => {
+          name = copy person.name
+          spelled: Text = match spelling {
+            :plain => name
+            :capitals => name.upper_ascii()
+            :padded => " {name}"  // It finds an account, but a new one can't have it.
+          }
+
+          password: Text = match given {
+            :usual => "{name} password"
+            :other => "another password"
+            :short => "short"
+            :missing => ""
+          }
+
+          restart_with(spelled, password)
+          is_new = not ever_chief.has(name)
+            and accounts.all(it => it.name != name or it.standing is :dismissed)
+          if is_new and spelling is not :padded and given is :usual | :other {
+            for edit it in accounts {
+              if it.standing is :chief { it.standing = :dismissed }
+            }
+
+            accounts.push(Account(name, password, :chief))
+            ever_chief.add(name)
+          }
+        }
+        :start_unnamed => restart_with("", "another password")
+        :add(person) => {
+          is_taken = accounts.any(it => it.name == person.name and it.standing is not :dismissed)
+          expect chief.post("/curators", credentials(person.name)).status()
+            == if is_taken { 409 } else { 201 }
+          if not is_taken {
+            accounts.push(Account(person.name, "{person.name} password", :curator))
+          }
+        }
+        :dismiss(person) => {
+          reply = chief.delete("/curators/{person.name}")
+          at = accounts.find_where(it => it.name == person.name and it.standing is :curator)
+          expect (reply.status() == 204) == (at is not none)
+          if at is some(found) { accounts[found].standing = :dismissed }
+        }
+      }
+
+      for it in accounts { expect standing_of(it.client) == it.standing }
+      expect standing_of(witness) is :curator and contents(witness) == before
+    }
+
+    // Only the accounts that are left can log in, and only with their own passwords.
+    for person in Person.all {
+      for password in ["{person.name} password", "another password"] {
+        is_valid = accounts.any(it => {
+          it.name == person.name and it.password == password and it.standing is not :dismissed
+        })
+
+        expect try_password(person.name, password).status() == if is_valid { 200 } else { 401 }
+      }
+    }
+  })
+}
+
+type AccountSteps = List<AccountStep> where it.size <= 12
+
+test "after any starts, the last new name is the only chief" (has_two: Bool, steps: AccountSteps)
+    with scenarios {
+  set_time_limit(5m)
+  expect_succession(if has_two { ["ann", "bo"] } else { ["ann"] }, steps)
+}
+
+test "several chiefs stay until a new one replaces them all" with scenarios {
+  expect_succession(
+    ["ann", "bo", "cy"],
+    [
+      :start(:cy, :plain, :usual),
+      :start(:di, :plain, :missing),
+      :start(:di, :plain, :usual),
+      :start(:bo, :capitals, :usual),
+    ],
+  )
+}
+
+test "a start that names a curator doesn't use the name up" with scenarios {
+  expect_succession(
+    ["ann"],
+    [
+      :add(:bo),
+      :start(:bo, each(Spelling.all), each(GivenPassword.all)),
+      :dismiss(:bo),
+      :start(:bo, :plain, :other),
+    ],
+  )
+}
+
+test "whatever fails, the chiefs are replaced all at once or not at all" with scenarios {
+  with_chiefs(["ann", "bo"], () => {
+    earlier = [log_in("ann"), log_in("bo")]
+
+    // A start that was cut off may be tried again, or be followed by one that names nobody.
+    next_name = each("dana", "")
+    simulate(() => {
+      restart_with("dana", "dana password")
+      restart_with(next_name, "dana password")
+    })
+
+    is_replaced = login_status("dana") == 200
+    if is_replaced { expect standing_of(log_in("dana")) is :chief }
+    for client in earlier {
+      expect standing_of(client) == if is_replaced { Standing.dismissed } else { :chief }
+    }
+
+    // If nothing was saved, the name can still be used.
+    restart_with("dana", "dana password")
+    expect standing_of(log_in("dana")) is :chief
+    expect earlier.all(client => standing_of(client) is :dismissed)
   })
 }
 
