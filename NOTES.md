@@ -11,9 +11,6 @@
   one draft, which becomes the next edition.
 - **Where does a merged identifier lead if the merged work is later split?** It's taken to follow
   its own records. So after a mistaken merge is undone, it doesn't lead to the other paper too.
-- **How is a chief replaced?** A start with a new `CHIEF_NAME` adds a second chief, and neither can
-  dismiss the other. So a chief who has left can still release. The alternative is for the new name
-  to take the role from the old one.
 - **Are curators trusted with the server's memory?** They're taken to be. No quota limits the records'
   total size, so 100,000 of the longest titles can put the last pages of suggestions past their memory
   limit (507). So can a draft's preview, if thousands of its decisions each change thousands of
@@ -31,8 +28,12 @@
 5. Readers see nothing of the draft until it's released.
 6. Only the chief curator releases an edition, and only the draft that they previewed.
 7. A released edition never changes.
+8. Once a chief is replaced, only the new chief can release, or add or dismiss a curator. No start
+   leaves an index that had a chief without one.
 
 ## Other rules
+- A former chief's name can be given to an ordinary curator. A dismissed curator's can become the
+  chief's, unless a build that didn't yet replace chiefs was started with it as `CHIEF_NAME`.
 - In a merge, the oldest identifier whose records stayed together survives. A split retires the
   identifier, and each part gets a new one, unless it joins a work that has one. A retired identifier
   never names a work again.

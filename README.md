@@ -41,6 +41,24 @@ about 400 MB.
     curl -s $url/works/W2
     curl -s $url/works/W1/history
 
+### Replacing the chief
+Stop the server, and start it on the same data with a new name and a password of at least 8
+characters that isn't a common one:
+
+    CHIEF_NAME=dana CHIEF_PASSWORD='another long password' tmp/main
+
+That account becomes the only chief. In the same step every earlier chief is dismissed, so their
+tokens and their password get 401. The other curators, the editions and the draft stay as they were,
+including the former chief's work.
+
+The name must have no account, and must never have been a chief's. Capitals don't make it another
+name. So a curator who takes over needs a new name, and can then dismiss their old account. Data that
+already has several chiefs needs a new name too, even for the one who stays.
+
+Any other start on existing data changes no account, and the server starts all the same. So does one
+that can't save the new chief, as on a full disk. Log in as the new chief to be sure that it worked,
+and look for a warning in the log if it didn't.
+
 ## The API
 
 | Anyone | |
@@ -129,6 +147,9 @@ saves nothing if it fails (src/audit.stet). A preview isn't checked, unless this
    the chief read the preview.
 7. **Released editions.** It's proved that no route edits or removes an edition, what it says of its
    works, or a released record or decision, and that a work only gets new rows with a new edition.
+8. **Replacing the chief.** This is only tested: with drawn sequences of starts, additions and
+   dismissals, on data with one chief or several, and with crashes and disk faults during the start.
+   The compiler lets only src/accounts.stet give out the chief's role.
 
 The proofs take the store and sign-in on trust, and stop before a reply is written as JSON. Those
 about released records and the draft's privacy also assume that only this server has written the data.

@@ -9,6 +9,9 @@ limits src/main.stet
   // That would let a route go round the proofs in src/state.stet.
   nobody may use saved_state.Tx.skip_proof
   only src/releases may use src/draft.release
+  // The chief's role only comes from accounts.appoint_chief, which dismisses the earlier chiefs.
+  only src/accounts may use members.add_admin_from_env_with, members.allowed_by_app
+  nobody may use members.add_admin_from_env, members.set_role
   // Without signing in, a caller can only sign in or read what's Published.
   only src/accounts, src/readers may use http.Anyone.admit
   nobody may use http.IfSignedIn.admit, http.Visitor.admit

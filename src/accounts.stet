@@ -2,11 +2,13 @@
 // themselves: the chief curator comes from the settings, and adds the others.
 import error
 import json { Json }
+import settings
 import server/account
 import server/http { Anyone, Created, NoLimit, Reply, Request, Response, SignedIn, Staff }
 import server/members
+import server/saved_state { Draft }
 import server/verbs { Verbs }
-import ./state { database }
+import ./state { chief_role, database }
 
 pub fn add_routes(edit router: http.Router<Text>) {
   router.write("POST /logout", log_out)
@@ -18,6 +20,30 @@ pub fn add_routes(edit router: http.Router<Text>) {
     group.write("POST /password", change_password)
     group.write("POST /curators", add_curator)
   })
+}
+
+// Makes CHIEF_NAME the only chief, if it has no account and was never a chief's. The earlier chiefs
+// are dismissed in the change that adds the new one, so a crash can't leave both or neither.
+pub fn appoint_chief() {
+  // server/members takes each name only once, and would count a curator's as taken for good.
+  name = settings.text("CHIEF_NAME") else ""
+  if database.members().by_name(name) is some(member) and member.role < chief_role {
+    Log.line("WARNING: CHIEF_NAME is a curator's, so the chief isn't replaced. Give a new name")
+    return
+  }
+
+  members.add_admin_from_env_with(
+    "CHIEF_NAME",
+    "CHIEF_PASSWORD",
+    database,
+    role: chief_role,
+    on_added: (Draft { tx, .. }, chief) => {
+      earlier = tx.members.list().items.filter(it => it.role >= chief_role and it.id != chief.id)
+      for member in earlier {
+        members.remove_account(edit tx, member.id, members.allowed_by_app(), database)
+      }
+    },
+  )
 }
 
 // server/members limits this itself.

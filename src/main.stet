@@ -39,7 +39,7 @@ fn main() {
   // Check the settings first, since opening the data may upgrade it, and that can't be undone.
   http_config.validate(host)
   with saved_state.Store = database.open() {
-    members.add_admin_from_env("CHIEF_NAME", "CHIEF_PASSWORD", database, role: chief_role)
+    accounts.appoint_chief()
     cores.each(config.core_count(port), _ => {
       http.serve(
         host,

@@ -4,7 +4,9 @@ import random
 import tasks
 import server/access_test { Customer }
 import server/request_search
-import server/scenarios { Reply, TestClient, anonymous, as_user, kill, run_command, start }
+import server/scenarios {
+  Reply, TestClient, anonymous, as_user, becomes_true, kill, run_command, start,
+}
 import server/two_worlds
 import ./model { Model, ModelEdition }
 
@@ -349,14 +351,17 @@ test "a start that names a curator doesn't use the name up" with scenarios {
 test "whatever fails, the chiefs are replaced all at once or not at all" with scenarios {
   with_chiefs(["ann", "bo"], () => {
     earlier = [log_in("ann"), log_in("bo")]
+    kill()
 
-    // A start that was cut off may be tried again, or be followed by one that names nobody.
-    next_name = each("dana", "")
+    // The second start names nobody, so it can't finish what the first left half done.
     simulate(() => {
       restart_with("dana", "dana password")
-      restart_with(next_name, "dana password")
+      kill()
+      restart_with("", "")
     })
 
+    // Inside a simulation, `start` can return just before the server listens.
+    expect becomes_true(2s, () => anonymous().get("/healthz").end is :status(200))
     is_replaced = login_status("dana") == 200
     if is_replaced { expect standing_of(log_in("dana")) is :chief }
     for client in earlier {
