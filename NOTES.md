@@ -27,7 +27,7 @@
    new one.
 5. Readers see nothing of the draft until it's released.
 6. Only the chief curator releases an edition, and only the draft that they previewed.
-7. A released edition never changes.
+7. A released edition never changes. What a reader is told about it is the same after any later one.
 8. Once a chief is replaced, only the new chief can release, or add or dismiss a curator. No start
    leaves an index that had a chief without one.
 

@@ -572,6 +572,34 @@ test "an old identifier leads through merges and splits to all of its successors
   })
 }
 
+test "an edition reads as it was released, after a later one undoes its merge" with scenarios {
+  with_server(() => {
+    (chief, reader) = (log_in("chief"), anonymous())
+    _ = add_records(chief, ["a", "b"])
+    release(chief)
+    _ = decide(chief, ["merge a b"])
+    release(chief)
+    as_released = reader.get("/editions/2/changes")
+    _ = decide(chief, ["split b"])
+    release(chief)
+
+    changes = reader.get("/editions/2/changes")
+    expect changes.body == as_released.body
+    expect changes.text_at("items.1.id") == "W2" and changes.text_at("items.1.status") == "merged"
+    expect changes.json_at("items.1.leads_to") == `["W1"]`
+
+    for (number, decision) in [(2, 1), (3, 2)] {
+      listed = reader.get("/editions/{number}/decisions")
+      expect listed.int_at("items.size") == 1 and listed.int_at("items.0.id") == decision
+    }
+
+    expect reader.get("/works/W2?edition=2").int_at("edition") == 2
+    expect follow("W2?edition=2") == "merged W1"
+    expect reader.get("/works/W2").int_at("edition") == 3
+    expect follow("W2") == "merged W4"
+  })
+}
+
 test "a reader sees which decisions raised and lowered a count" with scenarios {
   with_server(() => {
     chief = log_in("chief")
