@@ -5,7 +5,8 @@ import tasks
 import server/access_test { Customer }
 import server/request_search
 import server/scenarios {
-  Reply, TestClient, anonymous, as_user, becomes_true, kill, run_command, start,
+  Reply, TestClient, anonymous, as_user, becomes_true, fill_in_path, kill, run_command,
+  served_routes, start,
 }
 import server/two_worlds
 import ./model { Model, ModelEdition }
@@ -956,9 +957,7 @@ test "every edition agrees with a plain model, and still does after later ones" 
   with_server(() => {
     chief = log_in("chief")
     var rng = random.new(seed)
-    var editions: List<ModelEdition> = [
-      ModelEdition { steps: [Model {}], decisions: [], identifiers: [] },
-    ]
+    var editions: List<ModelEdition> = [model.empty_edition()]
     for at in 0..4 {
       editions.push(release_at_random(chief, editions[at], edit rng))
     }
@@ -966,6 +965,55 @@ test "every edition agrees with a plain model, and still does after later ones" 
     for number in 1..editions.size {
       expect_works(number, editions[number])
       expect_explanations(number, editions[number - 1], editions[number])
+    }
+  })
+}
+
+// The JSON of each item in a page.
+fn items_of(page: Reply) -> List<Text> {
+  json.parse(page.body).at("items").list(item => item.json())
+}
+
+// What each reader's route says of an edition, even about works and records that only come later.
+// The routes are the server's own list, so one that's added is covered too.
+fn told_about(number: Int) -> List<(Text, Text)> {
+  names = List.filled_by(16, at => "W{at + 1}") + List.filled_by(8, at => "r{at}")
+  var told = List<(Text, Text)>()
+  for (method, pattern) in served_routes() {
+    if method != "GET" or pattern.starts_with("/draft/") { continue }
+    for path in fill_in_path(pattern.replace(":number", "{number}"), names) {
+      reply = anonymous().get("{path}?edition={number}")
+      if pattern is "/editions" | "/works/:id/history" {
+        // These lists grow with each edition, so only this one's items are kept.
+        items = if reply.status() == 404 { [] } else { items_of(reply) }
+        own = items.filter(item => json.parse(item).at("edition").int() == number)
+        told.push((path, own.join(",")))
+      } else {
+        told.push((path, "{reply.status()} {reply.body}"))
+      }
+    }
+  }
+
+  told
+}
+
+test "what a reader is told about an edition is the same after any later one" (seed: u32)
+    with scenarios {
+  set_time_limit(5m)
+  with_server(() => {
+    chief = log_in("chief")
+    var rng = random.new(seed), latest = model.empty_edition()
+    var as_released = List<List<(Text, Text)>>()
+    for number in 1..=4 {
+      latest = release_at_random(chief, latest, edit rng)
+      for at, then in as_released {
+        for line, now in told_about(at + 1) { expect now == then[line] }
+      }
+
+      as_released.push(told_about(number))
+      expect as_released[number - 1].any(((path, reply)) => {
+        path == "/records/r0" and reply.starts_with("200")
+      })
     }
   })
 }

@@ -66,6 +66,11 @@ pub data ModelEdition { steps: List<Model>, decisions: List<Int>, identifiers: L
 // The records that an identifier names, or last named.
 pub data Identifier { status: Text, records: List<Int> }
 
+// What comes before the first edition.
+pub fn empty_edition() -> ModelEdition {
+  ModelEdition { steps: [Model {}], decisions: [], identifiers: [] }
+}
+
 pub fn ModelEdition.model(self) -> Model { @steps[@steps.size - 1] }
 
 // The identifiers once `model` is released. W1 comes first.
