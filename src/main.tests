@@ -9,7 +9,7 @@ import server/scenarios {
   served_routes, start,
 }
 import server/two_worlds
-import ./model { Model, ModelEdition }
+import ./model { Model, ModelDecision, ModelEdition }
 
 fn with_server(scene: fn()) {
   scenarios.run(main, settings: ["CHIEF_NAME=chief", "CHIEF_PASSWORD=chief password"], scene)
@@ -871,7 +871,7 @@ fn release_at_random(
 
   expect add_records(chief, lines.map(line => line[..])).status() == 201
 
-  var steps: List<Model> = [start], decisions = List<Int>()
+  var steps: List<Model> = [start], decisions = List<ModelDecision>()
   actions = [
     "merge", "merge", "merge", "split", "split", "split", "distinct", "retract", "reinstate",
   ]
@@ -888,7 +888,7 @@ fn release_at_random(
     next = steps[steps.size - 1].after(action, records)
     expect reply.status() == if next is none { 409 } else { 201 }
     steps.push(next else continue)
-    decisions.push(reply.int_at("ids.0"))
+    decisions.push(ModelDecision { id: reply.int_at("ids.0"), action, records })
   }
 
   release(chief)
@@ -896,11 +896,30 @@ fn release_at_random(
   ModelEdition { steps, decisions, identifiers }
 }
 
+// The JSON of each item in a page.
+fn items_of(page: Reply) -> List<Text> {
+  json.parse(page.body).at("items").list(item => item.json())
+}
+
+// The list has just these items, wherever a page of it starts. Each is its number and its JSON.
+fn expect_list(path: Str, items: [(Int, Text)]) {
+  expect items_of(anonymous().get(path)) == items.map(it => copy it.1)
+  joiner = if path.contains("?") { "&" } else { "?" }
+  for from in 0..=(items.last()?.0 else 0) + 1 {
+    page = anonymous().get("{path}{joiner}from={from}&limit=2")
+    rest = items.filter(it => it.0 >= from)
+    expect items_of(page) == rest.first_items(2).map(it => copy it.1)
+    expect json.parse(page.body).at("next").opt_int() == rest.get(2)?.0
+  }
+}
+
 // Every identifier leads to the works that hold its records, and those have the right counts.
 fn expect_works(number: Int, edition: ModelEdition) {
   now = edition.model()
+  var current = List<(Int, Text)>()
   for at, identifier in edition.identifiers {
     reply = anonymous().get("/works/W{at + 1}?edition={number}")
+    expect reply.text_at("id") == "W{at + 1}" and reply.int_at("edition") == number
     expect reply.text_at("status") == identifier.status
     var shown = 0
     for index, work in edition.identifiers {
@@ -919,7 +938,70 @@ fn expect_works(number: Int, edition: ModelEdition) {
     }
 
     expect reply.int_at("works.size") == shown
+    if identifier.status == "current" { current.push((at + 1, reply.json_at("works.0"))) }
   }
+
+  expect_list("/works?edition={number}", current)
+  expect anonymous().get("/works/W{edition.identifiers.size + 1}?edition={number}").status() == 404
+}
+
+// The edition has just the records that had been added by then, each in the work that it was in.
+fn expect_records(number: Int, edition: ModelEdition) {
+  now = edition.model()
+  summary = anonymous().get("/editions/{number}")
+  expect summary.int_at("edition") == number
+  expect summary.int_at("records") == now.cites.size and summary.int_at("works") == now.works.size
+  for record in 0..now.cites.size {
+    reply = anonymous().get("/records/r{record}?edition={number}")
+    expect reply.text_at("key") == "r{record}" and reply.int_at("edition") == number
+    expect [reply.text_at("work")] == edition.holding([record])
+  }
+
+  expect anonymous().get("/records/r{now.cites.size}?edition={number}").status() == 404
+}
+
+// The edition lists its own decisions, and no others.
+fn expect_decisions(number: Int, edition: ModelEdition) {
+  expect_list("/editions/{number}/decisions", edition.decisions.map(it => {
+    shown = json.object()
+      .put("id", it.id)
+      .put("action", it.action)
+      .put("records", keys(it.records))
+      .put("reason", "Why we {it.action} {keys(it.records).join(" ")}")
+    (it.id, shown.finish())
+  }))
+}
+
+// The edition's changes have every identifier that it gave out or retired, and show each as the
+// edition left it. Returns them by their identifiers' numbers.
+fn expect_changes(number: Int, earlier: ModelEdition, edition: ModelEdition) -> List<(Int, Text)> {
+  items = items_of(anonymous().get("/editions/{number}/changes"))
+  var changes = List<(Int, Text)>()
+  for at, identifier in edition.identifiers {
+    id = "W{at + 1}"
+    is_changed = earlier.identifiers.get(at) != identifier
+    text = items.first_where(it => json.parse(it).at("id").text() == id) else {
+      expect not is_changed
+      continue
+    }
+
+    item = json.parse(text)
+    expect item.at("edition").int() == number and item.at("status").text() == identifier.status
+    if identifier.status == "current" {
+      followed = json.parse(anonymous().get("/works/{id}?edition={number}").body)
+      for field in followed.at("works").item(0).entries() {
+        expect item.at(field.name).json() == field.value.json()
+      }
+    } else {
+      expect is_changed and item.at("records").json() == json.encode(keys(identifier.records))
+      expect item.at("leads_to").json() == json.encode(edition.holding(identifier.records))
+    }
+
+    changes.push((at + 1, text))
+  }
+
+  expect_list("/editions/{number}/changes", changes)
+  changes
 }
 
 // Each count's changes are just what a full recount after each step would find.
@@ -935,7 +1017,7 @@ fn expect_explanations(number: Int, earlier: ModelEdition, edition: ModelEdition
     }
 
     counts = [previous] + edition.steps.map(step => step.citing(anchor).size)
-    causes = [0] + edition.decisions  // 0 stands for the new records.
+    causes = [0] + edition.decisions.map(it => it.id)  // 0 stands for the new records.
     expected = List.filled_by(causes.size, step => (causes[step], counts[step + 1] - counts[step]))
 
     var found = List<(Int, Int)>()
@@ -962,16 +1044,34 @@ test "every edition agrees with a plain model, and still does after later ones" 
       editions.push(release_at_random(chief, editions[at], edit rng))
     }
 
+    // A work's history is what the editions' changes say of it, and nothing else.
+    var summaries = List<(Int, Text)>(), histories = Map<Int, List<(Int, Text)>>()
     for number in 1..editions.size {
-      expect_works(number, editions[number])
-      expect_explanations(number, editions[number - 1], editions[number])
+      (earlier, edition) = (editions[number - 1], editions[number])
+      expect_works(number, edition)
+      expect_explanations(number, earlier, edition)
+      expect_records(number, edition)
+      expect_decisions(number, edition)
+      for (id, change) in expect_changes(number, earlier, edition) {
+        histories.get_or_insert(id, []).push((number, change))
+      }
+
+      summaries.push((number, copy anonymous().get("/editions/{number}").body))
+    }
+
+    expect_list("/editions", summaries)
+    for id, history in histories { expect_list("/works/W{id}/history", history) }
+
+    // A route that's given no edition reads the latest, and there's none beyond that.
+    for path in ["/works", "/works/W1", "/records/r0"] {
+      expect anonymous().get(path).body == anonymous().get("{path}?edition=4").body
+      expect anonymous().get("{path}?edition=5").status() == 404
+    }
+
+    for path in ["/editions/5", "/editions/5/changes", "/editions/5/decisions"] {
+      expect anonymous().get(path).status() == 404
     }
   })
-}
-
-// The JSON of each item in a page.
-fn items_of(page: Reply) -> List<Text> {
-  json.parse(page.body).at("items").list(item => item.json())
 }
 
 // What each reader's route says of an edition, even about works and records that only come later.

@@ -61,7 +61,13 @@ pub fn Model.citing(self, record: Int) -> List<List<Int>> {
 pub fn Model.is_retracted(self, work: [Int]) -> Bool { work.any(it => @retracted.has(it)) }
 
 // An edition. `steps` has the model after its new records, and then after each of its decisions.
-pub data ModelEdition { steps: List<Model>, decisions: List<Int>, identifiers: List<Identifier> }
+pub data ModelEdition {
+  steps: List<Model>,
+  decisions: List<ModelDecision>,
+  identifiers: List<Identifier>,
+}
+
+pub data ModelDecision { id: Int, action: Text, records: List<Int> }
 
 // The records that an identifier names, or last named.
 pub data Identifier { status: Text, records: List<Int> }
@@ -72,6 +78,18 @@ pub fn empty_edition() -> ModelEdition {
 }
 
 pub fn ModelEdition.model(self) -> Model { @steps[@steps.size - 1] }
+
+// The current works that hold any of these records, in order.
+pub fn ModelEdition.holding(self, records: [Int]) -> List<Text> {
+  var ids = List<Text>()
+  for at, it in @identifiers {
+    if it.status == "current" and it.records.any(record => records.has(record)) {
+      ids.push("W{at + 1}")
+    }
+  }
+
+  ids
+}
 
 // The identifiers once `model` is released. W1 comes first.
 pub fn next_identifiers(earlier: [Identifier], model: Model) -> List<Identifier> {
