@@ -1,22 +1,7 @@
 # Notes
 
 ## Open questions
-- **Does a retraction lower a count?** SPEC.md defines citations as "the distinct works that refer
-  to each work", with no exception. So a retracted work still counts, and each work also shows how
-  many of its citations come from retracted works. When that number changes, the work's history
-  doesn't list the retraction behind it.
-- **Can a mistaken "distinct" be taken back?** SPEC.md says "never joined", so it can only be
-  withdrawn until it's released. For that reason a split doesn't declare its parts distinct.
-- **Is a draft private to one curator?** It's taken to be private from readers. The curators share
-  one draft, which becomes the next edition.
-- **Where does a merged identifier lead if the merged work is later split?** It's taken to follow
-  its own records. So after a mistaken merge is undone, it doesn't lead to the other paper too.
-- **Are curators trusted with the server's memory?** They're taken to be. No quota limits the records'
-  total size, so 100,000 of the longest titles can put the last pages of suggestions past their memory
-  limit (507). So can a draft's preview, if thousands of its decisions each change thousands of
-  counts, until some are withdrawn. The alternative is more quotas, which could refuse real data.
-- **Should readers have a rate limit?** They have none, though one reply can be tens of megabytes. A
-  limit by address would also slow a library whose readers share one.
+None.
 
 ## Rules that must always hold
 1. One work counts at most once toward another, and never toward itself.
@@ -37,12 +22,17 @@
 - In a merge, the oldest identifier whose records stayed together survives. A split retires the
   identifier, and each part gets a new one, unless it joins a work that has one. A retired identifier
   never names a work again.
+- A merged identifier follows its own records. So after a mistaken merge is undone, it doesn't lead
+  to the other paper too.
 - Identifiers are given out at release, so a preview's new ones may still change, and a split that
   the same draft undoes retires nothing.
 - In an explanation, the draft's new records enter first, each as a work of its own, and then its
   decisions take effect in order. A part of a split work starts from the count of the whole.
 - A merge, split or mark is listed for the work that it's about, even if it changed the count by 0.
 - A work is retracted if any of its records is marked. After a split, the mark stays with its record.
+- A retracted work still counts, and each work also shows how many of its citations come from
+  retracted works. When that number changes, the work's history doesn't list the retraction behind it.
+- A released "distinct" is permanent. For that reason a split doesn't declare its parts distinct.
 - A work shows the title and year of its oldest article, or else manuscript, or else reference.
 - A record can only cite records that are in the index or in the same request. A reference to
   anything else enters as a record of the kind `reference`.
@@ -50,8 +40,8 @@
 - A new record's key can't have `.` or `..` as a part between `/`, `\` or `;`, since no path could
   name it.
 - A released record is never corrected or removed. Add the right one, and merge the two.
-- Any curator may withdraw anything from the draft, unless the rest of the draft depends on it. An
-  empty draft can't be released.
+- The curators share one draft. Any of them may withdraw anything from it, unless the rest of the
+  draft depends on it. An empty draft can't be released.
 - Readers see a released decision's reason, but not its curator. A withdrawn decision leaves a gap in
   the numbers.
 - Two records are suggested if their titles are at least 80% alike, their years are at most 3 apart,

@@ -105,6 +105,18 @@ and one request 10,000 records in 8 MB. A draft holds 10,000 decisions, with 32 
 keys, where each key counts for 32 bytes more than its length. Other writes wait while a release is
 checked and saved, which takes a second or two for a full index.
 
+Curators are trusted with the server's memory, so no quota covers these, and each can get 507:
+
+| What gets 507 | When | What a curator can do |
+|-|-|-|
+| The later pages of suggestions | The titles are very long in all, as with 100,000 of 2,000 bytes | Shorten or withdraw the records that aren't released. Released ones can't change, so look for later duplicates by hand. Decisions need no suggestion |
+| A preview | Thousands of the draft's decisions each change thousands of counts. Releasing that draft gets 500, and saves nothing | Withdraw some, and draft them again for the next edition |
+| A write that adds data | The disk is full, or three quarters of the server's memory (`STET_MEMORY`) is in use | Withdraw what the draft doesn't need, or have the server given more |
+
+The first two come from a limit of 1 GB for one request, so more memory doesn't help them.
+
+Readers have no rate limit, though one reply can be tens of megabytes.
+
 ## What's proved, and what's tested
 These follow the rules in NOTES.md. A *check* runs on the rows that a release is about to save, and
 saves nothing if it fails (src/audit.stet). A preview isn't checked, unless this says so.
@@ -147,6 +159,9 @@ saves nothing if it fails (src/audit.stet). A preview isn't checked, unless this
    the chief read the preview.
 7. **Released editions.** It's proved that no route edits or removes an edition, what it says of its
    works, or a released record or decision, and that a work only gets new rows with a new edition.
+   That a reader's route reads just that edition's rows, and names it, is only tested. After each of
+   several drawn editions, every such route has to repeat its replies about the earlier ones, and at
+   the end the replies are compared with a plain model.
 8. **Replacing the chief.** This is only tested: with drawn sequences of starts, additions and
    dismissals, on data with one chief or several, and with crashes and disk faults during the start.
    The compiler lets only src/accounts.stet give out the chief's role.
