@@ -15,6 +15,10 @@ None.
 7. A released edition never changes. What a reader is told about it is the same after any later one.
 8. Once a chief is replaced, only the new chief can release, or add or dismiss a curator. No start
    leaves an index that had a chief without one.
+9. A work's list of citing works has exactly as many items as its `citations`, and as many retracted
+   ones as its `citations_from_retracted`, in every edition and in the draft.
+10. The previous count, plus the works gained, less the works lost, is the new count.
+11. A released edition's lists never change, and show nothing of the draft.
 
 ## Other rules
 - A former chief's name can be given to an ordinary curator. A dismissed curator's can become the
@@ -31,7 +35,13 @@ None.
 - A merge, split or mark is listed for the work that it's about, even if it changed the count by 0.
 - A work is retracted if any of its records is marked. After a split, the mark stays with its record.
 - A retracted work still counts, and each work also shows how many of its citations come from
-  retracted works. When that number changes, the work's history doesn't list the retraction behind it.
+  retracted works. When that number changes, the work's history doesn't list the retraction behind it,
+  but its citation changes name the citing work.
+- Two lists of citing works are compared by identifier. So a citing work that's split is lost and its
+  parts are gained, and one that only refers by other records than before isn't a change.
+- Editions that were released before there were such lists have them too.
+- On a full index, a reader's page about a work with 100 citing records takes under 50 ms. A curator's
+  may take as long as a preview.
 - A released "distinct" is permanent. For that reason a split doesn't declare its parts distinct.
 - A work shows the title and year of its oldest article, or else manuscript, or else reference.
 - A record can only cite records that are in the index or in the same request. A reference to
