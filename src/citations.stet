@@ -19,6 +19,16 @@ pub fn References.new(record_count: Size) -> References {
   References { cites: List.filled(record_count, []), cited_by: List.filled(record_count, []) }
 }
 
+// Makes room for more records, which cite nothing yet.
+pub fn References.grow_to(edit self, record_count: Size) {
+  require @cites.size <= record_count
+  claim @cites.size == record_count
+  claim every record, targets in @cites { targets == ((old @cites).get(record) else []) }
+
+  @cites.grow_to(record_count, [])
+  @cited_by.grow_to(record_count, [])
+}
+
 pub fn References.add(edit self, citing: RecordId, cited: RecordId) {
   claim @cites.size == (old @cites).size
   claim every record, targets in old @cites {

@@ -1,6 +1,6 @@
 // Works out what the draft leads to. Only its records and decisions are stored, so withdrawing one
 // leaves nothing behind.
-import ./citations { References }
+import ./catalog { Catalog }
 import ./decision { DecisionId }
 import ./edition { Edition, EditionNumber, Note }
 import ./grouping { Grouping }
@@ -60,24 +60,6 @@ pub fn Proposal.new(state: State) -> Proposal {
   Proposal { revision: state.revision, changes: changes(state) }
 }
 
-fn references_of(state: State) -> References {
-  // Each record has just the references that are stored with it, and a gap in the numbers has none.
-  claim result.cites.size == state.next_record()
-  claim every id, cites in result.cites { cites == (state.records.row(id)?.cites else []) }
-
-  var references = References(state.next_record())
-  for id in 0..references.cites.size {
-    invariant every other, cites in references.cites {
-      cites == if other < id { state.records.row(other)?.cites else [] } else { [] }
-    }
-
-    record = state.records.get(id) else continue
-    references.add_all(id, record.cites)
-  }
-
-  references
-}
-
 fn changes(state: State) -> Changes {
   latest = state.latest()
   var works = Map<WorkId, Work>()
@@ -91,7 +73,7 @@ fn changes(state: State) -> Changes {
     decisions: state.decisions.all().after(latest.last_decision).to_list(),
   }
 
-  recount.changes(baseline, draft, references_of(state))
+  recount.changes(baseline, draft, Catalog().extended(state, state.next_record()).references)
 }
 
 pub type Unreleasable = stale_revision | empty_draft
@@ -142,4 +124,5 @@ pub fn release(edit state: State, proposal: Proposal, approved: Int, note: Note,
   })
 
   state.revision += 1
+  state.cache_catalog()
 }

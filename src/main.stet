@@ -7,6 +7,7 @@ import server/auth
 import server/config
 import server/http
 import server/members
+import server/rules
 import server/saved_state
 import ./accounts
 import ./decisions
@@ -30,6 +31,13 @@ fn sign_in(request: http.SignInRequest) -> auth.SignIn<Text> {
   members.identify_caller(request, database.members())
 }
 
+// Readers get the same answers without it, only more slowly, so the server starts all the same.
+fn cache_catalog() {
+  database.change(rules.no_caller(), (state, _) => state.cache_catalog()) catch e {
+    Log.line("WARNING: lists of citing works will be slow until the next release or start: {e}")
+  }
+}
+
 fn main() {
   system.private_file_modes()  // so that this machine's other users can't read the draft
   host = settings.host("HOST") else "127.0.0.1"
@@ -40,6 +48,7 @@ fn main() {
   http_config.validate(host)
   with saved_state.Store = database.open() {
     accounts.appoint_chief()
+    cache_catalog()
     cores.each(config.core_count(port), _ => {
       http.serve(
         host,

@@ -1,6 +1,7 @@
 // Proves that nothing a reader is given depends on the draft. Nothing here runs.
 // It covers each method of Published. It doesn't cover how long a call takes, or one that panics,
 // as when it's asked for an edition that doesn't exist.
+import ./catalog { Catalog }
 import ./decision { DecisionId }
 import ./edition { EditionNumber }
 import ./published { Published }
@@ -60,6 +61,18 @@ fn found(state: State, key: Str) -> RecordId? fails nothing { Published(state).f
 
 fn listed(state: State, from: DecisionId, to: DecisionId) -> List<DecisionId> fails nothing {
   Published(state).decision_ids(from, to)
+}
+
+fn cataloged(state: State) -> Frozen<Catalog> fails nothing { Published(state).catalog() }
+
+// Either may have it cached or not. State.rules proves that every change keeps the cache true.
+pub proof fn catalogs_hide_the_draft(a: State, b: State) {
+  require differ_only_in_draft(a, b), a.has_true_cache(), b.has_true_cache()
+  claim if cataloged(a) returns first {
+    if cataloged(b) returns second {
+      first.references.cites == second.references.cites and first.kinds == second.kinds
+    }
+  }
 }
 
 pub proof fn keys_hide_the_draft(a: State, b: State, key: Str) {

@@ -5,6 +5,7 @@ import error
 import json { Json }
 import server/http { Request, Response }
 import server/store
+import ./catalog { Catalog }
 import ./decision { Decision, DecisionId }
 import ./edition { Edition, EditionNumber }
 import ./record { Heading, Record, RecordId }
@@ -40,6 +41,8 @@ pub fn Published.version(self, id: WorkId, number: EditionNumber) -> Version? {
 pub fn Published.work_of(self, record: RecordId, number: EditionNumber) -> WorkId {
   @state.work_of(record, number)
 }
+
+pub fn Published.catalog(self) -> Frozen<Catalog> { @state.released_catalog() }
 
 // The other tables hold the draft too, beyond the latest edition's marks.
 pub fn Published.find_record(self, key: Str) -> RecordId? {

@@ -2,6 +2,7 @@
 import server/saved_state { Tx }
 import server/store
 import ./audit
+import ./catalog { Catalog }
 import ./decision { Decision, DecisionId }
 import ./edition { Edition, EditionNumber }
 import ./privacy
@@ -47,7 +48,13 @@ pub type State {
   pub versions: store.Table<(WorkId, EditionNumber), Version, store.InMemory, VersionIndexes> =
     store.Table(),
   pub placements: store.Table<(RecordId, EditionNumber), WorkId> = store.Table(),
+
+  // Each start and each release brings this up to date. It's a table since only those can be
+  // unsaved.
+  pub catalog_cache: store.Table<Int, Frozen<Catalog>, store.Unsaved> = store.Table(),
 }
+
+const only_row = 0
 
 pub State is store.Tables
 
@@ -148,6 +155,28 @@ pub fn State.work_of(self, record: RecordId, number: EditionNumber) -> WorkId {
   @placement(record, number) else panic("a released record is in a work")
 }
 
+// The released records. Any that the cache lacks are read again for each call.
+pub fn State.released_catalog(self) -> Frozen<Catalog> {
+  claim if @has_true_cache() { result.value.describes(self, @marks().next_record) }
+
+  cached = @catalog_cache.get(only_row) else Frozen.of(Catalog())
+  end = @latest().next_record
+  if cached.kinds.size == end { cached } else { Frozen.of(cached.value.extended(self, end)) }
+}
+
+pub fn State.cache_catalog(edit self) {
+  claim if (old self).has_true_cache() { @has_true_cache() }
+  claim identical(self, State { ..old self, catalog_cache: @catalog_cache })
+
+  @catalog_cache.put(only_row, @released_catalog())
+}
+
+// The cache may lag behind, but it only has released records, and has those right.
+pub spec fn State.has_true_cache(self) -> Bool {
+  some(cached) = @catalog_cache.row(only_row) else return true
+  cached.kinds.size <= @marks().next_record and cached.value.describes(self, cached.kinds.size)
+}
+
 pub fn State.draft_record_count(self) -> Size { @records.all().from(@latest().next_record).count() }
 
 pub fn State.draft_decision_count(self) -> Size {
@@ -187,6 +216,8 @@ spec fn State.is_past_marks(self) -> Bool {
 
 pub proof fn new_state_is_past_marks() { claim State {}.is_past_marks() }
 
+pub proof fn new_state_has_true_cache() { claim State {}.has_true_cache() }
+
 pub State is saved_state.Stored {
   keeps_members = true
 
@@ -201,6 +232,7 @@ pub State is saved_state.Stored {
       editions,
       versions,
       placements,
+      catalog_cache: _,
     } = after
 
     // What's been released can't be edited, removed or added to.
@@ -226,6 +258,9 @@ pub State is saved_state.Stored {
     if not tx.skips_proof {
       proved require if before.is_past_marks() { after.is_past_marks() }
       proved require if before.is_past_marks() { keeps_released }
+      proved require if before.is_past_marks() and before.has_true_cache() {
+        after.has_true_cache()
+      }
 
       // Until the next release, no write changes anything that a reader is given.
       proved require if before.is_past_marks() and editions.row(next) is none {

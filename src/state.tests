@@ -235,6 +235,23 @@ test "each change to the draft makes a new revision" {
   expect broken_by(state => state.revision -= 1).contains("new revision")
 }
 
+test "the catalog has just the released records, whether or not it's cached" {
+  var state = State {}
+  add_record(edit state, 0, [2])
+  add_record(edit state, 2)
+  release(edit state)
+  add_record(edit state, 3, [0, 2])
+  release(edit state)
+  add_record(edit state, 4, [2])
+  expect state.catalog_cache.get(only_row)?.kinds.size == 4
+
+  if each(false, true) { state.catalog_cache.clear() }
+  if each(false, true) { state.cache_catalog() }
+  released = state.released_catalog()
+  expect released.references.cited_by == [[3], [], [0, 3], []]
+  expect released.kinds == [:article, none, :article, :article]
+}
+
 test "the quotas hold" {
   set_time_limit(2m)
   expect broken_by(state => state.reference_count += 1).contains("references are counted")
