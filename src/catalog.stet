@@ -44,3 +44,7 @@ pub fn Catalog.extended(self, state: State, end: RecordId) -> Catalog {
 
   Catalog { references, kinds }
 }
+
+pub fn Catalog.kind(self, id: RecordId) -> Kind {
+  @kinds[id] else panic("a record that's referred to is kept")
+}

@@ -80,6 +80,27 @@ pub fn References.citing_works(self, grouping: Grouping, work: Group) -> Set<Gro
   works
 }
 
+// The records before `end` that refer to any of these, oldest first.
+pub fn References.citing_records(self, records: [RecordId], end: RecordId) -> List<RecordId> {
+  require end <= @cites.size
+  claim result.strictly_sorted((a, b) => a < b)
+  claim every citing: RecordId {
+    result.has(citing) == (citing < end and any cited in records { @cites[citing].has(cited) })
+  }
+
+  var is_citing = List.filled(@cites.size, false)
+  for cited in records {
+    for citing in @cited_by[cited] { is_citing[citing] = true }
+  }
+
+  var found = List<RecordId>()
+  for citing in 0..end {
+    if is_citing[citing] { found.push(citing) }
+  }
+
+  found
+}
+
 // The works that any of these records refer to, which may include their own.
 pub fn References.cited_works(self, grouping: Grouping, records: [RecordId]) -> Set<Group> {
   var works = Set<Group>()

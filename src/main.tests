@@ -6,7 +6,7 @@ import server/access_test { Customer }
 import server/request_search
 import server/scenarios {
   Reply, TestClient, anonymous, as_user, becomes_true, fill_in_path, kill, run_command,
-  served_routes, start,
+  served_routes, set_disk_fault, start,
 }
 import server/two_worlds
 import ./model { Model, ModelDecision, ModelEdition }
@@ -643,6 +643,118 @@ test "a work takes its title from its article" with scenarios {
   })
 }
 
+// The ticket's first edition, in which a, m, p, q, r and s are W1 to W6.
+fn release_six_papers(chief: TestClient) {
+  _ = add_records(chief, ["a", "m a", "p a", "q m a", "r m", "s a"])
+  manuscript = `{"key":"m","kind":"manuscript","title":"Paper m","cites":["a"]}`
+  expect chief.put("/draft/records/m", manuscript).status() == 204
+  release(chief)
+}
+
+fn draft_second_edition(chief: TestClient) {
+  _ = add_records(chief, ["t m"])
+  expect decide(chief, ["merge a m", "merge p s", "retract q"]).status() == 201
+}
+
+// A page of citing works, as in "W1 has 4 in 2: W3 p,s>a; W4 retracted q>a,m".
+fn citers_in(reply: Reply) -> Text {
+  page = json.parse(reply.body)
+  items = page.at("items").list(item => {
+    mark = if item.at("retracted").bool() { " retracted" } else { "" }
+    citing = item.at("citing_records").list(key => key.text()).join(",")
+    cited = item.at("cited_records").list(key => key.text()).join(",")
+    "{item.at("id").text()}{mark} {citing}>{cited}"
+  })
+
+  "{heading_of(reply)}: {items.join("; ")}"
+}
+
+fn heading_of(page: Reply) -> Text {
+  "{page.text_at("work")} has {page.int_at("citations")} in {page.int_at("edition")}"
+}
+
+fn citers_of(id: Str, query: Str = "") -> Text {
+  citers_in(anonymous().get("/works/{id}/citations?{query}"))
+}
+
+test "a reader sees which works make up a count" with scenarios {
+  with_server(() => {
+    (chief, reader) = (log_in("chief"), anonymous())
+    expect reader.get("/works/W1/citations").status() == 404
+    release_six_papers(chief)
+    first = reader.get("/works/W1/citations")
+    expect citers_in(first) == "W1 has 4 in 1: W2 m>a; W3 p>a; W4 q>a; W6 s>a"
+    expect first.json_at("items.0")
+      == `{"id":"W2","title":"Paper m","retracted":false,"citing_records":["m"],"cited_records":["a"]}`
+    expect reader.get("/works/W1/citations?limit=3").int_at("next") == 6
+    expect citers_of("W1", "from=6") == "W1 has 4 in 1: W6 s>a"
+    expect citers_of("W2") == "W2 has 2 in 1: W4 q>m; W5 r>m"
+    expect reader.get("/works/W3/citations").body
+      == `{"work":"W3","edition":1,"citations":0,"items":[],"next":null}`
+
+    draft_second_edition(chief)
+    expect reader.get("/works/W1/citations").body == first.body
+    for path in [
+      "W7/citations", "W01/citations", "W1/citations?edition=2", "W1/citations?edition=0",
+    ] {
+      expect reader.get("/works/{path}").status() == 404
+    }
+
+    release(chief)
+    second = "W1 has 4 in 2: W3 p,s>a; W4 retracted q>a,m; W5 r>m; W7 t>m"
+    expect citers_of("W1") == second and citers_of("W2") == second
+    expect reader.get("/works/W7/citations?edition=1").status() == 404
+    expect citers_of("W1", "retracted=true") == "W1 has 4 in 2: W4 retracted q>a,m"
+    page = reader.get("/works/W1/citations?retracted=false&limit=1")
+    expect citers_in(page) == "W1 has 4 in 2: W3 p,s>a"
+    expect citers_of("W1", "retracted=false&limit=1&from={page.int_at("next")}")
+      == "W1 has 4 in 2: W5 r>m"
+    for value in ["maybe", "", "1", "0", "on", "TRUE"] {
+      expect reader.get("/works/W1/citations?retracted={value}").status() == 400
+    }
+
+    _ = decide(chief, ["split m", "reinstate q"])
+    release(chief)
+    several = reader.get("/works/W1/citations")
+    expect refusal(several) == "409 several_works"
+    expect several.text_at("message") == "this identifier leads to several works: W8, W9"
+    expect citers_of("W8") == "W8 has 3 in 3: W3 p,s>a; W4 q>a; W9 m>a"
+    expect citers_of("W2") == "W9 has 3 in 3: W4 q>m; W5 r>m; W7 t>m"
+
+    // The lists don't depend on anything that a start has to save.
+    kill()
+    if each(false, true) { set_disk_fault(:full, optional: true) }
+    start([])
+    expect reader.get("/works/W1/citations?edition=1").body == first.body
+    expect citers_of("W1", "edition=2") == second
+    expect citers_of("W9") == "W9 has 3 in 3: W4 q>m; W5 r>m; W7 t>m"
+  })
+}
+
+test "a citing work has the title and year that it had in that edition" with scenarios {
+  with_server(() => {
+    chief = log_in("chief")
+    _ = add_records(chief, ["a"])
+    _ = chief.post(
+      "/draft/records",
+      `{"records":[{"key":"typo","kind":"reference","title":"Trens","cites":["a"]},`
+        + `{"key":"early","kind":"manuscript","title":"On terns","year":2019},`
+        + `{"key":"final","kind":"article","title":"Terns","year":2021},`
+        + `{"key":"reprint","kind":"article","title":"Terns again","year":2022}]}`,
+    )
+    _ = decide(chief, ["merge typo early"])
+    release(chief)
+    _ = decide(chief, ["merge reprint typo", "merge final typo"])
+    release(chief)
+
+    for (number, title, year) in [(1, "On terns", 2019), (2, "Terns", 2021)] {
+      page = anonymous().get("/works/W1/citations?edition={number}")
+      expect page.text_at("items.0.title") == title and page.int_at("items.0.year") == year
+      expect page.json_at("items.0.citing_records") == `["typo"]`
+    }
+  })
+}
+
 test "a record can be corrected or withdrawn until it's released" with scenarios {
   with_server(() => {
     chief = log_in("chief")
@@ -773,6 +885,11 @@ test "a reader can't tell what's in the draft" with scenarios {
       "/works/W1/history",
       "/works/W3",
       "/works/W3/history",
+      "/works/W1/citations",
+      "/works/W1/citations?retracted=true",
+      "/works/W2/citations",
+      "/works/W2/citations?edition=2",
+      "/works/W3/citations",
       "/editions/1/decisions",
       "/editions/2/decisions",
       "/editions/2/changes",
@@ -796,6 +913,7 @@ test "a reader can't tell what's being prepared for the first edition" with scen
       "/records/hidden?edition=0",
       "/works?edition=0",
       "/works/W1",
+      "/works/W1/citations",
       "/editions/0/decisions",
       "/editions/1/decisions",
       "/editions/1/changes",
@@ -1033,6 +1151,55 @@ fn expect_explanations(number: Int, earlier: ModelEdition, edition: ModelEdition
   }
 }
 
+// The item for the work `citer`, in the list of the work that has these records.
+fn citer_item(edition: ModelEdition, citer: Int, work: [Int]) -> json.Writer {
+  records = edition.identifiers[citer - 1].records
+  (citing, cited) = edition.model().links(records, work)
+  json.object()
+    .put("id", "W{citer}")
+    .put("title", "Paper r{records[0]}")
+    .put("retracted", edition.model().is_retracted(records))
+    .put("citing_records", keys(citing))
+    .put("cited_records", keys(cited))
+}
+
+// Each work lists just the works that cite it, and as many as its counts say.
+fn expect_citers(number: Int, edition: ModelEdition) {
+  for at, work in edition.identifiers {
+    if work.status != "current" { continue }
+    path = "/works/W{at + 1}/citations?edition={number}"
+    citers = edition.citers(work.records)
+    items = citers.map((citer, _) => (citer, citer_item(edition, citer, work.records).finish()))
+    retracted = items.filter(it => edition.model().is_retracted(citers[it.0]))
+    expect_list(path, items)
+    expect_list("{path}&retracted=true", retracted)
+    expect_list("{path}&retracted=false", items.filter(it => not retracted.has(it)))
+
+    shown = anonymous().get("/works/W{at + 1}?edition={number}")
+    expect shown.int_at("works.0.citations") == items.size
+    expect shown.int_at("works.0.citations_from_retracted") == retracted.size
+    expect heading_of(anonymous().get("{path}&retracted=true&limit=1"))
+      == "W{at + 1} has {items.size} in {number}"
+  }
+}
+
+// Any identifier answers for the one work that it leads to, or else names them all.
+fn expect_old_identifiers(number: Int, edition: ModelEdition, route: Str) {
+  for at, identifier in edition.identifiers {
+    reply = anonymous().get("/works/W{at + 1}/{route}?edition={number}")
+    works = edition.holding(identifier.records)
+    if works is [only] {
+      expect reply.body == anonymous().get("/works/{only}/{route}?edition={number}").body
+    } else {
+      expect refusal(reply) == "409 several_works"
+      expect reply.text_at("message").ends_with(": {works.join(", ")}")
+    }
+  }
+
+  later = edition.identifiers.size + 1
+  expect anonymous().get("/works/W{later}/{route}?edition={number}").status() == 404
+}
+
 test "every edition agrees with a plain model, and still does after later ones" (seed: u32)
     with scenarios {
   set_time_limit(5m)
@@ -1052,6 +1219,8 @@ test "every edition agrees with a plain model, and still does after later ones" 
       expect_explanations(number, earlier, edition)
       expect_records(number, edition)
       expect_decisions(number, edition)
+      expect_citers(number, edition)
+      expect_old_identifiers(number, edition, "citations")
       for (id, change) in expect_changes(number, earlier, edition) {
         histories.get_or_insert(id, []).push((number, change))
       }
@@ -1063,7 +1232,7 @@ test "every edition agrees with a plain model, and still does after later ones" 
     for id, history in histories { expect_list("/works/W{id}/history", history) }
 
     // A route that's given no edition reads the latest, and there's none beyond that.
-    for path in ["/works", "/works/W1", "/records/r0"] {
+    for path in ["/works", "/works/W1", "/works/W1/citations", "/records/r0"] {
       expect anonymous().get(path).body == anonymous().get("{path}?edition=4").body
       expect anonymous().get("{path}?edition=5").status() == 404
     }

@@ -58,6 +58,14 @@ pub fn Model.citing(self, record: Int) -> List<List<Int>> {
   )
 }
 
+// The records of `from` that refer to `to`, and the records of `to` that they refer to.
+pub fn Model.links(self, from: [Int], to: [Int]) -> (List<Int>, List<Int>) {
+  (
+    from.filter(citing => to.any(cited => @cites[citing].has(cited))),
+    to.filter(cited => from.any(citing => @cites[citing].has(cited))),
+  )
+}
+
 pub fn Model.is_retracted(self, work: [Int]) -> Bool { work.any(it => @retracted.has(it)) }
 
 // An edition. `steps` has the model after its new records, and then after each of its decisions.
@@ -89,6 +97,17 @@ pub fn ModelEdition.holding(self, records: [Int]) -> List<Text> {
   }
 
   ids
+}
+
+// The works that cite these records' work, by their identifiers' numbers, in order.
+pub fn ModelEdition.citers(self, work: [Int]) -> Map<Int, List<Int>> {
+  var citers = Map<Int, List<Int>>()
+  citing = @model().citing(work[0])
+  for at, it in @identifiers {
+    if it.status == "current" and citing.has(it.records) { citers[at + 1] = it.records }
+  }
+
+  citers
 }
 
 // The identifiers once `model` is released. W1 comes first.

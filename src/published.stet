@@ -6,6 +6,7 @@ import json { Json }
 import server/http { Request, Response }
 import server/store
 import ./catalog { Catalog }
+import ./citers { Members, Snapshot }
 import ./decision { Decision, DecisionId }
 import ./edition { Edition, EditionNumber }
 import ./record { Heading, Record, RecordId }
@@ -77,5 +78,21 @@ pub Published is Source {
   fn decision(self, id: DecisionId) -> Decision {
     if id > @state.latest().last_decision { panic("a released row only names released decisions") }
     @state.decision(id)
+  }
+}
+
+// One released edition. It only goes through the methods above.
+pub data Released { index: read Published, number: EditionNumber }
+
+pub Released is Snapshot {
+  fn edition(self) -> EditionNumber { @number }
+
+  fn next_record(self) -> RecordId { @index.edition(@number).next_record }
+
+  fn work_of(self, record: RecordId) -> WorkId { @index.work_of(record, @number) }
+
+  fn members(self, id: WorkId) -> Members {
+    some(:current(work)) = @index.version(id, @number) else panic("a record is in a current work")
+    Members { records: work.records, is_retracted: work.is_retracted }
   }
 }

@@ -6,9 +6,10 @@ import json { Json }
 import server/http { Anyone, Request, Response }
 import server/saved_state
 import server/verbs { Verbs }
+import ./citers { Filter }
 import ./edition { EditionNumber }
 import ./paging { Page, Wanted }
-import ./published { Published }
+import ./published { Published, Released }
 import ./views { DecisionView, EditionView, RecordView, VersionView, WorkView }
 import ./work { Work, WorkId }
 
@@ -22,6 +23,7 @@ pub fn add_routes(edit router: http.Router<Text>) {
   router.read("GET /works", list_works)
   router.read("GET /works/:id", follow)
   router.read("GET /works/:id/history", history)
+  router.read("GET /works/:id/citations", list_citers)
   router.read("GET /records/:key*", show_record)
 }
 
@@ -114,6 +116,32 @@ fn history(_: Anyone, request: Request, id: Str, wanted: Wanted) -> Response {
     paging.page_of(rows, wanted.limit, (number, version) => {
       views.version(index, work_id, number, version, record => index.work_of(record, number))
     })
+  })
+}
+
+// The work that an identifier leads to in an edition, unless it leads to several.
+fn sole_work(index: Published, id: WorkId, number: EditionNumber) -> WorkId {
+  works = error.found(index.version(id, number)).leads_to(record => index.work_of(record, number))
+  if works is [only] { return only }
+
+  var message: error.Sentence = "this identifier leads to several works: W{works[0]}"
+  for other in works[1..] { message = "{message}, W{other}" }
+  fail error.conflict(message, code: "several_works")
+}
+
+fn list_citers(
+  _: Anyone,
+  request: Request,
+  id: Str,
+  as_of: AsOf,
+  filter: Filter,
+  wanted: Wanted,
+) -> Response {
+  asked = error.found(views.parse_identifier(id))
+  published.read(request, index => {
+    number = as_of.number(index)
+    work_id = sole_work(index, asked, number)
+    citers.list(index, index.catalog().value, Released { index, number }, work_id, filter, wanted)
   })
 }
 

@@ -95,7 +95,7 @@ pub fn work(source: any Source, id: WorkId, work: Work) -> WorkView {
 }
 
 // A work takes its title and year from its oldest record of the most reliable kind.
-table rank(kind: Kind) -> Int {
+pub table rank(kind: Kind) -> Int {
   :article    => 1
   :manuscript => 2
   :reference  => 3

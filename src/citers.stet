@@ -1,0 +1,141 @@
+// Lists the works that make up a count. The lists aren't stored, but come from the references and
+// from which work each record is in, so every edition has them.
+import format
+import json { Json }
+import server/http
+import ./catalog { Catalog }
+import ./edition { EditionNumber }
+import ./paging { Page, Wanted }
+import ./record { RecordId }
+import ./views { Source }
+import ./work { WorkId }
+
+// The works of one edition.
+pub trait Snapshot {
+  edition(self) -> EditionNumber
+  next_record(self) -> RecordId  // It has the records before this one.
+  work_of(self, record: RecordId) -> WorkId
+  members(self, id: WorkId) -> Members  // `id` has to be current.
+}
+
+pub data Members { records: List<RecordId>, is_retracted: Bool }  // oldest first
+
+// Who cites one work in one edition.
+type Citers {
+  by_work: Map<WorkId, List<RecordId>>,  // Each citing work's records that refer to it.
+  cited_keys: Map<RecordId, Text>,       // Its own records, which every item may name.
+}
+
+fn Citers.new(source: any Source, catalog: Catalog, works: any Snapshot, id: WorkId) -> Citers {
+  records = works.members(id).records
+  citing = catalog.references.citing_records(records, works.next_record())
+  Citers {
+    by_work: group_by_work(citing, id, record => works.work_of(record)),
+    cited_keys: Map.of(records, record => (record, source.heading(record).key)),
+  }
+}
+
+// Puts each record under its work, and leaves out those of the `cited` work itself.
+fn group_by_work(
+  citing: [RecordId],
+  cited: WorkId,
+  work_of: fn(RecordId) -> WorkId,
+) -> Map<WorkId, List<RecordId>> {
+  claim every id: WorkId {
+    result.has(id) == (id != cited and any record in citing { work_of(record) == id })
+  }
+
+  var by_work = Map<WorkId, List<RecordId>>()
+  for record in citing {
+    id = work_of(record)
+    if id != cited { by_work.get_or_insert(id, []).push(record) }
+  }
+
+  by_work
+}
+
+data CiterView is Json {
+  id: Text,
+  title: Text,
+  year: Int?,
+  retracted: Bool,
+  citing_records: List<Text>,
+  cited_records: List<Text>,
+}
+
+fn Citers.view(
+  self,
+  source: any Source,
+  catalog: Catalog,
+  works: any Snapshot,
+  id: WorkId,
+) -> CiterView {
+  members = works.members(id)
+  best = members.records.min_by(record => views.rank(catalog.kind(record)))
+  heading = source.heading(best else panic("a work has a record"))
+
+  var cited = Set<RecordId>()
+  for record in @by_work[id] {
+    cited.extend(catalog.references.cites[record].filter(it => @cited_keys.has(it)))
+  }
+
+  CiterView {
+    id: views.identifier(id),
+    title: heading.title,
+    year: heading.year,
+    retracted: members.is_retracted,
+    citing_records: views.keys_of(source, @by_work[id]),
+    cited_records: cited.keys().sorted().map(record => copy @cited_keys[record]),
+  }
+}
+
+// The rows of the page that's wanted, and the one after it. `row` returns none to skip a work.
+fn page_rows<Row: Owned>(
+  ids: [WorkId],
+  wanted: Wanted,
+  row: fn(WorkId) -> Row?,
+) -> List<(WorkId, Row)> {
+  var rows = List<(WorkId, Row)>()
+  for id in ids.filter(id => id >= wanted.from).sorted() {
+    rows.push((id, row(id) else continue))
+    if rows.size > wanted.limit { break }
+  }
+
+  rows
+}
+
+// A Bool would take other spellings too, and an empty value.
+type TrueOrFalse = Text where it is "true" | "false", "must be true or false"
+pub data Filter { retracted: TrueOrFalse? }
+pub Filter is http.Query { null_is_none = false }
+
+pub data ListView is Json {
+  work: Text,
+  edition: Int,
+  citations: Int,
+  page: format.Flat<Page<CiterView>>,
+}
+
+pub fn list(
+  source: any Source,
+  catalog: Catalog,
+  works: any Snapshot,
+  id: WorkId,
+  filter: Filter,
+  wanted: Wanted,
+) -> ListView {
+  citers = Citers(source, catalog, works, id)
+  rows = page_rows(citers.by_work.keys(), wanted, citer => {
+    some(retracted) = filter.retracted else return some(())
+    if works.members(citer).is_retracted == (retracted == "true") { some(()) } else { none }
+  })
+
+  ListView {
+    work: views.identifier(id),
+    edition: works.edition(),
+    citations: citers.by_work.size,
+    page: format.Flat(paging.page_of(rows, wanted.limit, (citer, _) => {
+      citers.view(source, catalog, works, citer)
+    })),
+  }
+}
