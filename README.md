@@ -67,6 +67,7 @@ and look for a warning in the log if it didn't.
 | `GET /works/:id` | Whether an identifier is `current`, `merged` or `split`, and the `works` that it leads to |
 | `GET /works/:id/history` | What each edition changed: the `previous` count, and the `changes` with their decisions |
 | `GET /works/:id/citations` | The works that make up its count |
+| `GET /works/:id/citation-changes` | The citing works that it gained or lost in an edition, or that were retracted or reinstated |
 | `GET /records/:key` | A record and its work. Write a key's slashes as `%2F` |
 | `GET /editions`, `GET /editions/:n` | The editions |
 | `GET /editions/:n/changes`, `GET /editions/:n/decisions` | An edition's changed works, and its decisions |

@@ -1,13 +1,14 @@
-// Lists the works that make up a count. The lists aren't stored, but come from the references and
-// from which work each record is in, so every edition has them.
+// Lists the works that make up a count, and those that changed it. The lists aren't stored, but
+// come from the references and from which work each record is in, so every edition has them.
 import format
 import json { Json }
 import server/http
 import ./catalog { Catalog }
 import ./edition { EditionNumber }
 import ./paging { Page, Wanted }
+import ./published { Released }
 import ./record { RecordId }
-import ./views { Source }
+import ./views { Previous, Source }
 import ./work { WorkId }
 
 // The works of one edition.
@@ -22,8 +23,8 @@ pub data Members { records: List<RecordId>, is_retracted: Bool }  // oldest firs
 
 // Who cites one work in one edition.
 type Citers {
-  by_work: Map<WorkId, List<RecordId>>,  // Each citing work's records that refer to it.
-  cited_keys: Map<RecordId, Text>,       // Its own records, which every item may name.
+  by_work: Map<WorkId, List<RecordId>> = Map(),  // Each citing work's records that refer to it.
+  cited_keys: Map<RecordId, Text> = Map(),       // Its own records, which every item may name.
 }
 
 fn Citers.new(source: any Source, catalog: Catalog, works: any Snapshot, id: WorkId) -> Citers {
@@ -52,6 +53,11 @@ fn group_by_work(
   }
 
   by_work
+}
+
+// Whether the work `id` is retracted, or none if it isn't one of these.
+fn Citers.mark(self, works: any Snapshot, id: WorkId) -> Bool? {
+  if @by_work.has(id) { works.members(id).is_retracted } else { none }
 }
 
 data CiterView is Json {
@@ -127,7 +133,7 @@ pub fn list(
   citers = Citers(source, catalog, works, id)
   rows = page_rows(citers.by_work.keys(), wanted, citer => {
     some(retracted) = filter.retracted else return some(())
-    if works.members(citer).is_retracted == (retracted == "true") { some(()) } else { none }
+    if citers.mark(works, citer) == (retracted == "true") { some(()) } else { none }
   })
 
   ListView {
@@ -137,5 +143,80 @@ pub fn list(
     page: format.Flat(paging.page_of(rows, wanted.limit, (citer, _) => {
       citers.view(source, catalog, works, citer)
     })),
+  }
+}
+
+type Change = gained | lost | retracted | reinstated
+
+// Each side says whether a citing work is retracted in that list, or is none if it isn't there.
+table change(was: Bool?, now: Bool?) -> Change? {
+  none        | some(_)     => :gained
+  some(_)     | none        => :lost
+  some(false) | some(true)  => :retracted
+  some(true)  | some(false) => :reinstated
+  _           | _           => none
+}
+
+// A work is gained or lost just if it raises or lowers the count.
+claim every was: Bool?, now: Bool? {
+  Int(was is not none) + Int(change(was, now) == :gained) - Int(change(was, now) == :lost)
+    == Int(now is not none)
+}
+
+// No work moves `citations_from_retracted` without being listed.
+claim every was: Bool?, now: Bool? {
+  change(was, now) is not none or (was == true) == (now == true)
+}
+
+data ChangeView is Json { citer: format.Flat<CiterView>, change: Change, leads_to: List<Text>? }
+
+pub data ChangesView is Json {
+  work: Text,
+  edition: Int,
+  citations: Int,
+  previous: Previous?,
+  page: format.Flat<Page<ChangeView>>,
+}
+
+// Compares a work's list with the one that it came from in `earlier`, the edition before.
+pub fn changes(
+  source: any Source,
+  catalog: Catalog,
+  earlier: Released,
+  works: any Snapshot,
+  id: WorkId,
+  wanted: Wanted,
+) -> ChangesView {
+  origin = earlier.origin_of(id, works.members(id).records[0])
+  now = Citers(source, catalog, works, id)
+  was = if origin is some(origin_id) {
+    Citers(source, catalog, earlier, origin_id)
+  } else {
+    Citers {}
+  }
+
+  ids = Set.of(was.by_work.keys() + now.by_work.keys()).keys()
+  rows = page_rows(ids, wanted, citer => change(was.mark(earlier, citer), now.mark(works, citer)))
+
+  page = paging.page_of(rows, wanted.limit, (citer, changed) => if changed is :lost {
+    ChangeView {
+      citer: format.Flat(was.view(source, catalog, earlier, citer)),
+      change: changed,
+      leads_to: earlier.leads_to(citer, works).map(views.identifier),
+    }
+  } else {
+    ChangeView {
+      citer: format.Flat(now.view(source, catalog, works, citer)),
+      change: changed,
+      leads_to: none,
+    }
+  })
+
+  ChangesView {
+    work: views.identifier(id),
+    edition: works.edition(),
+    citations: now.by_work.size,
+    previous: origin.map(it => Previous { id: views.identifier(it), citations: was.by_work.size }),
+    page: format.Flat(page),
   }
 }

@@ -731,6 +731,90 @@ test "a reader sees which works make up a count" with scenarios {
   })
 }
 
+// A page of changes, as in "W1 has 4 in 2, after W1 had 4: W2 lost to W1; W5 gained".
+fn changes_in(reply: Reply) -> Text {
+  page = json.parse(reply.body)
+  previous: Text = if page.at("previous").at("id").opt_text() is some(id) {
+    ", after {id} had {reply.int_at("previous.citations")}"
+  } else {
+    ""
+  }
+
+  items = page.at("items").list(item => {
+    shown = "{item.at("id").text()} {item.at("change").text()}"
+    if item.at("change").text() != "lost" { return shown }
+    "{shown} to {item.at("leads_to").list(id => id.text()).join(" ")}"
+  })
+
+  "{heading_of(reply)}{previous}: {items.join("; ")}"
+}
+
+fn changes_of(id: Str, query: Str = "") -> Reply {
+  anonymous().get("/works/{id}/citation-changes?{query}")
+}
+
+const second_changes =
+  "W1 has 4 in 2, after W1 had 4: W2 lost to W1; W4 retracted; W5 gained; W6 lost to W3; W7 gained"
+
+test "a reader sees which works changed a count" with scenarios {
+  with_server(() => {
+    chief = log_in("chief")
+    expect changes_of("W1").status() == 404
+    release_six_papers(chief)
+    first = changes_of("W1")
+    expect changes_in(first) == "W1 has 4 in 1: W2 gained; W3 gained; W4 gained; W6 gained"
+    expect not first.body.contains("previous")
+
+    draft_second_edition(chief)
+    expect changes_of("W1").body == first.body
+    expect changes_of("W7").status() == 404 and changes_of("W1", "edition=2").status() == 404
+
+    release(chief)
+    second = changes_of("W1")
+    expect changes_in(second) == second_changes and changes_of("W2").body == second.body
+
+    _ = decide(chief, ["split m", "reinstate q"])
+    release(chief)
+    expect refusal(changes_of("W1")) == "409 several_works"
+    expect changes_of("W1").text_at("message").ends_with("W8, W9")
+    (article, manuscript) = (changes_of("W8"), changes_of("W9"))
+    expect changes_in(article)
+      == "W8 has 3 in 3, after W1 had 4: W4 reinstated; W5 lost to W5; W7 lost to W7; W9 gained"
+    expect changes_in(manuscript) == "W9 has 3 in 3, after W1 had 4: W3 lost to W3; W4 reinstated"
+    expect citers_in(manuscript) == "W9 has 3 in 3: W3 p,s>a; W4 q>m"
+    expect changes_of("W2").body == manuscript.body
+
+    // W9's list changes, though its count and its history don't.
+    _ = decide(chief, ["merge p r"])
+    release(chief)
+    expect anonymous().get("/works/W9/history?from=4").int_at("items.size") == 0
+    expect changes_in(changes_of("W9")) == "W9 has 3 in 4, after W9 had 3: W3 gained; W5 lost to W3"
+    expect citers_in(changes_of("W9")) == "W9 has 3 in 4: W3 r>m; W5 r>m"
+    expect changes_in(changes_of("W8")) == "W8 has 3 in 4, after W8 had 3: "
+
+    kill()
+    start([])
+    expect changes_of("W1", "edition=1").body == first.body
+    expect changes_of(each("W1", "W2"), "edition=2").body == second.body
+    expect refusal(changes_of("W1", "edition=3")) == "409 several_works"
+    expect changes_of("W8", "edition=3").body == article.body
+    expect changes_of("W9", "edition=3").body == manuscript.body
+  })
+}
+
+test "a work that takes in an older record is still compared with itself" with scenarios {
+  with_server(() => {
+    chief = log_in("chief")
+    _ = add_records(chief, ["a", "b", "c", "x a", "y c"])
+    _ = decide(chief, ["merge a b"])
+    release(chief)
+    _ = decide(chief, ["split a", "merge a c"])
+    release(chief)
+    expect changes_in(changes_of("W2")) == "W2 has 2 in 2, after W2 had 1: W3 gained"
+    expect changes_in(changes_of("W5")) == "W5 has 0 in 2, after W1 had 1: W3 lost to W3"
+  })
+}
+
 test "a citing work has the title and year that it had in that edition" with scenarios {
   with_server(() => {
     chief = log_in("chief")
@@ -890,6 +974,9 @@ test "a reader can't tell what's in the draft" with scenarios {
       "/works/W2/citations",
       "/works/W2/citations?edition=2",
       "/works/W3/citations",
+      "/works/W1/citation-changes",
+      "/works/W2/citation-changes",
+      "/works/W3/citation-changes",
       "/editions/1/decisions",
       "/editions/2/decisions",
       "/editions/2/changes",
@@ -914,6 +1001,7 @@ test "a reader can't tell what's being prepared for the first edition" with scen
       "/works?edition=0",
       "/works/W1",
       "/works/W1/citations",
+      "/works/W1/citation-changes",
       "/editions/0/decisions",
       "/editions/1/decisions",
       "/editions/1/changes",
@@ -1183,6 +1271,59 @@ fn expect_citers(number: Int, edition: ModelEdition) {
   }
 }
 
+// Each work's changes are what differs from the list of the work that its history compares it with.
+fn expect_citer_changes(number: Int, earlier: ModelEdition, edition: ModelEdition) {
+  for at, work in edition.identifiers {
+    if work.status != "current" { continue }
+    id = "W{at + 1}"
+    history = items_of(anonymous().get("/works/{id}/history"))
+    previous: Text? = match history.first_where(
+      it => json.parse(it).at("edition").int() == number
+    ) {
+      some(item) => json.parse(item).at("previous").at("id").opt_text()
+      none => id
+    }
+
+    var origin = List<Int>(), was = Map<Int, List<Int>>()
+    if previous is some(name) {
+      origin = earlier.identifiers[(name[1..].to_int() else panic("no number")) - 1].records
+      was = earlier.citers(origin)
+    }
+
+    now = edition.citers(work.records)
+    var items = List<(Int, Text)>()
+    for citer in 1..=edition.identifiers.size {
+      change = match (was.get(citer), now.get(citer)) {
+        (none, none) => continue
+        (none, some(_)) => "gained"
+        (some(records), none) => {
+          lost = citer_item(earlier, citer, origin).put("change", "lost")
+          items.push((citer, lost.put("leads_to", edition.holding(records)).finish()))
+          continue
+        }
+        (some(before), some(after)) => {
+          is_retracted = edition.model().is_retracted(after)
+          if is_retracted == earlier.model().is_retracted(before) { continue }
+          if is_retracted { "retracted" } else { "reinstated" }
+        }
+      }
+
+      items.push((citer, citer_item(edition, citer, work.records).put("change", change).finish()))
+    }
+
+    path = "/works/{id}/citation-changes?edition={number}"
+    expect_list(path, items)
+    reply = anonymous().get(path)
+    expect heading_of(reply) == "{id} has {now.size} in {number}"
+    expect json.parse(reply.body).at("previous").at("id").opt_text() == previous
+    count = json.parse(reply.body).at("previous").at("citations").opt_int() else 0
+    changes = items_of(reply).map(it => json.parse(it).at("change").text())
+    expect count == was.size
+    expect count + changes.count(it => it == "gained") - changes.count(it => it == "lost")
+      == now.size
+  }
+}
+
 // Any identifier answers for the one work that it leads to, or else names them all.
 fn expect_old_identifiers(number: Int, edition: ModelEdition, route: Str) {
   for at, identifier in edition.identifiers {
@@ -1220,7 +1361,11 @@ test "every edition agrees with a plain model, and still does after later ones" 
       expect_records(number, edition)
       expect_decisions(number, edition)
       expect_citers(number, edition)
-      expect_old_identifiers(number, edition, "citations")
+      expect_citer_changes(number, earlier, edition)
+      for route in ["citations", "citation-changes"] {
+        expect_old_identifiers(number, edition, route)
+      }
+
       for (id, change) in expect_changes(number, earlier, edition) {
         histories.get_or_insert(id, []).push((number, change))
       }
@@ -1232,7 +1377,9 @@ test "every edition agrees with a plain model, and still does after later ones" 
     for id, history in histories { expect_list("/works/W{id}/history", history) }
 
     // A route that's given no edition reads the latest, and there's none beyond that.
-    for path in ["/works", "/works/W1", "/works/W1/citations", "/records/r0"] {
+    for path in [
+      "/works", "/works/W1", "/works/W1/citations", "/works/W1/citation-changes", "/records/r0",
+    ] {
       expect anonymous().get(path).body == anonymous().get("{path}?edition=4").body
       expect anonymous().get("{path}?edition=5").status() == 404
     }

@@ -96,3 +96,16 @@ pub Released is Snapshot {
     Members { records: work.records, is_retracted: work.is_retracted }
   }
 }
+
+// The work here that the next edition compares its work `id` with, as a history does. That's the
+// same identifier, or for a new one, the work that its `oldest` record was in.
+pub fn Released.origin_of(self, id: WorkId, oldest: RecordId) -> WorkId? {
+  if id <= @index.edition(@number).last_work { return id }
+  if oldest < @next_record() { @work_of(oldest) } else { none }
+}
+
+// The works that one of this edition's identifiers leads to in a `later` one.
+pub fn Released.leads_to(self, id: WorkId, later: any Snapshot) -> List<WorkId> {
+  version = @index.version(id, @number) else panic("the identifier has been given out")
+  version.leads_to(record => later.work_of(record))
+}

@@ -24,6 +24,7 @@ pub fn add_routes(edit router: http.Router<Text>) {
   router.read("GET /works/:id", follow)
   router.read("GET /works/:id/history", history)
   router.read("GET /works/:id/citations", list_citers)
+  router.read("GET /works/:id/citation-changes", list_citer_changes)
   router.read("GET /records/:key*", show_record)
 }
 
@@ -142,6 +143,22 @@ fn list_citers(
     number = as_of.number(index)
     work_id = sole_work(index, asked, number)
     citers.list(index, index.catalog().value, Released { index, number }, work_id, filter, wanted)
+  })
+}
+
+fn list_citer_changes(
+  _: Anyone,
+  request: Request,
+  id: Str,
+  as_of: AsOf,
+  wanted: Wanted,
+) -> Response {
+  asked = error.found(views.parse_identifier(id))
+  published.read(request, index => {
+    number = as_of.number(index)
+    work_id = sole_work(index, asked, number)
+    (earlier, works) = (Released { index, number: number - 1 }, Released { index, number })
+    citers.changes(index, index.catalog().value, earlier, works, work_id, wanted)
   })
 }
 

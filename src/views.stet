@@ -114,7 +114,7 @@ pub fn decision(source: any Source, id: DecisionId) -> DecisionView {
   }
 }
 
-data Previous { id: Text, citations: Int }
+pub data Previous { id: Text, citations: Int }
 type Cause = new_records | decision
 data CountChange { cause: Cause, delta: Int, decision: DecisionView? }
 
