@@ -33,41 +33,69 @@ type Outcome {
   from_new_records: List<Size>,    // by record
 }
 
-// The draft's decisions have to fit. Its records enter first, and then its decisions take effect.
-pub fn changes(baseline: Baseline, draft: Draft, references: References) -> Changes {
-  outcome = Outcome(baseline, draft, references)
-  var ids = Map<Group, WorkId>(), versions = List<(WorkId, Version)>()
+// The identifier of each work in `grouping`, which is how the draft leaves the records.
+pub fn identifiers(
+  baseline: Baseline,
+  new_records: [RecordId],
+  grouping: Grouping,
+) -> Map<Group, WorkId> {
+  var ids = Map<Group, WorkId>(), records = copy new_records
 
   // An identifier lasts while its records stay together. Where several are merged, the oldest wins.
   for id, earlier in baseline.works {
-    group = outcome.grouping.group_of[earlier.records[0]]
-    is_split = earlier.records.any(record => outcome.grouping.group_of[record] != group)
-    if is_split or ids.has(group) {
+    records.extend(earlier.records)
+    group = grouping.group_of[earlier.records[0]]
+    if not is_split(earlier, grouping) and not ids.has(group) { ids[group] = id }
+  }
+
+  // The other works get new identifiers, in the order of their oldest records.
+  var last_work = baseline.last_work
+  for record in records.sorted() {
+    group = grouping.group_of[record]
+    if not ids.has(group) {
+      last_work += 1
+      ids[group] = last_work
+    }
+  }
+
+  ids
+}
+
+fn is_split(earlier: Work, grouping: Grouping) -> Bool {
+  group = grouping.group_of[earlier.records[0]]
+  earlier.records.any(record => grouping.group_of[record] != group)
+}
+
+// The draft's decisions have to fit. Its records enter first, and then its decisions take effect.
+pub fn changes(baseline: Baseline, draft: Draft, references: References) -> Changes {
+  outcome = Outcome(baseline, draft, references)
+  ids = identifiers(baseline, draft.records, outcome.grouping)
+  var versions = List<(WorkId, Version)>()
+  for id, earlier in baseline.works {
+    if ids[outcome.grouping.group_of[earlier.records[0]]] != id {
       retired = Retired {
-        fate: if is_split { :split } else { :merged },
+        fate: if is_split(earlier, outcome.grouping) { :split } else { :merged },
         records: earlier.records,
         decisions: outcome.trail.decisions_about(earlier.records),
       }
 
       versions.push((id, :retired(retired)))
     } else {
-      ids[group] = id
       work = outcome.work(references, anchor: earlier.records[0])
       if has_news(work, earlier) { versions.push((id, :current(work))) }
     }
   }
 
-  // The other works get new identifiers, in the order of their oldest records.
+  // The new identifiers come up in order, each at its oldest record.
   var last_work = baseline.last_work, moves = List<(RecordId, WorkId)>()
   for record in (outcome.origins.keys() + draft.records).sorted() {
-    group = outcome.grouping.group_of[record]
-    if not ids.has(group) {
-      last_work += 1
-      ids[group] = last_work
-      versions.push((last_work, :current(outcome.work(references, anchor: record))))
+    id = ids[outcome.grouping.group_of[record]]
+    if id > last_work {
+      last_work = id
+      versions.push((id, :current(outcome.work(references, anchor: record))))
     }
 
-    if outcome.origins.get(record)?.work != ids[group] { moves.push((record, ids[group])) }
+    if outcome.origins.get(record)?.work != id { moves.push((record, id)) }
   }
 
   Changes { versions, moves, last_work, work_count: ids.size }
