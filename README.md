@@ -82,6 +82,7 @@ and look for a warning in the log if it didn't.
 | `POST /draft/decisions` | `{decisions: [{action, records, reason}]}` |
 | `GET /draft/decisions`, `DELETE /draft/decisions/:id` | Lists or withdraws the draft's decisions |
 | `GET /draft/preview` | What a release would change, and the draft's `revision` |
+| `GET /draft/citations/:key`, `GET /draft/citation-changes/:key` | What a reader would get for any record's work after a release, and the draft's `revision` |
 | `POST /password`, `POST /logout` | `{old_password, new_password}`, or nothing |
 
 | The chief curator | |

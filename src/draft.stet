@@ -1,9 +1,10 @@
 // Works out what the draft leads to. Only its records and decisions are stored, so withdrawing one
 // leaves nothing behind.
 import ./catalog { Catalog }
+import ./citers { Members, Snapshot }
 import ./decision { DecisionId }
 import ./edition { Edition, EditionNumber, Note }
-import ./grouping { Grouping }
+import ./grouping { Group, Grouping }
 import ./record { RecordId }
 import ./recount { Baseline, Changes, Draft }
 import ./state { State }
@@ -60,20 +61,61 @@ pub fn Proposal.new(state: State) -> Proposal {
   Proposal { revision: state.revision, changes: changes(state) }
 }
 
-fn changes(state: State) -> Changes {
+fn baseline(state: State) -> Baseline {
   latest = state.latest()
   var works = Map<WorkId, Work>()
   for id in 1..=latest.last_work {
     if state.version(id, state.editions.size()) is some(:current(work)) { works[id] = work }
   }
 
-  baseline = Baseline { works, last_work: latest.last_work, grouping: released_grouping(state) }
+  Baseline { works, last_work: latest.last_work, grouping: released_grouping(state) }
+}
+
+fn new_records(state: State) -> List<RecordId> {
+  state.records.all().from(state.latest().next_record).keys()
+}
+
+fn changes(state: State) -> Changes {
   draft = Draft {
-    records: state.records.all().from(latest.next_record).keys(),
-    decisions: state.decisions.all().after(latest.last_decision).to_list(),
+    records: new_records(state),
+    decisions: state.decisions.all().after(state.latest().last_decision).to_list(),
   }
 
-  recount.changes(baseline, draft, Catalog().extended(state, state.next_record()).references)
+  recount.changes(baseline(state), draft, Catalog().extended(state, state.next_record()).references)
+}
+
+// The edition that the draft would make, with a preview's identifiers but none of its counts.
+pub type NextEdition {
+  number: EditionNumber,
+  grouping: Grouping,
+  ids: Map<Group, WorkId>,
+  groups: Map<WorkId, Group>,
+  retracted: Set<Group>,
+}
+
+pub fn NextEdition.new(state: State) -> NextEdition {
+  works = grouping(state)
+  ids = recount.identifiers(baseline(state), new_records(state), works)
+  NextEdition {
+    number: state.editions.size() + 1,
+    groups: Map.of_pairs(ids.map((group, id) => (id, group))),
+    retracted: works.retracted_works(),
+    grouping: works,
+    ids,
+  }
+}
+
+pub NextEdition is Snapshot {
+  fn edition(self) -> EditionNumber { @number }
+
+  fn next_record(self) -> RecordId { @grouping.group_of.size }
+
+  fn work_of(self, record: RecordId) -> WorkId { @ids[@grouping.group_of[record]] }
+
+  fn members(self, id: WorkId) -> Members {
+    group = @groups[id]
+    Members { records: @grouping.members[group].sorted(), is_retracted: @retracted.has(group) }
+  }
 }
 
 pub type Unreleasable = stale_revision | empty_draft

@@ -799,6 +799,81 @@ test "a reader sees which works changed a count" with scenarios {
     expect refusal(changes_of("W1", "edition=3")) == "409 several_works"
     expect changes_of("W8", "edition=3").body == article.body
     expect changes_of("W9", "edition=3").body == manuscript.body
+    expect changes_in(chief.get("/draft/citation-changes/m")) == "W9 has 3 in 5, after W9 had 3: "
+  })
+}
+
+// What a draft's route says, as a reader's would put it.
+fn without_revision(reply: Reply) -> Text {
+  reply.body.replace("\"revision\":{reply.int_at("revision")},", "")
+}
+
+test "a curator sees the lists that a release would make" with scenarios {
+  with_server(() => {
+    chief = log_in("chief")
+    ann = add_curator(chief, "ann")
+    release_six_papers(chief)
+    draft_second_edition(chief)
+    for route in ["citations", "citation-changes"] {
+      expect anonymous().get("/draft/{route}/m").status() == 401
+      expect ann.get("/draft/{route}/nothing").status() == 404
+      expect ann.get("/draft/{route}/m").int_at("revision")
+        == ann.get("/draft/preview").int_at("revision")
+    }
+
+    (list, changes) = (ann.get("/draft/citations/m"), ann.get("/draft/citation-changes/m"))
+    expect citers_in(list) == "W1 has 4 in 2: W3 p,s>a; W4 retracted q>a,m; W5 r>m; W7 t>m"
+    expect changes_in(changes) == second_changes
+    expect citers_in(ann.get("/draft/citations/t")) == "W7 has 0 in 2: "
+    expect changes_in(ann.get("/draft/citation-changes/t")) == "W7 has 0 in 2: "
+    expect citers_in(ann.get("/draft/citations/a?retracted=true"))
+      == "W1 has 4 in 2: W4 retracted q>a,m"
+    expect ann.get("/draft/citations/a?retracted=maybe").status() == 400
+
+    release(chief)
+    for id in ["W1", "W2"] {
+      expect anonymous().get("/works/{id}/citations").body == without_revision(list)
+      expect changes_of(id).body == without_revision(changes)
+    }
+  })
+}
+
+test "the lists follow a record that's corrected or withdrawn" with scenarios {
+  with_server(() => {
+    chief = log_in("chief")
+    _ = add_records(chief, ["10.1/a", "slip 10.1/a", "b 10.1/a", "c"])
+    path = "/draft/citations/10.1%2Fa"
+    expect citers_in(chief.get(path)) == "W1 has 2 in 1: W2 slip>10.1/a; W3 b>10.1/a"
+
+    _ = chief.delete("/draft/records/slip")
+    _ = chief.put("/draft/records/b", `{"key":"b","kind":"article","title":"B"}`)
+    _ = chief.put("/draft/records/c", `{"key":"c","kind":"article","title":"C","cites":["10.1/a"]}`)
+    expect citers_in(chief.get(path)) == "W1 has 1 in 1: W3 c>10.1/a"
+    expect changes_in(chief.get("/draft/citation-changes/10.1%2Fa")) == "W1 has 1 in 1: W3 gained"
+    release(chief)
+    expect citers_of("W1") == "W1 has 1 in 1: W3 c>10.1/a"
+  })
+}
+
+test "a list that races a release is of one edition or the other" with scenarios {
+  with_server(() => {
+    chief = log_in("chief")
+    release_six_papers(chief)
+    draft_second_edition(chief)
+    (before, drafted) = (citers_of("W1"), citers_in(chief.get("/draft/citations/a")))
+    previewed = revision_of(chief)
+    replies = simulate(only: [], () => {
+      tasks.map_index(3, at => match at {
+        0 => chief.post("/editions", previewed)
+        1 => anonymous().get("/works/W1/citations")
+        else => chief.get("/draft/citation-changes/a")
+      })
+    })
+
+    expect replies[0].status() == 201
+    expect citers_in(replies[1]) == before or citers_in(replies[1]) == drafted
+    expect changes_in(replies[2]) == second_changes
+      or changes_in(replies[2]) == "W1 has 4 in 3, after W1 had 4: "
   })
 }
 
@@ -1024,6 +1099,11 @@ fn set_up_curator(name: Str) -> Customer {
     _ = curator.get(path)
   }
 
+  for route in ["citations", "citation-changes"] {
+    _ = curator.get("/works/W1/{route}")
+    _ = curator.get("/draft/{route}/{a}")
+  }
+
   Customer {
     people: [curator],
     staff: [chief],
@@ -1051,6 +1131,8 @@ test "the draft's routes are closed to readers" with scenarios {
       "POST /draft/decisions",
       "DELETE /draft/decisions/1",
       "GET /draft/preview",
+      "GET /draft/citations/a",
+      "GET /draft/citation-changes/a",
     ] {
       (method, path) = route.cut(' ')
       expect anonymous().call(method, path else "", "").status() == 401
@@ -1059,6 +1141,28 @@ test "the draft's routes are closed to readers" with scenarios {
 }
 
 fn keys(records: [Int]) -> List<Text> { records.map(record => "r{record}") }
+
+// Readers then get just the lists that the draft showed for these records.
+fn release_as_previewed(chief: TestClient, records: [Text]) {
+  var previewed = List<(Text, Text, Text, Text)>()
+  for key in records {
+    for (route, query) in [
+      ("citations", ""),
+      ("citations", "retracted=false&from=3&limit=1"),
+      ("citation-changes", ""),
+      ("citation-changes", "from=3&limit=1"),
+    ] {
+      reply = chief.get("/draft/{route}/{key}?{query}")
+      previewed.push((key, route, query, without_revision(reply)))
+    }
+  }
+
+  release(chief)
+  for (key, route, query, body) in previewed {
+    id = anonymous().get("/records/{key}").text_at("work")
+    expect anonymous().get("/works/{id}/{route}?{query}").body == body
+  }
+}
 
 // Adds some records that cite at random, drafts random decisions, and releases them. The server has
 // to accept just the decisions that the model does.
@@ -1097,7 +1201,7 @@ fn release_at_random(
     decisions.push(ModelDecision { id: reply.int_at("ids.0"), action, records })
   }
 
-  release(chief)
+  release_as_previewed(chief, keys(List.filled_by(size, record => Int(record))))
   identifiers = model.next_identifiers(earlier.identifiers, steps[steps.size - 1])
   ModelEdition { steps, decisions, identifiers }
 }

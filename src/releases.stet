@@ -1,18 +1,25 @@
 // The routes that preview the draft and release it.
 import error
+import format
 import json { Json }
 import server/http { Created, Reply, Request, Response, SignedIn, Staff }
 import server/verbs { Verbs }
-import ./draft { Proposal, Unreleasable }
+import ./catalog { Catalog }
+import ./citers { Filter }
+import ./draft { NextEdition, Proposal, Unreleasable }
 import ./edition { Note }
 import ./paging { Page, Wanted }
-import ./state { database }
+import ./published { Published, Released }
+import ./state { database, State }
 import ./views { VersionView }
+import ./work { WorkId }
 
 pub fn add_routes(edit router: http.Router<Text>) {
   // These recount the whole index.
   router.with(http.Options { cpu: 30s, time_limit: 120s, memory: 1 << 30 }, group => {
     group.read("GET /draft/preview", preview)
+    group.read("GET /draft/citations/:key*", preview_citers)
+    group.read("GET /draft/citation-changes/:key*", preview_citer_changes)
     group.write("POST /editions", release)
   })
 }
@@ -44,6 +51,49 @@ fn preview(_: SignedIn<Text>, request: Request, wanted: Wanted) -> Preview {
         views.version(state, id, edition, version, record => moves[record])
       }),
     }
+  })
+}
+
+data AtRevision<T> { revision: Int, reply: format.Flat<T> }
+AtRevision<T: Json> is Json
+
+// Replies with what `show` says of the work that the record `key` would be in after a release.
+fn preview_work<T: Json>(
+  request: Request,
+  key: Str,
+  show: pure fn(State, Catalog, NextEdition, WorkId) -> T,
+) -> Response {
+  http.json(200, database.read(request, state => {
+    record = error.found(state.find_record(key))
+    catalog = state.released_catalog().value.extended(state, state.next_record())
+    works = NextEdition(state)
+    reply = show(state, catalog, works, works.work_of(record))
+    json.encode(AtRevision { revision: state.revision, reply: format.Flat(reply) })
+  }))
+}
+
+fn preview_citers(
+  _: SignedIn<Text>,
+  request: Request,
+  key: http.WithSlashes,
+  filter: Filter,
+  wanted: Wanted,
+) -> Response {
+  preview_work(request, key.text, (state, catalog, works, id) => {
+    citers.list(state, catalog, works, id, filter, wanted)
+  })
+}
+
+fn preview_citer_changes(
+  _: SignedIn<Text>,
+  request: Request,
+  key: http.WithSlashes,
+  wanted: Wanted,
+) -> Response {
+  preview_work(request, key.text, (state, catalog, works, id) => {
+    index = Published(state)
+    earlier = Released { index, number: state.editions.size() }
+    citers.changes(state, catalog, earlier, works, id, wanted)
   })
 }
 
