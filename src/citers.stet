@@ -197,12 +197,14 @@ pub fn changes(
 
   ids = Set.of(was.by_work.keys() + now.by_work.keys()).keys()
   rows = page_rows(ids, wanted, citer => change(was.mark(earlier, citer), now.mark(works, citer)))
+  lost = rows.filter(((_, changed)) => changed is :lost)
+  placed = placements(works, lost.flat_map(((citer, _)) => earlier.members(citer).records))
 
   page = paging.page_of(rows, wanted.limit, (citer, changed) => if changed is :lost {
     ChangeView {
       citer: format.Flat(was.view(source, catalog, earlier, citer)),
       change: changed,
-      leads_to: earlier.leads_to(citer, works).map(views.identifier),
+      leads_to: earlier.leads_to(citer, placed).map(views.identifier),
     }
   } else {
     ChangeView {
@@ -219,4 +221,17 @@ pub fn changes(
     previous: origin.map(it => Previous { id: views.identifier(it), citations: was.by_work.size }),
     page: format.Flat(page),
   }
+}
+
+// The work that each of these records is in. A few large works can hold the whole index, so this
+// looks up each work once, and not each record.
+fn placements(works: any Snapshot, records: [RecordId]) -> Map<RecordId, WorkId> {
+  var placed = Map<RecordId, WorkId>()
+  for record in records {
+    if placed.has(record) { continue }
+    id = works.work_of(record)
+    for member in works.members(id).records { placed[member] = id }
+  }
+
+  placed
 }

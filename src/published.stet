@@ -104,8 +104,8 @@ pub fn Released.origin_of(self, id: WorkId, oldest: RecordId) -> WorkId? {
   if oldest < @next_record() { @work_of(oldest) } else { none }
 }
 
-// The works that one of this edition's identifiers leads to in a `later` one.
-pub fn Released.leads_to(self, id: WorkId, later: any Snapshot) -> List<WorkId> {
+// The works that one of this edition's identifiers leads to, given where its records are later.
+pub fn Released.leads_to(self, id: WorkId, later: Map<RecordId, WorkId>) -> List<WorkId> {
   version = @index.version(id, @number) else panic("the identifier has been given out")
-  version.leads_to(record => later.work_of(record))
+  version.leads_to(record => later[record])
 }

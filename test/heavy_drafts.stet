@@ -3,7 +3,7 @@
 import json
 import random
 import web
-import ./client { NewRecord, add_records, call, decide, key, release }
+import ./client { NewRecord, add_records, call, decide, expect_items, key, release }
 
 const record_count = 30_000
 const classic_count = 10
@@ -78,6 +78,11 @@ fn main() {
 
   release_promptly(api, 20_000)
   expect_citations(api, "W1", 10_000)
+
+  // Each of these changes 10,000 counts, which is too much for a preview but not for a list.
+  decide(api, 9_999, at => if at % 2 == 0 { ("merge", [0, 1]) } else { ("split", [0]) })
+  expect_items(call(api, "GET", "/draft/citations/{key(first_paper)}"), classic_count - 1)
+  expect_items(call(api, "GET", "/draft/citation-changes/{key(first_paper)}"), 1)
 
   client.stop(server)
 }

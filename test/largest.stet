@@ -2,7 +2,8 @@
 // took.
 import exec
 import random
-import ./client { NewRecord, add_records, call, decide, key, release }
+import web
+import ./client { NewRecord, add_records, call, decide, expect_items, key, read_promptly, release }
 
 const record_count = 100_000
 const references_each = 30
@@ -24,6 +25,33 @@ fn record(id: Int) -> NewRecord {
   }
 }
 
+// Reads the lists of a work that has at least 100 citing records.
+fn read_ordinary_lists(api: web.Client) {
+  id = call(api, "GET", "/records/r2000").at("work").text()
+  expect_items(read_promptly(api, "/works/{id}/citations"), 100)
+  expect_items(read_promptly(api, "/works/{id}/citations?retracted=true"), 0)
+  expect_items(read_promptly(api, "/works/{id}/citation-changes"), 0)
+  expect_items(read_promptly(api, "/works/{id}/citation-changes?edition=1"), 100)
+}
+
+// Every other work cites `id`, which is one of the 1,000 parts of W1.
+fn read_longest_lists(api: web.Client, id: Str) {
+  var listed = 0, from: Int? = 0
+  while from is some(start) {
+    page = call(api, "GET", "/works/{id}/citations?limit=1000&from={start}")
+    listed += page.at("items").items().count()
+    from = page.at("next").opt_int()
+  }
+
+  if listed != 90_999 { panic("the list isn't as long as the count") }
+  expect_items(call(api, "GET", "/works/{id}/citations?retracted=true"), 0)
+  expect_items(call(api, "GET", "/works/{id}/citation-changes?limit=1000"), 999)
+  expect_items(call(api, "GET", "/works/W1/citation-changes?edition=1&limit=1000"), 1_000)
+
+  refusal = api.send("/works/W1/citations", web.Request {})
+  if refusal.status() != 409 { panic("a split identifier was answered") }
+}
+
 fn main() {
   var server = client.start()
   api = client.log_in()
@@ -42,6 +70,8 @@ fn main() {
   )
   _ = call(api, "GET", "/draft/records/r0")
   _ = call(api, "DELETE", "/draft/decisions/10000")
+  expect_items(call(api, "GET", "/draft/citations/r0?limit=1000"), 1_000)
+  expect_items(call(api, "GET", "/draft/citation-changes/r0?limit=1000"), 1_000)
   release(api, 90_001)
 
   decide(api, decision_count, at => if at < 999 {
@@ -50,7 +80,9 @@ fn main() {
     ("distinct", [2 * at, 2 * at + 2])
   })
 
+  expect_items(call(api, "GET", "/draft/citation-changes/r0?limit=1000"), 999)
   release(api, 91_000)
+  read_ordinary_lists(api)
 
   _ = exec.stop(server, :kill, 0s)
   server = client.start()
@@ -63,5 +95,7 @@ fn main() {
   _ = call(api, "GET", "/editions/2/changes")
   _ = call(api, "GET", "/editions/2/decisions?limit=1000")
   _ = call(api, "GET", "/records/r0")
+  read_ordinary_lists(api)
+  read_longest_lists(api, successors.item(0).at("id").text())
   client.stop(server)
 }

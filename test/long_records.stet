@@ -32,6 +32,7 @@ fn main() {
 
   decide(api, record_count - 1, at => ("merge", [0, at + 1]))
   read_all(api, ["/draft/records", "/draft/records/r0", "/draft/records/r1000", "/draft/decisions"])
+  read_all(api, ["/draft/citations/r0", "/draft/citation-changes/r0"])
   release(api, 2)
   listed = call(api, "GET", "/works/W1").at("works").item(0).at("records")
   if listed.items().count() != record_count { panic("a record is missing") }
@@ -40,6 +41,7 @@ fn main() {
   decide(api, 1, _ => ("split", List.filled_by(record_count - 1, at => at + 1)))
   release(api, 3)
   read_all(api, ["/works", "/works/W1", "/works/W1/history", "/records/r0", "/records/r1000"])
+  read_all(api, ["/works/W4/citations", "/works/W4/citation-changes"])
   for number in 1..=2 {
     read_all(api, ["/editions/{number}/changes", "/editions/{number}/decisions"])
   }
