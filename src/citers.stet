@@ -28,6 +28,15 @@ type Citers {
 }
 
 fn Citers.new(source: any Source, catalog: Catalog, works: any Snapshot, id: WorkId) -> Citers {
+  // They're just the other works with a record that refers to one of this work's.
+  claim every other: WorkId {
+    result.by_work.has(other)
+      == (other != id and any citing in 0..works.next_record() {
+        works.work_of(citing) == other
+          and any cited in works.members(id).records { catalog.references.cites[citing].has(cited) }
+      })
+  }
+
   records = works.members(id).records
   citing = catalog.references.citing_records(records, works.next_record())
   Citers {
