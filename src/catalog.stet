@@ -29,7 +29,6 @@ pub fn Catalog.extended(self, state: State, end: RecordId) -> Catalog {
   var references = copy @references, kinds = copy @kinds
   references.grow_to(end)
   for id in @kinds.size..end {
-    invariant references.cites.size == end and kinds.size == id
     invariant if @describes(state, @kinds.size) {
       (every other, cites in references.cites {
         cites == if other < id { state.records.row(other)?.cites else [] } else { [] }

@@ -90,22 +90,18 @@ pub fn References.citing_records(self, records: [RecordId], end: RecordId) -> Li
 
   var is_citing = List.filled(@cites.size, false)
   for done, cited in records {
-    invariant is_citing.size == @cites.size
     invariant every citing, marked in is_citing {
       marked == any at in 0..done { @cites[citing].has(records[at]) }
     }
 
     spec before = is_citing
     for seen, citing in @cited_by[cited] {
-      invariant is_citing.size == before.size
       invariant every other, marked in is_citing {
         marked == (before[other] or any at in 0..seen { @cited_by[cited][at] == other })
       }
 
       is_citing[citing] = true
     }
-
-    prove every other, marked in is_citing { marked == (before[other] or @cites[other].has(cited)) }
   }
 
   var found = List<RecordId>()
