@@ -15,7 +15,7 @@ release editions with stable identifiers and explained changes in citation count
 
 It listens on `HOST` and `PORT` (127.0.0.1:8080), and keeps its data in `DATA` (data/). The two
 `CHIEF_` settings create the chief curator on the first start. A full index of ordinary records takes
-about 400 MB.
+about 450 MB.
 
     url=127.0.0.1:8080
     token=$(curl -s $url/login --json '{"name": "chief", "password": "a long password"}' |
@@ -40,6 +40,9 @@ about 400 MB.
     # Anyone can see that W2 now leads to W1, and that the merge raised W1's count from 0 to 1.
     curl -s $url/works/W2
     curl -s $url/works/W1/history
+
+    # The citation that it gained is the review's, which refers to the record `final`.
+    curl -s $url/works/W1/citation-changes
 
 ### Replacing the chief
 Stop the server, and start it on the same data with a new name and a password of at least 8
@@ -97,12 +100,34 @@ and look for a warning in the log if it didn't.
 | `distinct` | two | Declares that they may never be in one work |
 | `retract`, `reinstate` | one | Marks it as retracted, or lifts the mark |
 
-`/works`, `/works/:id` and `/records/:key` read an earlier edition with `?edition=N`. A list takes
-`limit` (100, and at most 1,000) and `from`, and returns `{items, next}`. A page ends with the
-item that takes it past 1 MB, and may be empty, so pass `next` as `from` until it's null. An error is
-`{error, message, field?}`. A write that repeats an `idempotency-key` header gets the first reply, or
-409 `already_done` if it has a password.
+`/works`, `/works/:id`, its `citations` and `citation-changes`, and `/records/:key` read an earlier
+edition with `?edition=N`. A list takes `limit` (100, and at most 1,000) and `from`, and returns
+`{items, next}`. A page ends with the item that takes it past 1 MB, and may be empty, so pass `next`
+as `from` until it's null. An error is `{error, message, field?}`. A write that repeats an
+`idempotency-key` header gets the first reply, or 409 `already_done` if it has a password.
 
+### Who cites a work
+`/works/:id/citations` returns `{work, edition, citations, items, next}`, with an item for each citing
+work, in order of the identifier's number, which is also its `from`. An item is
+`{id, title, year?, retracted, citing_records, cited_records}`: the keys of its records that refer to
+this work, and of this work's records that they refer to, oldest first. `?retracted=true` or `false`
+keeps only those items, and `citations` is still the whole count.
+
+`/works/:id/citation-changes` compares that list with the edition before, by identifier. It adds
+`previous: {id, citations}`, the work that it's compared with, unless all of its records are new. Each
+item has a `change`:
+
+| `change` | The citing work is |
+|-|-|
+| `gained` | Only in the new list |
+| `lost` | Only in the earlier list. It's shown as it was there, with `leads_to`, its identifiers now |
+| `retracted`, `reinstated` | In both, and its `retracted` changed |
+
+A merged or split identifier answers for the one work that it leads to, which `work` names. If it
+leads to several, it gets 409 `several_works`, and the message names them. The draft's two routes take
+a record's key instead, and use the preview's identifiers.
+
+### Limits
 The index holds 100,000 records with 3,000,000 references between them. A work holds 1,000 records,
 and one request 10,000 records in 8 MB. A draft holds 10,000 decisions, with 32 MB of reasons and
 keys, where each key counts for 32 bytes more than its length. Other writes wait while a release is
@@ -118,7 +143,14 @@ Curators are trusted with the server's memory, so no quota covers these, and eac
 
 The first two come from a limit of 1 GB for one request, so more memory doesn't help them.
 
-Readers have no rate limit, though one reply can be tens of megabytes.
+Readers have no rate limit, though one reply can be tens of megabytes. On a full index, a page about a
+work with 100 citing records takes a few milliseconds, or about 30 if their works have 1,000 records
+each. Where one edition splits each of those works 100 ways, the page that lists them all as lost
+takes about 65. A page about a work that all the others cite takes up to 0.4 s, and the server answers
+429 if too many such pages are under way. The draft's lists are answered even if its preview gets 507.
+
+These times rely on a cache of the released references, which each start and each release brings up to
+date. If a start can't, it logs a warning, and each page then reads every record.
 
 ## What's proved, and what's tested
 These follow the rules in NOTES.md. A *check* runs on the rows that a release is about to save, and
@@ -149,10 +181,11 @@ saves nothing if it fails (src/audit.stet). A preview isn't checked, unless this
 5. **Privacy.** Apart from `/healthz`, the compiler lets only the readers' and the accounts' routes
    do without signing in, and lets the readers' see the data only through `Published`. It's proved
    that nothing which that returns depends on the draft, and that no write but a release changes it
-   (src/privacy.stet). The proof names each of its methods, so a new one has to be added. It says
-   nothing of timing or panics, of the accounts' routes, or of `published.read`, which makes the
-   `Published` and writes the reply. Tests compare whole replies with and without a draft. Once
-   released, a gap in the decisions' numbers shows that one was withdrawn.
+   (src/privacy.stet). For the cached references, that covers what each record cites and its kind.
+   The proof names each of its methods, so a new one has to be added. It says nothing of timing or
+   panics, of the accounts' routes, or of `published.read`, which makes the `Published` and writes
+   the reply. Tests compare whole replies with and without a draft. Once released, a gap in the
+   decisions' numbers shows that one was withdrawn.
 6. **Releasing.** It's proved that only an account with the chief's role adds an edition, that an
    edition takes the whole draft as it stands, and that every change to the draft makes a new
    revision. It's also proved that the release step of `POST /editions` succeeds exactly when the
@@ -168,9 +201,22 @@ saves nothing if it fails (src/audit.stet). A preview isn't checked, unless this
 8. **Replacing the chief.** This is only tested: with drawn sequences of starts, additions and
    dismissals, on data with one chief or several, and with crashes and disk faults during the start.
    The compiler lets only src/accounts.stet give out the chief's role.
+9. **Lists of citing works.** It's proved that the cache only ever has the released records'
+   references, as they're stored, and that the works found for a list are exactly the other works
+   with a record that refers to it, given which work each record is in. That a route asks about the
+   right work and edition, what an item shows, the filter, the paging, and that a list matches the
+   `citations` and `citations_from_retracted` of `/works/:id`, are only tested, against the plain
+   model.
+10. **What changed in a list.** It's proved, for one citing work, that it's called gained or lost just
+    when it enters or leaves the list, and that it has some change if it moves the number of retracted
+    ones. Choosing the previous work, and that the pages together add up to the new count, are only
+    tested.
+11. **Released lists.** They're read through `Published`, so 5 and 7 cover them. That the draft's lists
+    are the ones that a release then gives readers is only tested, for every record of the drawn
+    editions.
 
 The proofs take the store and sign-in on trust, and stop before a reply is written as JSON. Those
 about released records and the draft's privacy also assume that only this server has written the data.
 Suggestions are only tested. The tests also break each stored rule on purpose, compare random editions
 with a plain model, race curators against a release, crash the server during one, and run the built
-server at its quotas and on its costliest inputs (test/).
+server at its quotas and on its costliest inputs (test/, and slow/, which has to be run by hand).
