@@ -361,8 +361,9 @@ test "whatever fails, the chiefs are replaced all at once or not at all" with sc
       restart_with("", "")
     })
 
-    // Inside a simulation, `start` can return just before the server listens.
-    expect becomes_true(2s, () => anonymous().get("/healthz").end is :status(200))
+    // Inside a simulation, `start` can return before the server listens, since the simulator may
+    // pause it for seconds at a file operation.
+    expect becomes_true(30s, () => anonymous().get("/healthz").end is :status(200))
     is_replaced = login_status("dana") == 200
     if is_replaced { expect standing_of(log_in("dana")) is :chief }
     for client in earlier {
