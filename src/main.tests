@@ -364,6 +364,9 @@ test "whatever fails, the chiefs are replaced all at once or not at all" with sc
     // Inside a simulation, `start` can return before the server listens, since the simulator may
     // pause it for seconds at a file operation.
     expect becomes_true(30s, () => anonymous().get("/healthz").end is :status(200))
+
+    // After a crash on a full disk, the store is read-only until it has copied its journal.
+    expect becomes_true(30s, () => earlier[0].delete("/curators/nobody").status() != 507)
     is_replaced = login_status("dana") == 200
     if is_replaced { expect standing_of(log_in("dana")) is :chief }
     for client in earlier {
