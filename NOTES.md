@@ -19,6 +19,8 @@ None.
    ones as its `citations_from_retracted`, in every edition and in the draft.
 10. The previous count, plus the works gained, less the works lost, is the new count.
 11. A released edition's lists never change, and show nothing of the draft.
+12. A retitle changes no count and no identifier, and moves no record to another work.
+13. A corrected title stays with its record through later merges, splits and restarts.
 
 ## Other rules
 - A former chief's name can be given to an ordinary curator. A dismissed curator's can become the
@@ -32,7 +34,8 @@ None.
   the same draft undoes retires nothing.
 - In an explanation, the draft's new records enter first, each as a work of its own, and then its
   decisions take effect in order. A part of a split work starts from the count of the whole.
-- A merge, split or mark is listed for the work that it's about, even if it changed the count by 0.
+- A merge, split, mark or retitle is listed for the work that it's about, even if it changed the count
+  by 0.
 - A work is retracted if any of its records is marked. After a split, the mark stays with its record.
 - A retracted work still counts, and each work also shows how many of its citations come from
   retracted works. When that number changes, the work's history doesn't list the retraction behind it,
@@ -49,7 +52,14 @@ None.
 - A batch of records or decisions is saved whole or not at all. Keys are case-sensitive.
 - A new record's key can't have `.` or `..` as a part between `/`, `\` or `;`, since no path could
   name it.
-- A released record is never corrected or removed. Add the right one, and merge the two.
+- A released record is never removed, and only its title can be corrected, by a retitle. The last one
+  wins. For any other mistake, add the right record, and merge the two.
+- By rule 7, a corrected title only shows from the edition that releases it on. Earlier editions, and
+  their items in a work's history, keep the title that they had. So does a citing work that's listed
+  as lost, since it's shown as it was in the edition before.
+- A retitle is only listed for its own work, and isn't a citation change of the works that it cites.
+- Suggestions compare titles as the draft leaves them. A retitle doesn't make a record one of the
+  draft's, so `new_only` doesn't look it up.
 - The curators share one draft. Any of them may withdraw anything from it, unless the rest of the
   draft depends on it. An empty draft can't be released.
 - Readers see a released decision's reason, but not its curator. A withdrawn decision leaves a gap in
