@@ -1,7 +1,7 @@
 // A decision is one step that a curator takes, with the reason that readers will be given for it.
 import json { Json }
 import ./grouping { Grouping, max_work_size }
-import ./record { RecordId }
+import ./record { RecordId, Title }
 
 // Decisions are numbered from 1, and take effect in that order. A number is never used again.
 pub type DecisionId = Size
@@ -13,14 +13,20 @@ pub table Action | fewest: Int | most: Int {
   distinct       | 2           | 2
   retract        | 1           | 1
   reinstate      | 1           | 1
+  retitle        | 1           | 1
 }
 
 pub Action is Json
 
 pub type Reason = Text where not it.is_blank() and it.size <= 2_000, "must be 1 to 2,000 bytes"
 
-pub data Decision { action: Action, records: List<RecordId>, reason: Reason, curator: Text }
-  where action.fewest <= records.size <= action.most
+pub data Decision {
+  action: Action,
+  records: List<RecordId>,
+  title: Title? = none,
+  reason: Reason,
+  curator: Text,
+} where action.fewest <= records.size <= action.most and (title is not none) == (action is :retitle)
 
 // Fails with a grouping.Refusal if the decision doesn't fit.
 pub fn Decision.apply(self, edit grouping: Grouping) {
@@ -31,6 +37,7 @@ pub fn Decision.apply(self, edit grouping: Grouping) {
     :distinct => (old grouping).may_declare_distinct(@records[0], @records[1])
     :retract => not (old grouping).retracted.has(@records[0])
     :reinstate => (old grouping).retracted.has(@records[0])
+    :retitle => true
   }
 
   claim if succeeds and @action is :merge { grouping.work_of(@records[0]).has(@records[1]) }
@@ -66,5 +73,6 @@ pub fn Decision.apply(self, edit grouping: Grouping) {
     :distinct => grouping.declare_distinct(@records[0], @records[1])
     :retract => grouping.retract(@records[0])
     :reinstate => grouping.reinstate(@records[0])
+    :retitle => {}
   }
 }

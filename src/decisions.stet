@@ -7,7 +7,7 @@ import ./decision { Action, Decision, DecisionId, Reason }
 import ./draft { Misfit }
 import ./grouping { Refusal }
 import ./paging { Page, Wanted }
-import ./record { RecordId, RecordKey, unknown_record }
+import ./record { RecordId, RecordKey, Title, unknown_record }
 import ./state { database, State }
 import ./views
 
@@ -25,6 +25,7 @@ data DraftDecision is Json {
   id: DecisionId,
   action: Action,
   records: List<Text>,
+  title: Text?,
   reason: Text,
   curator: Text,
 }
@@ -34,6 +35,7 @@ fn show(state: State, id: DecisionId, decision: Decision) -> DraftDecision {
     id,
     action: decision.action,
     records: views.keys_of(state, decision.records),
+    title: decision.title,
     reason: decision.reason,
     curator: decision.curator,
   }
@@ -47,7 +49,9 @@ fn list(_: SignedIn<Text>, request: Request, wanted: Wanted) -> Page<DraftDecisi
   })
 }
 
-data NewDecision is Json { action: Action, records: List<RecordKey>, reason: Reason }
+data NewDecision { action: Action, records: List<RecordKey>, title: Title?, reason: Reason }
+NewDecision is Json { null_is_none = false }
+
 type NewDecisions = List<NewDecision> where not it.is_empty(), "can't be empty"
 data Batch is Json { decisions: NewDecisions }
 data Added is Json { ids: List<DecisionId> }
@@ -85,12 +89,25 @@ fn NewDecision.to_decision(self, state: State, curator: Str, path: Str) -> Decis
     fail error.with_field(miscounted, "{path}.records")
   }
 
+  if @action is :retitle and @title is none {
+    fail error.with_field(error.bad_request("is needed for a retitle"), "{path}.title")
+  }
+
+  if @action is not :retitle and @title is not none {
+    fail error.with_field(error.bad_request("is only for a retitle"), "{path}.title")
+  }
+
   var records = List<RecordId>()
   for at, key in @records {
     records.push(state.find_record(key) else fail unknown_record("{path}.records[{at}]"))
   }
 
-  Decision { action: @action, records, reason: @reason, curator }
+  if @action is :retitle and records[0] >= state.latest().next_record {
+    unreleased = error.conflict("correct a draft's record with PUT", code: "not_released")
+    fail error.with_field(unreleased, path)
+  }
+
+  Decision { action: @action, records, title: @title, reason: @reason, curator }
 }
 
 // An error in the usual shape, which can also name the two records that block a merge.

@@ -54,7 +54,7 @@ fn decide(client: TestClient, lines: [Str]) -> Reply {
       .finish()
   })
 
-  client.post("/draft/decisions", "\{\"decisions\":[{batch.join(",")}]}")
+  post_decisions(client, batch)
 }
 
 fn revision_of(client: TestClient) -> Text {
@@ -941,6 +941,104 @@ test "a record can be corrected or withdrawn until it's released" with scenarios
     expect refusal(chief.put("/draft/records/a", corrected)) == "409 released"
     expect refusal(chief.delete("/draft/records/b")) == "409 released"
     expect chief.get("/draft/records").int_at("items.size") == 0
+  })
+}
+
+// The ticket's first edition, in which a, b, m and x are W1 to W4.
+fn release_misspelled(chief: TestClient) {
+  _ = chief.post(
+    "/draft/records",
+    `{"records":[{"key":"a","kind":"article","title":"How trens migrate","cites":["b"]},`
+      + `{"key":"b","kind":"article","title":"Seabirds"},`
+      + `{"key":"m","kind":"manuscript","title":"Arctic flyways"},`
+      + `{"key":"x","kind":"reference","title":"Untitled"}]}`,
+  )
+  release(chief)
+}
+
+// A decision's JSON, with a title.
+fn titled(action: Str, records: List<Text>, title: Str) -> Text {
+  json.object()
+    .put("action", action)
+    .put("records", records)
+    .put("title", title)
+    .put("reason", "Typo")
+    .finish()
+}
+
+fn post_decisions(client: TestClient, batch: List<Text>) -> Reply {
+  client.post("/draft/decisions", "\{\"decisions\":[{batch.join(",")}]}")
+}
+
+fn retitle(client: TestClient, key: Str, title: Str) -> Reply {
+  post_decisions(client, [titled("retitle", [key], title)])
+}
+
+const first_retitle =
+  `{"id":1,"action":"retitle","records":["a"],"title":"How terns migrate","reason":"Typo"}`
+
+test "a retitle is listed and released like any other decision" with scenarios {
+  with_server(() => {
+    (chief, reader) = (log_in("chief"), anonymous())
+    release_misspelled(chief)
+    drafted = retitle(chief, "a", "How terns migrate")
+    expect drafted.status() == 201 and drafted.json_at("ids") == "[1]"
+    expect chief.get("/draft/decisions").text_at("items.0.title") == "How terns migrate"
+
+    preview = chief.get("/draft/preview")
+    expect preview.int_at("changes.items.size") == 1
+    expect preview.text_at("changes.items.0.id") == "W1"
+    expect preview.int_at("changes.items.0.citations") == 0
+    expect preview.json_at("changes.items.0.changes")
+      == `[{"cause":"decision","delta":0,"decision":` + first_retitle + "}]"
+
+    release(chief)
+    expect items_of(reader.get("/editions/2/decisions")) == [first_retitle]
+    expect reader.get("/editions/2/changes").json_at("items") == preview.json_at("changes.items")
+    expect changes_in(changes_of("W2")) == "W2 has 1 in 2, after W2 had 1: "
+    corrected = `{"key":"a","kind":"article","title":"How terns migrate"}`
+    expect refusal(chief.put("/draft/records/a", corrected)) == "409 released"
+
+    // It may give a record the title that it has.
+    expect retitle(chief, "a", "How terns migrate").status() == 201
+    expect retitle(chief, "b", "Seabirds").status() == 201
+    release(chief)
+  })
+}
+
+test "a retitle needs one released record and a title, which no other action takes" with scenarios {
+  with_server(() => {
+    chief = log_in("chief")
+    release_misspelled(chief)
+    for refused in [
+      decide(chief, ["retitle b"]),
+      retitle(chief, "b", ""),
+      retitle(chief, "b", " "),
+      retitle(chief, "b", "t".repeat(2_001)),
+      post_decisions(chief, [`{"action":"retitle","records":["b"],"title":null,"reason":"Typo"}`]),
+      post_decisions(chief, [`{"action":"retract","records":["b"],"title":null,"reason":"Typo"}`]),
+      post_decisions(chief, [titled("retract", ["b"], "Gulls")]),
+      post_decisions(chief, [titled("reinstate", ["b"], "Gulls")]),
+      post_decisions(chief, [titled("split", ["b"], "Gulls")]),
+      post_decisions(chief, [titled("merge", ["a", "b"], "Gulls")]),
+      post_decisions(chief, [titled("distinct", ["a", "b"], "Gulls")]),
+    ] {
+      expect refusal(refused) == "400 bad_request"
+        and refused.text_at("field") == "decisions[0].title"
+    }
+
+    expect refusal(post_decisions(chief, [titled("retitle", ["a", "b"], "Gulls")]))
+      == "400 record_count"
+    expect refusal(retitle(chief, "d", "Gulls")) == "400 unknown_record"
+
+    _ = add_records(chief, ["d"])
+    early =
+      post_decisions(chief, [titled("retitle", ["b"], "Gulls"), titled("retitle", ["d"], "Auks")])
+    expect refusal(early) == "409 not_released" and early.text_at("field") == "decisions[1]"
+    expect chief.get("/draft/records/b").text_at("title") == "Seabirds"
+    expect chief.get("/draft/decisions").int_at("items.size") == 0
+    expect chief.delete("/draft/records/d").status() == 204
+    expect retitle(chief, "b", "t".repeat(2_000)).json_at("ids") == "[1]"
   })
 }
 

@@ -101,7 +101,8 @@ pub fn changes(baseline: Baseline, draft: Draft, references: References) -> Chan
   Changes { versions, moves, last_work, work_count: ids.size }
 }
 
-// Whatever changes a work's records, mark or count leaves an effect, or comes from a new record.
+// Whatever changes a work's records, title, mark or count leaves an effect, or comes from a new
+// record.
 fn has_news(work: Work, earlier: Work) -> Bool {
   not work.effects.is_empty()
     or work.from_new_records > 0

@@ -183,12 +183,12 @@ pub fn State.draft_decision_count(self) -> Size {
   @decisions.all().after(@latest().last_decision).count()
 }
 
-// The size of the reasons and keys that the draft's decisions would show.
+// The size of the reasons, titles and keys that the draft's decisions would show.
 fn State.draft_bytes(self) -> Int {
   var bytes = 0
   for row in @decisions.all().after(@latest().last_decision) {
     decision = row.value()
-    bytes += decision.reason.size
+    bytes += decision.reason.size + (decision.title?.size else 0)
     bytes += decision.records.sum(id => @heading(id).key.size + extra_bytes_per_key)
   }
 
@@ -333,6 +333,15 @@ pub State is saved_state.Stored {
       }),
     )
 
+    // A retitle would hide any later correction of a draft's record.
+    tx.guard_rule(
+      "only a released record is retitled",
+      decisions.all_changes(before.decisions, (_, _, now) => match now {
+        some(made) if made.action is :retitle => made.records[0] < released.next_record
+        else => true
+      }),
+    )
+
     is_same_draft = records.all_changes(before.records, (_, _, _) => false)
       and decisions.all_changes(before.decisions, (_, _, _) => false)
     kept_revision = tx.keeps_rule(
@@ -373,9 +382,9 @@ pub State is saved_state.Stored {
 
     // A draft from before this quota may be over it, and can still be trimmed or released.
     tx.guard_rule(
-      "the draft's reasons and keys are within their quota",
+      "the draft's reasons, titles and keys are within their quota",
       after.last_decision == before.last_decision or after.draft_bytes() <= max_draft_bytes,
-      message: "A draft's decisions hold at most 32 MB of reasons and keys.",
+      message: "A draft's decisions hold at most 32 MB of reasons, titles and keys.",
     )
   }
 }

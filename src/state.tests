@@ -2,6 +2,7 @@
 // would notice if a rule were weakened or removed.
 import ./decision { Action }
 import ./draft
+import ./record { Title }
 import ./trail { Effect }
 import ./work { Origin, Retired, Work }
 
@@ -12,11 +13,12 @@ fn add_record(edit state: State, id: RecordId, cites: List<RecordId> = []) {
   state.revision += 1
 }
 
-fn add_decision(edit state: State, action: Action, records: List<RecordId>) {
+fn add_decision(edit state: State, action: Action, records: List<RecordId>, title: Title? = none) {
   state.last_decision += 1
   state.decisions.put(state.last_decision, Decision {
     action,
     records,
+    title,
     reason: "why",
     curator: "ann",
   })
@@ -230,6 +232,12 @@ test "a new identifier is a new number, within its edition's mark" {
     .contains("a new identifier")
 }
 
+test "only a released record is retitled" {
+  expect broken_by(state => add_decision(edit state, :retitle, [2], "Mended")) == ""
+  expect broken_by(state => add_decision(edit state, :retitle, [3], "Mended"))
+    .contains("only a released record")
+}
+
 test "each change to the draft makes a new revision" {
   expect broken_by(state => state.records.remove(3)).contains("new revision")
   expect broken_by(state => state.revision -= 1).contains("new revision")
@@ -260,4 +268,29 @@ test "the quotas hold" {
   expect broken_by(state => for _ in 0..10_000 { add_decision(edit state, :retract, [3]) }) == ""
   expect broken_by(state => for _ in 0..10_001 { add_decision(edit state, :retract, [3]) })
     .contains("10,000")
+}
+
+test "a title counts toward the draft's 32 MB" {
+  set_time_limit(2m)
+
+  // With its key, each of these counts for 4,000 bytes.
+  retitle = Decision {
+    action: :retitle,
+    records: [2],
+    title: "t".repeat(2_000),
+    reason: "r".repeat(1_966),
+    curator: "ann",
+  }
+
+  count = each(8_000, 8_001)
+  broken = broken_by(state => {
+    for _ in 0..count {
+      state.last_decision += 1
+      state.decisions.put(state.last_decision, retitle)
+    }
+
+    state.revision += 1
+  })
+
+  expect if count == 8_000 { broken == "" } else { broken.contains("titles and keys") }
 }

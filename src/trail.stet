@@ -19,7 +19,7 @@ pub type Trail {
   tallies: Tallies,
   effects: List<List<Effect>>,        // by tally
   stays: List<List<Stay>>,            // by record
-  decisions: List<List<DecisionId>>,  // by record: what merged or split its work, or marked it
+  decisions: List<List<DecisionId>>,  // by record: what regrouped its work, marked or retitled it
 }
 
 // Applies the decisions in order, and notes what each did. Fails with a grouping.Refusal if one
@@ -73,7 +73,7 @@ fn Trail.step(
       @note(id, whole)
     }
     :distinct => decision.apply(edit grouping)
-    :retract | :reinstate => {
+    :retract | :reinstate | :retitle => {
       decision.apply(edit grouping)
       @note(id, [named])
     }
@@ -110,7 +110,7 @@ fn Trail.note(edit self, decision: DecisionId, about: [RecordId]) {
   for record in about { @decisions[record].push(decision) }
 }
 
-// The decisions that merged, split or marked any of these records, in order.
+// The decisions that merged, split, marked or retitled any of these records, in order.
 pub fn Trail.decisions_about(self, records: [RecordId]) -> List<DecisionId> {
   var ids = Set<DecisionId>()
   for record in records { ids.extend(@decisions[record]) }

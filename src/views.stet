@@ -102,7 +102,13 @@ pub table rank(kind: Kind) -> Int {
 }
 
 // This leaves out who made the decision, which only curators see.
-pub data DecisionView is Json { id: DecisionId, action: Action, records: List<Text>, reason: Text }
+pub data DecisionView is Json {
+  id: DecisionId,
+  action: Action,
+  records: List<Text>,
+  title: Text?,
+  reason: Text,
+}
 
 pub fn decision(source: any Source, id: DecisionId) -> DecisionView {
   made = source.decision(id)
@@ -110,6 +116,7 @@ pub fn decision(source: any Source, id: DecisionId) -> DecisionView {
     id,
     action: made.action,
     records: keys_of(source, made.records),
+    title: made.title,
     reason: made.reason,
   }
 }
