@@ -87,7 +87,7 @@ fn Citers.view(
 ) -> CiterView {
   members = works.members(id)
   best = members.records.min_by(record => views.rank(catalog.kind(record)))
-  heading = source.heading(best else panic("a work has a record"))
+    else panic("a work has a record")
 
   var cited = Set<RecordId>()
   for record in @by_work[id] {
@@ -96,8 +96,8 @@ fn Citers.view(
 
   CiterView {
     id: views.identifier(id),
-    title: heading.title,
-    year: heading.year,
+    title: source.title(best),
+    year: source.heading(best).year,
     retracted: members.is_retracted,
     citing_records: views.keys_of(source, @by_work[id]),
     cited_records: cited.keys().sorted().map(record => copy @cited_keys[record]),
@@ -199,7 +199,7 @@ pub fn changes(
   origin = earlier.origin_of(id, works.members(id).records[0])
   now = Citers(source, catalog, works, id)
   was = if origin is some(origin_id) {
-    Citers(source, catalog, earlier, origin_id)
+    Citers(earlier, catalog, earlier, origin_id)
   } else {
     Citers {}
   }
@@ -211,7 +211,7 @@ pub fn changes(
 
   page = paging.page_of(rows, wanted.limit, (citer, changed) => if changed is :lost {
     ChangeView {
-      citer: format.Flat(was.view(source, catalog, earlier, citer)),
+      citer: format.Flat(was.view(earlier, catalog, earlier, citer)),
       change: changed,
       leads_to: earlier.leads_to(citer, placed).map(views.identifier),
     }

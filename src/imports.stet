@@ -97,7 +97,7 @@ fn list(_: SignedIn<Text>, request: Request, wanted: Wanted) -> Page<RecordView>
   database.read(request, state => {
     first = max(wanted.from, state.latest().next_record)
     rows = state.records.all().from(first).limit(wanted.limit + 1).keys().map(id => (id, ()))
-    paging.page_of(rows, wanted.limit, (id, _) => views.record(state, state.record(id)))
+    paging.page_of(rows, wanted.limit, (id, _) => views.record(state, id, state.record(id)))
   })
 }
 
@@ -115,7 +115,7 @@ fn show(_: SignedIn<Text>, request: Request, key: http.WithSlashes) -> DraftedRe
     id = error.found(state.find_record(key.text))
     works = draft.grouping(state)
     DraftedRecord {
-      record: format.Flat(views.record(state, state.record(id))),
+      record: format.Flat(views.record(state, id, state.record(id))),
       released: id < state.latest().next_record,
       retracted: works.retracted.has(id),
       work_records: views.keys_of(state, works.work_of(id).sorted()),

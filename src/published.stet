@@ -9,7 +9,7 @@ import ./catalog { Catalog }
 import ./citers { Members, Snapshot }
 import ./decision { Decision, DecisionId }
 import ./edition { Edition, EditionNumber }
-import ./record { Heading, Record, RecordId }
+import ./record { Heading, Record, RecordId, Title }
 import ./state { database, State, VersionIndexes }
 import ./views { Source }
 import ./work { Version, WorkId }
@@ -69,20 +69,36 @@ pub fn Published.record(self, id: RecordId) -> Record {
   @state.record(id)
 }
 
-pub Published is Source {
-  fn heading(self, id: RecordId) -> Heading {
-    if id >= @state.latest().next_record { panic("a released row only names released records") }
-    @state.heading(id)
-  }
+pub fn Published.heading(self, id: RecordId) -> Heading {
+  if id >= @state.latest().next_record { panic("a released row only names released records") }
+  @state.heading(id)
+}
 
-  fn decision(self, id: DecisionId) -> Decision {
-    if id > @state.latest().last_decision { panic("a released row only names released decisions") }
-    @state.decision(id)
-  }
+pub fn Published.title_after(self, id: RecordId, last: DecisionId) -> Title {
+  latest = @state.latest()
+  if id >= latest.next_record { panic("a released row only names released records") }
+  if last > latest.last_decision { panic("a released row only names released decisions") }
+  @state.title_after(id, last)
+}
+
+pub fn Published.decision(self, id: DecisionId) -> Decision {
+  if id > @state.latest().last_decision { panic("a released row only names released decisions") }
+  @state.decision(id)
 }
 
 // One released edition. It only goes through the methods above.
 pub data Released { index: read Published, number: EditionNumber }
+
+pub Released is Source {
+  fn heading(self, id: RecordId) -> Heading { @index.heading(id) }
+
+  // A later edition's retitle doesn't change this one.
+  fn title(self, id: RecordId) -> Title {
+    @index.title_after(id, @index.edition(@number).last_decision)
+  }
+
+  fn decision(self, id: DecisionId) -> Decision { @index.decision(id) }
+}
 
 pub Released is Snapshot {
   fn edition(self) -> EditionNumber { @number }

@@ -11,7 +11,7 @@ import ./edition { EditionNumber }
 import ./paging { Page, Wanted }
 import ./published { Published, Released }
 import ./views { DecisionView, EditionView, RecordView, VersionView, WorkView }
-import ./work { Work, WorkId }
+import ./work { Version, Work, WorkId }
 
 pub fn add_routes(edit router: http.Router<Text>) {
   claim never uses saved_state.Store except [published.read]
@@ -44,7 +44,7 @@ fn list_decisions(_: Anyone, request: Request, number: EditionNumber, wanted: Wa
     last = error.found(index.editions().get(number)).last_decision
     first = max(wanted.from, index.edition(number - 1).last_decision + 1)
     rows = index.decision_ids(first, last).map(id => (id, ()))
-    paging.page_of(rows, wanted.limit, (id, _) => views.decision(index, id))
+    paging.page_of(rows, wanted.limit, (id, _) => views.decision(Released { index, number }, id))
   })
 }
 
@@ -54,10 +54,18 @@ fn list_changes(_: Anyone, request: Request, number: EditionNumber, wanted: Want
     if not index.editions().has(number) { fail error.not_found() }
     changed = index.versions().all_by(it => it.edition).under(number).from((number, wanted.from))
     rows = changed.limit(wanted.limit + 1).map(row => (row.key().0, row.value()))
-    paging.page_of(rows, wanted.limit, (id, version) => {
-      views.version(index, id, number, version, record => index.work_of(record, number))
-    })
+    paging.page_of(rows, wanted.limit, (id, version) => show_version(index, id, number, version))
   })
+}
+
+fn show_version(
+  index: Published,
+  id: WorkId,
+  number: EditionNumber,
+  version: Version,
+) -> VersionView {
+  works = Released { index, number }
+  views.version(works, id, number, version, record => works.work_of(record))
 }
 
 // Which edition to read. It's the latest if none is given.
@@ -78,7 +86,11 @@ fn list_works(_: Anyone, request: Request, as_of: AsOf, wanted: Wanted) -> Respo
       if rows.size > wanted.limit { break }
     }
 
-    paging.page_of(rows, wanted.limit, (id, work) => views.work(index, id, work))
+    paging.page_of(
+      rows,
+      wanted.limit,
+      (id, work) => views.work(Released { index, number }, id, work),
+    )
   })
 }
 
@@ -100,7 +112,7 @@ fn follow(_: Anyone, request: Request, id: Str, as_of: AsOf) -> Response {
     works = version.leads_to(record => index.work_of(record, number)).map(successor => {
       some(:current(work)) =
         index.version(successor, number) else panic("a record is in a current work")
-      views.work(index, successor, work)
+      views.work(Released { index, number }, successor, work)
     })
 
     Followed { id, edition: number, status, works }
@@ -115,7 +127,7 @@ fn history(_: Anyone, request: Request, id: Str, wanted: Wanted) -> Response {
     versions = index.versions().all().under(work_id).from((work_id, wanted.from))
     rows = versions.limit(wanted.limit + 1).map(row => (row.key().1, row.value()))
     paging.page_of(rows, wanted.limit, (number, version) => {
-      views.version(index, work_id, number, version, record => index.work_of(record, number))
+      show_version(index, work_id, number, version)
     })
   })
 }
@@ -142,7 +154,8 @@ fn list_citers(
   published.read(request, index => {
     number = as_of.number(index)
     work_id = sole_work(index, asked, number)
-    citers.list(index, index.catalog().value, Released { index, number }, work_id, filter, wanted)
+    works = Released { index, number }
+    citers.list(works, index.catalog().value, works, work_id, filter, wanted)
   })
 }
 
@@ -158,7 +171,7 @@ fn list_citer_changes(
     number = as_of.number(index)
     work_id = sole_work(index, asked, number)
     (earlier, works) = (Released { index, number: number - 1 }, Released { index, number })
-    citers.changes(index, index.catalog().value, earlier, works, work_id, wanted)
+    citers.changes(works, index.catalog().value, earlier, works, work_id, wanted)
   })
 }
 
@@ -172,7 +185,7 @@ fn show_record(_: Anyone, request: Request, key: http.WithSlashes, as_of: AsOf) 
     PlacedRecord {
       edition: number,
       work: views.identifier(index.work_of(id, number)),
-      record: format.Flat(views.record(index, index.record(id))),
+      record: format.Flat(views.record(Released { index, number }, id, index.record(id))),
     }
   })
 }

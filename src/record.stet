@@ -28,18 +28,17 @@ pub type Year = Int where 1 <= it <= 9_999
 pub data Record {
   key: RecordKey,
   kind: Kind,
-  title: Title,
+  title: Title,  // as it was entered. State.title_after has the corrected one.
   authors: List<Author>,
   year: Year?,
   cites: List<RecordId>,
 }
 
-// A record without its lists, which can be thousands of times as large.
-pub data Heading { key: RecordKey, kind: Kind, title: Title, year: Year? }
+// A record without its lists, which can be thousands of times as large, or its title, which depends
+// on the edition.
+pub data Heading { key: RecordKey, kind: Kind, year: Year? }
 
-pub fn Record.heading(self) -> Heading {
-  Heading { key: @key, kind: @kind, title: @title, year: @year }
-}
+pub fn Record.heading(self) -> Heading { Heading { key: @key, kind: @kind, year: @year } }
 
 // The error for a request whose `field` has a key that no record has.
 pub fn unknown_record(field: Str) -> error.Error {

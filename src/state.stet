@@ -6,7 +6,7 @@ import ./catalog { Catalog }
 import ./decision { Decision, DecisionId }
 import ./edition { Edition, EditionNumber }
 import ./privacy
-import ./record { Heading, Record, RecordId }
+import ./record { Heading, Record, RecordId, Title }
 import ./views { Source }
 import ./work { Version, WorkId }
 
@@ -27,6 +27,14 @@ pub RecordIndexes is store.Indexes<RecordId, Record> {
   fn add_keys(edit self, _id: RecordId, record: Record) { @key.add_unique(record.key) }
 }
 
+pub data DecisionIndexes { retitled: store.Index<RecordId> }
+
+pub DecisionIndexes is store.Indexes<DecisionId, Decision> {
+  fn add_keys(edit self, _id: DecisionId, decision: Decision) {
+    if decision.action is :retitle { @retitled.add(decision.records[0]) }
+  }
+}
+
 pub data VersionIndexes { edition: store.Index<(EditionNumber, WorkId)> }
 
 pub VersionIndexes is store.Indexes<(WorkId, EditionNumber), Version> {
@@ -38,7 +46,7 @@ pub VersionIndexes is store.Indexes<(WorkId, EditionNumber), Version> {
 pub type State {
   pub records: store.Table<RecordId, Record, store.InMemory, RecordIndexes> = store.Table(),
   pub reference_count: Int = 0,  // The size of all the records' `cites` together.
-  pub decisions: store.Table<DecisionId, Decision> = store.Table(),
+  pub decisions: store.Table<DecisionId, Decision, store.InMemory, DecisionIndexes> = store.Table(),
   pub last_decision: DecisionId = 0,
   // Goes up whenever the draft changes, so a release can say which one it means.
   pub revision: Int = 0,
@@ -73,10 +81,22 @@ pub fn State.record(self, id: RecordId) -> Record {
   @records.get(id) else panic("a record that's referred to is kept")
 }
 
+// A record's title, once the decisions through `last` have taken effect.
+pub fn State.title_after(self, id: RecordId, last: DecisionId) -> Title {
+  retitles = @decisions.all_with_key(it => it.retitled, id).through(last)
+  if retitles.reversed().limit(1).keys().first() is some(latest) {
+    return @decision(latest).title else panic("a retitle has a title")
+  }
+
+  @records.read(id, record => copy record.title) else panic("a record that's referred to is kept")
+}
+
 pub State is Source {
   fn heading(self, id: RecordId) -> Heading {
     @records.read(id, record => record.heading()) else panic("a record that's referred to is kept")
   }
+
+  fn title(self, id: RecordId) -> Title { @title_after(id, @last_decision) }
 
   fn decision(self, id: DecisionId) -> Decision {
     @decisions.get(id) else panic("a decision that's referred to is kept")

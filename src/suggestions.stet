@@ -7,6 +7,7 @@ import ./draft
 import ./duplicates { Finder }
 import ./likeness { Likeness }
 import ./paging { Filling, Page, Wanted }
+import ./record { Record }
 import ./state { database, State }
 import ./views { RecordView }
 
@@ -37,17 +38,18 @@ fn find(state: State, wanted: Wanted, max_steps: Int) -> Page<Suggestion> {
   works = draft.grouping(state)
   var finder = Finder(), page = Filling<Suggestion>(wanted.limit)
   for row in state.records.all() {
-    (id, record) = (row.key(), row.value())
+    id = row.key()
     if page.is_full() or finder.steps >= max_steps { return page.finish(next: id) }
 
+    record = Record { ..row.value(), title: state.title(id) }
     if id >= wanted.from {
       matches = finder.matches(id, record, works).map(it => MatchView {
-        record: views.record(state, state.record(it.record)),
+        record: views.record(state, it.record, state.record(it.record)),
         likeness: format.Flat(it.likeness),
       })
 
       if not matches.is_empty() {
-        page.push(Suggestion { record: views.record(state, record), matches })
+        page.push(Suggestion { record: views.record(state, id, record), matches })
       }
     }
 

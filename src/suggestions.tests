@@ -1,5 +1,5 @@
 import json
-import ./record { Author, Record }
+import ./record { Author }
 
 test "pages that end early still reach every suggestion once" {
   var state = State {}

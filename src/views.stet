@@ -3,13 +3,14 @@ import format
 import json { Json }
 import ./decision { Action, Decision, DecisionId }
 import ./edition { Edition, EditionNumber }
-import ./record { Heading, Kind, Record, RecordId }
+import ./record { Heading, Kind, Record, RecordId, Title }
 import ./work { Version, Work, WorkId }
 
-// Where a view looks up the rows that it names. A curator's is the State, and a reader's is
-// Published. One view can name thousands of records, so it's only given their headings.
+// Where a view looks up the rows that it names. A curator's is the State, and a reader's is one
+// Released edition. One view can name thousands of records, so it's only given their headings.
 pub trait Source {
   heading(self, id: RecordId) -> Heading
+  title(self, id: RecordId) -> Title
   decision(self, id: DecisionId) -> Decision
 }
 
@@ -37,11 +38,11 @@ pub data RecordView is Json {
   cites: List<Text>,
 }
 
-pub fn record(source: any Source, record: Record) -> RecordView {
+pub fn record(source: any Source, id: RecordId, record: Record) -> RecordView {
   RecordView {
     key: record.key,
     kind: record.kind,
-    title: record.title,
+    title: source.title(id),
     authors: record.authors.map(author => copy author),
     year: record.year,
     cites: keys_of(source, record.cites),
@@ -82,11 +83,11 @@ pub fn work(source: any Source, id: WorkId, work: Work) -> WorkView {
     and result.citations_from_retracted == work.from_retracted
 
   records = work.records.map(record => source.heading(record))
-  best = records.min_by(record => rank(record.kind)) else panic("a work has a record")
+  best = records.find_min_by(record => rank(record.kind)) else panic("a work has a record")
   WorkView {
     id: identifier(id),
-    title: best.title,
-    year: best.year,
+    title: source.title(work.records[best]),
+    year: records[best].year,
     records: records.map(record => copy record.key),
     retracted: work.is_retracted,
     citations: work.citations,
