@@ -1142,6 +1142,28 @@ test "an earlier edition keeps the title that it was released with" with scenari
   })
 }
 
+test "of retitles that race a release, the last wins, and none is released unseen" with scenarios {
+  with_server(() => {
+    chief = log_in("chief")
+    curators = [add_curator(chief, "ann"), add_curator(chief, "bo")]
+    release_misspelled(chief)
+    _ = retitle(chief, "a", "Previewed")
+    previewed = revision_of(chief)
+    replies = simulate(only: [], () => {
+      tasks.map_index(3, at => if at < 2 {
+        retitle(curators[at], "a", "Title {at}")
+      } else {
+        chief.post("/editions", previewed)
+      })
+    })
+
+    last = if replies[0].int_at("ids.0") > replies[1].int_at("ids.0") { 0 } else { 1 }
+    expect chief.get("/draft/records/a").text_at("title") == "Title {last}"
+    released = if replies[2].status() == 201 { "Previewed" } else { "How trens migrate" }
+    expect titles_of_a().all(title => title == released)
+  })
+}
+
 test "suggestions compare a corrected title in place of the old one" with scenarios {
   with_server(() => {
     chief = log_in("chief")
@@ -1399,6 +1421,13 @@ fn release_as_previewed(chief: TestClient, records: [Text]) {
   }
 }
 
+// Ends the JSON of a decision, as it's both sent and shown.
+fn drawn_decision(take start: json.Writer, action: Str, records: [Int], title: Text?) -> Text {
+  var fields = start.put("action", action).put("records", keys(records))
+  if title is some(text) { fields = fields.put("title", text) }
+  fields.put("reason", "Why we {action} {keys(records).join(" ")}").finish()
+}
+
 // Adds some records that cite at random, drafts random decisions, and releases them. The server has
 // to accept just the decisions that the model does.
 fn release_at_random(
@@ -1406,12 +1435,13 @@ fn release_at_random(
   earlier: ModelEdition,
   edit rng: random.Rng,
 ) -> ModelEdition {
-  var start = earlier.model(), lines = List<Text>()
+  var start = Model { ..earlier.model(), released: earlier.model().cites.size }
+  var lines = List<Text>()
   size = start.cites.size + if start.cites.is_empty() { 5 } else { 1 }
   for record in start.cites.size..size {
     cites = List.filled_by(rng.below(4), _ => Int(rng.below(size)))
     lines.push(keys([Int(record)] + cites).join(" "))
-    start.add(cites)
+    start.add("Paper r{record}", cites)
   }
 
   expect add_records(chief, lines.map(line => line[..])).status() == 201
@@ -1419,8 +1449,9 @@ fn release_at_random(
   var steps: List<Model> = [start], decisions = List<ModelDecision>()
   actions = [
     "merge", "merge", "merge", "split", "split", "split", "distinct", "retract", "reinstate",
+    "retitle", "retitle", "retitle",
   ]
-  for _ in 0..rng.below(9) {
+  for _ in 0..rng.below(12) {
     action = actions[rng.below(actions.size)]
     count = match action {
       "merge" | "distinct" => 2
@@ -1429,11 +1460,12 @@ fn release_at_random(
     }
 
     records = List.filled_by(count, _ => Int(rng.below(size)))
-    reply = decide(chief, ["{action} {keys(records).join(" ")}"])
-    next = steps[steps.size - 1].after(action, records)
+    title: Text? = if action == "retitle" { "Title {rng.below(100)}" } else { none }
+    reply = post_decisions(chief, [drawn_decision(json.object(), action, records, title)])
+    next = steps[steps.size - 1].after(action, records, title else "")
     expect reply.status() == if next is none { 409 } else { 201 }
     steps.push(next else continue)
-    decisions.push(ModelDecision { id: reply.int_at("ids.0"), action, records })
+    decisions.push(ModelDecision { id: reply.int_at("ids.0"), action, records, title })
   }
 
   release_as_previewed(chief, keys(List.filled_by(size, record => Int(record))))
@@ -1474,6 +1506,7 @@ fn expect_works(number: Int, edition: ModelEdition) {
 
       citing = now.citing(work.records[0])
       expect reply.text_at("works.{shown}.id") == "W{index + 1}"
+      expect reply.text_at("works.{shown}.title") == now.titles[work.records[0]]
       expect reply.json_at("works.{shown}.records") == json.encode(keys(work.records))
       expect reply.json_at("works.{shown}.retracted") == "{now.is_retracted(work.records)}"
       expect reply.int_at("works.{shown}.citations") == citing.size
@@ -1499,6 +1532,7 @@ fn expect_records(number: Int, edition: ModelEdition) {
   for record in 0..now.cites.size {
     reply = anonymous().get("/records/r{record}?edition={number}")
     expect reply.text_at("key") == "r{record}" and reply.int_at("edition") == number
+    expect reply.text_at("title") == now.titles[record]
     expect [reply.text_at("work")] == edition.holding([record])
   }
 
@@ -1508,12 +1542,7 @@ fn expect_records(number: Int, edition: ModelEdition) {
 // The edition lists its own decisions, and no others.
 fn expect_decisions(number: Int, edition: ModelEdition) {
   expect_list("/editions/{number}/decisions", edition.decisions.map(it => {
-    shown = json.object()
-      .put("id", it.id)
-      .put("action", it.action)
-      .put("records", keys(it.records))
-      .put("reason", "Why we {it.action} {keys(it.records).join(" ")}")
-    (it.id, shown.finish())
+    (it.id, drawn_decision(json.object().put("id", it.id), it.action, it.records, it.title))
   }))
 }
 
@@ -1575,6 +1604,11 @@ fn expect_explanations(number: Int, earlier: ModelEdition, edition: ModelEdition
     }
 
     expect found.filter(it => it.1 != 0) == expected.filter(it => it.1 != 0)
+
+    // A retitle is listed for its record's work, and for no other.
+    for it in edition.decisions.filter(it => it.action == "retitle") {
+      expect found.has((it.id, 0)) == work.records.has(it.records[0])
+    }
   }
 }
 
@@ -1584,7 +1618,7 @@ fn citer_item(edition: ModelEdition, citer: Int, work: [Int]) -> json.Writer {
   (citing, cited) = edition.model().links(records, work)
   json.object()
     .put("id", "W{citer}")
-    .put("title", "Paper r{records[0]}")
+    .put("title", edition.model().titles[records[0]])
     .put("retracted", edition.model().is_retracted(records))
     .put("citing_records", keys(citing))
     .put("cited_records", keys(cited))
@@ -1690,6 +1724,9 @@ test "every edition agrees with a plain model, and still does after later ones" 
     for at in 0..4 {
       editions.push(release_at_random(chief, editions[at], edit rng))
     }
+
+    kill()
+    start([])
 
     // A work's history is what the editions' changes say of it, and nothing else.
     var summaries = List<(Int, Text)>(), histories = Map<Int, List<(Int, Text)>>()

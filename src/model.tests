@@ -6,9 +6,12 @@ pub data Model {
   works: List<List<Int>> = [],
   distinct: List<(Int, Int)> = [],
   retracted: List<Int> = [],
+  titles: List<Text> = [],
+  released: Int = 0,  // How many of the records an earlier edition has.
 }
 
-pub fn Model.add(edit self, cites: [Int]) {
+pub fn Model.add(edit self, title: Str, cites: [Int]) {
+  @titles.push(title)
   @works.push([@cites.size])
   @cites.push(copy cites)
 }
@@ -18,7 +21,7 @@ pub fn Model.work_of(self, record: Int) -> List<Int> {
 }
 
 // The model after a decision, or none if it has to be refused.
-pub fn Model.after(self, action: Str, records: [Int]) -> Model? {
+pub fn Model.after(self, action: Str, records: [Int], title: Str) -> Model? {
   var next = copy self
   work = @work_of(records[0])
   match action {
@@ -40,6 +43,10 @@ pub fn Model.after(self, action: Str, records: [Int]) -> Model? {
     "retract" => {
       if @retracted.has(records[0]) { return none }
       next.retracted.push(records[0])
+    }
+    "retitle" => {
+      if records[0] >= @released { return none }
+      next.titles[records[0]] = title
     }
     else => {
       if not @retracted.has(records[0]) { return none }
@@ -75,7 +82,7 @@ pub data ModelEdition {
   identifiers: List<Identifier>,
 }
 
-pub data ModelDecision { id: Int, action: Text, records: List<Int> }
+pub data ModelDecision { id: Int, action: Text, records: List<Int>, title: Text? }
 
 // The records that an identifier names, or last named.
 pub data Identifier { status: Text, records: List<Int> }
