@@ -1,9 +1,13 @@
 // Fills the built server to its quotas, takes that through each route, and prints how long each
 // took.
 import exec
+import json
 import random
 import web
-import ./client { NewRecord, add_records, call, decide, expect_items, key, read_promptly, release }
+import ./client {
+  NewDecision, NewRecord, add_records, call, decide, expect_items, key, read_promptly, release,
+  try_decide,
+}
 
 const record_count = 100_000
 const references_each = 30
@@ -52,6 +56,47 @@ fn read_longest_lists(api: web.Client, id: Str) {
   if refusal.status() != 409 { panic("a split identifier was answered") }
 }
 
+fn long_title(round: Int) -> Text { "Round {round}".pad_end(2_000, '.') }
+
+fn expect_titles(page: json.Doc, title: Str) {
+  expect_items(page, 100)
+  for item in page.at("items").items() {
+    if item.at("title").text() != title { panic("a title isn't the last one") }
+  }
+}
+
+// Fills a draft by retitling 100 of the works that cite r2000, over and over, and releases it.
+fn retitle_citers(api: web.Client) {
+  id = call(api, "GET", "/records/r2000").at("work").text()
+  before = call(api, "GET", "/works/{id}/citations")
+  citing = before.at("items").list(item => item.at("citing_records").item(0).text())
+  rounds = decision_count / citing.size
+  for first in 0..rounds by 25 {
+    batch = List.filled_by(25 * citing.size, at => NewDecision {
+      action: "retitle",
+      records: [citing[at % citing.size]],
+      title: long_title(first + at / citing.size),
+      reason: "Typo",
+    })
+
+    if not try_decide(api, batch) { panic("the retitles were refused") }
+  }
+
+  _ = call(api, "GET", "/draft/decisions?limit=1000")
+  _ = call(api, "GET", "/draft/records/{citing[0]}")
+  _ = call(api, "GET", "/draft/suggestions?from=99000&limit=1000")
+  expect_titles(call(api, "GET", "/draft/citations/r2000"), long_title(rounds - 1))
+  release(api, 91_000)
+  expect_titles(read_promptly(api, "/works/{id}/citations"), long_title(rounds - 1))
+  expect_items(read_promptly(api, "/works/{id}/citation-changes"), 0)
+  if read_promptly(api, "/works/{id}/citations?edition=2").root().json() != before.root().json() {
+    panic("an earlier edition has changed")
+  }
+
+  _ = call(api, "GET", "/editions/3/changes?limit=1000")
+  _ = call(api, "GET", "/editions/3/decisions?limit=1000")
+}
+
 fn main() {
   var server = client.start()
   api = client.log_in()
@@ -97,5 +142,6 @@ fn main() {
   _ = call(api, "GET", "/records/r0")
   read_ordinary_lists(api)
   read_longest_lists(api, successors.item(0).at("id").text())
+  retitle_citers(api)
   client.stop(server)
 }

@@ -50,5 +50,13 @@ fn main() {
   if taken != decision_count { panic("an ordinary draft was refused") }
   release_and_read(api, 4)
 
+  // Only retitles can fill all of the 32 MB with text that JSON makes six times as long.
+  text = "\u{1}".repeat(2_000)
+  retitle = NewDecision { action: "retitle", records: [short[0]], title: text, reason: text }
+  var retitles = 0
+  while try_decide(api, List.filled(100, retitle)) { retitles += 100 }
+  if retitles != 7_900 { panic("the draft didn't take 32 MB of retitles") }
+  release_and_read(api, 5)
+
   client.stop(server)
 }
