@@ -58,6 +58,9 @@ pub fn Decision.apply(self, edit grouping: Grouping) {
       }
   }
 
+  // A retitle leaves alone all that counts and identifiers are worked out from.
+  claim if @action is :retitle { identical(grouping, old grouping) }
+
   // A declaration is noted, and no later decision erases it. Grouping then keeps the two apart.
   claim if succeeds and @action is :distinct {
     grouping.distinct_from[@records[0]].has(@records[1])

@@ -53,8 +53,15 @@ pub proof fn rows_hide_the_draft(a: State, b: State, record: RecordId, decision:
   }
 }
 
+pub proof fn titles_hide_the_draft(a: State, b: State, record: RecordId, last: DecisionId) {
+  require differ_only_in_draft(a, b)
+  claim if Published(a).title_after(record, last) returns first {
+    if Published(b).title_after(record, last) returns second { first == second }
+  }
+}
+
 // These proofs only compare results, so `fails nothing` rules out a refusal that would tell.
-// Source does the same for `heading` and `decision`.
+// Released's line for Source does the same for `heading`, `title_after` and `decision`.
 fn loaded(state: State, id: RecordId) -> Record fails nothing { Published(state).record(id) }
 
 fn found(state: State, key: Str) -> RecordId? fails nothing { Published(state).find_record(key) }

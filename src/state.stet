@@ -81,10 +81,35 @@ pub fn State.record(self, id: RecordId) -> Record {
   @records.get(id) else panic("a record that's referred to is kept")
 }
 
+// Whether the decision `at` is a retitle of this record.
+pub spec fn State.retitles(self, at: DecisionId, record: RecordId) -> Bool {
+  @decisions.row(at) is some(made) and made.action is :retitle and made.records[0] == record
+}
+
+// The last decision through `last` that retitles a record.
+fn State.last_retitle(self, id: RecordId, last: DecisionId) -> DecisionId? {
+  claim if result is some(at) { at <= last and @retitles(at, id) }
+  claim every at: DecisionId {
+    if at <= last and @retitles(at, id) { result is some(latest) and at <= latest }
+  }
+
+  @decisions.all_with_key(it => it.retitled, id).through(last).reversed().limit(1).keys().first()
+}
+
 // A record's title, once the decisions through `last` have taken effect.
 pub fn State.title_after(self, id: RecordId, last: DecisionId) -> Title {
-  retitles = @decisions.all_with_key(it => it.retitled, id).through(last)
-  if retitles.reversed().limit(1).keys().first() is some(latest) {
+  // It's the title that it was entered with if none of them retitles it, or else the last that
+  // does.
+  claim ((every at: DecisionId { at > last or not @retitles(at, id) })
+      and @records.row(id)?.title == result)
+    or any at: DecisionId {
+      at <= last
+        and @retitles(at, id)
+        and @decisions.row(at)?.title == result
+        and every later: DecisionId { not at < later <= last or not @retitles(later, id) }
+    }
+
+  if @last_retitle(id, last) is some(latest) {
     return @decision(latest).title else panic("a retitle has a title")
   }
 

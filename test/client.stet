@@ -20,7 +20,14 @@ pub data NewRecord is Json {
 }
 
 data NewRecords is Json { records: List<NewRecord> }
-pub data NewDecision is Json { action: Text, records: List<Text>, title: Text? = none, reason: Text }
+
+pub data NewDecision is Json {
+  action: Text,
+  records: List<Text>,
+  title: Text? = none,
+  reason: Text,
+}
+
 data NewDecisions is Json { decisions: List<NewDecision> }
 
 pub fn start() -> exec.Child {
