@@ -44,6 +44,14 @@ about 450 MB.
     # The citation that it gained is the review's, which refers to the record `final`.
     curl -s $url/works/W1/citation-changes
 
+    # Correct a released title. The earlier editions keep the old one.
+    curate $url/draft/decisions --json '{"decisions": [
+      {"action": "retitle", "records": ["final"], "title": "How terns migrate", "reason": "Capitals"}]}'
+    curate $url/draft/preview
+    curate $url/editions --json '{"revision": 5}'
+    curl -s $url/works/W1
+    curl -s "$url/works/W1?edition=2"
+
 ### Replacing the chief
 Stop the server, and start it on the same data with a new name and a password of at least 8
 characters that isn't a common one:
@@ -82,7 +90,7 @@ and look for a warning in the log if it didn't.
 | `GET /draft/records`, `GET /draft/records/:key` | The draft's records, or any record as the draft leaves it |
 | `PUT /draft/records/:key`, `DELETE /draft/records/:key` | Corrects or withdraws a record that isn't released |
 | `GET /draft/suggestions` | Records and their likely duplicates. With `?new_only=true`, just the draft's |
-| `POST /draft/decisions` | `{decisions: [{action, records, reason}]}` |
+| `POST /draft/decisions` | `{decisions: [{action, records, title?, reason}]}` |
 | `GET /draft/decisions`, `DELETE /draft/decisions/:id` | Lists or withdraws the draft's decisions |
 | `GET /draft/preview` | What a release would change, and the draft's `revision` |
 | `GET /draft/citations/:key`, `GET /draft/citation-changes/:key` | What a reader would get for any record's work after a release, and the draft's `revision` |
@@ -99,6 +107,13 @@ and look for a warning in the log if it didn't.
 | `split` | some of one work's | Moves them to a work of their own |
 | `distinct` | two | Declares that they may never be in one work |
 | `retract`, `reinstate` | one | Marks it as retracted, or lifts the mark |
+| `retitle` | one that's released | Corrects its title to `title`, which no other action takes |
+
+A retitle's `title` is 1 to 2,000 bytes and not blank, like a new record's, and a record's last retitle
+wins. A record that's only in the draft gets 409 `not_released`, since `PUT` corrects it. Curators see
+the new title at once, and suggestions compare it. Readers get it from the edition that releases it
+on, for the record, and for its work if that shows this record's title. Nothing else about a released
+record can be corrected.
 
 `/works`, `/works/:id`, its `citations` and `citation-changes`, and `/records/:key` read an earlier
 edition with `?edition=N`. A list takes `limit` (100, and at most 1,000) and `from`, and returns
@@ -129,21 +144,21 @@ a record's key instead, and use the preview's identifiers.
 
 ### Limits
 The index holds 100,000 records with 3,000,000 references between them. A work holds 1,000 records,
-and one request 10,000 records in 8 MB. A draft holds 10,000 decisions, with 32 MB of reasons and
-keys, where each key counts for 32 bytes more than its length. Other writes wait while a release is
-checked and saved, which takes a second or two for a full index.
+and one request 10,000 records in 8 MB. A draft holds 10,000 decisions, with 32 MB of reasons,
+titles and keys, where each key counts for 32 bytes more than its length. Other writes wait while a
+release is checked and saved, which takes a second or two for a full index.
 
 Curators are trusted with the server's memory, so no quota covers these, and each can get 507:
 
 | What gets 507 | When | What a curator can do |
 |-|-|-|
-| The later pages of suggestions | The titles are very long in all, as with 100,000 of 2,000 bytes | Shorten or withdraw the records that aren't released. Released ones can't change, so look for later duplicates by hand. Decisions need no suggestion |
+| The later pages of suggestions | The titles are very long in all, as with 100,000 of 2,000 bytes | Shorten or withdraw the records that aren't released. Retitle released ones, or look for later duplicates by hand. Decisions need no suggestion |
 | A preview | Thousands of the draft's decisions each change thousands of counts. Releasing that draft gets 500, and saves nothing | Withdraw some, and draft them again for the next edition |
 | A write that adds data | The disk is full, or three quarters of the server's memory (`STET_MEMORY`) is in use | Withdraw what the draft doesn't need, or have the server given more |
 
 The first two come from a limit of 1 GB for one request, so more memory doesn't help them.
 
-Readers have no rate limit, though one reply can be tens of megabytes. On a full index, a page about a
+Readers have no rate limit, though one reply can be up to about 190 MB. On a full index, a page about a
 work with 100 citing records takes a few milliseconds, or about 30 if their works have 1,000 records
 each. Where one edition splits each of those works 100 ways, the page that lists them all as lost
 takes about 65. A page about a work that all the others cite takes up to 0.4 s, and the server answers
@@ -214,6 +229,15 @@ saves nothing if it fails (src/audit.stet). A preview isn't checked, unless this
 11. **Released lists.** They're read through `Published`, so 5 and 7 cover them. That the draft's lists
     are the ones that a release then gives readers is only tested, for every record of the drawn
     editions.
+12. **What a retitle leaves alone.** It's proved that a retitle always fits, and changes no record's
+    work, mark or declarations. Counts and identifiers are worked out from those, and the checks in 1
+    to 4 run on its release too. That the release keeps each identifier, and lists the retitle for
+    just its own work with a `delta` of 0, is only tested, against the plain model.
+13. **Corrected titles.** It's proved that looking up a record's title as of some decision finds its
+    last retitle up to there, or else the title that it was entered with, whatever the other decisions
+    are. 5 covers that lookup, and every write checks that only a released record is retitled. That a
+    route asks as of the right edition, which record's title a work shows, and that a title outlasts
+    a restart, are only tested.
 
 The proofs take the store and sign-in on trust, and stop before a reply is written as JSON. Those
 about released records and the draft's privacy also assume that only this server has written the data.
