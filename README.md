@@ -168,79 +168,93 @@ These times rely on a cache of the released references, which each start and eac
 date. If a start can't, it logs a warning, and each page then reads every record.
 
 ## What's proved, and what's tested
-These follow the rules in NOTES.md. A *check* runs on the rows that a release is about to save, and
-saves nothing if it fails (src/audit.stet). A preview isn't checked, unless this says so.
+The numbers are those of the rules in NOTES.md. *Proved* holds for every input. *Checked* means that
+each release tests the edition that it's about to save, and saves nothing if that fails
+(src/audit.stet). A preview isn't checked, unless this says so. *Only tested* means tried on examples.
 
-1. **Counting.** It's proved that the references which are loaded are the stored records' own, that
-   the works found to cite a work are exactly the other works that refer to it, that its count is
-   how many those are, and that a work's view has the count that it's given. That the right works
-   are recounted and saved isn't proved. Instead every release checks every work's `citations`,
-   changed or not, against the stored references, and that check is proved to accept only true
-   counts. Listing the works for it, picking the work that a route shows, and a work's `retracted`
-   and `citations_from_retracted`, are only tested.
-2. **Distinct records.** It's proved that no sequence of decisions puts records declared distinct in
-   one work, and exactly when a merge, split, declaration, retraction or reinstatement fits. Carrying
-   the declarations and marks from one edition to the next is tested. Every release checks all the
-   declarations, and that each record is listed in exactly one work, the one that it's placed in.
-3. **Identifiers.** It's proved that an identifier leads to the work of each of its records, and to
-   no other, and that looking up an identifier or a record finds the last row saved up to that
-   edition. Every release checks that a new identifier was never used, that none loses a record, and
-   that a retired one keeps just its own, stays retired, and says whether it was split. Which
-   identifier survives a merge, and that a route looks in the edition that was asked for, are only
-   tested.
-4. **Explanations.** Every preview and release checks that each changed work's explanation adds up
-   to a fresh count, and it's proved that the view's previous count and changes then add up too.
-   Every release checks that a previous count is the one that the last edition showed, and that the
-   decisions listed are the new edition's. That each change is put down to the right decision is
-   only tested.
-5. **Privacy.** Apart from `/healthz`, the compiler lets only the readers' and the accounts' routes
-   do without signing in, and lets the readers' see the data only through `Published`. It's proved
-   that nothing which that returns depends on the draft, and that no write but a release changes it
-   (src/privacy.stet). For the cached references, that covers what each record cites and its kind.
-   The proof names each of its methods, so a new one has to be added. It says nothing of timing or
-   panics, of the accounts' routes, or of `published.read`, which makes the `Published` and writes
-   the reply. Tests compare whole replies with and without a draft. Once released, a gap in the
-   decisions' numbers shows that one was withdrawn.
-6. **Releasing.** It's proved that only an account with the chief's role adds an edition, that an
-   edition takes the whole draft as it stands, and that every change to the draft makes a new
-   revision. It's also proved that the release step of `POST /editions` succeeds exactly when the
-   revision that was sent and the one that was recounted are both the current one, and the draft
-   isn't empty. That other curators lack the role, that the checks let a good release through, and
-   that a preview shows its own revision and what the release saves, are only tested. Nothing makes
-   the chief read the preview.
-7. **Released editions.** It's proved that no route edits or removes an edition, what it says of its
-   works, or a released record or decision, and that a work only gets new rows with a new edition.
-   That a reader's route reads just that edition's rows, and names it, is only tested. After each of
-   several drawn editions, every such route has to repeat its replies about the earlier ones, and at
-   the end the replies are compared with a plain model.
-8. **Replacing the chief.** This is only tested: with drawn sequences of starts, additions and
-   dismissals, on data with one chief or several, and with crashes and disk faults during the start.
-   The compiler lets only src/accounts.stet give out the chief's role.
-9. **Lists of citing works.** It's proved that the cache only ever has the released records'
-   references, as they're stored, and that the works found for a list are exactly the other works
-   with a record that refers to it, given which work each record is in. That a route asks about the
-   right work and edition, what an item shows, the filter, the paging, and that a list matches the
-   `citations` and `citations_from_retracted` of `/works/:id`, are only tested, against the plain
-   model.
-10. **What changed in a list.** It's proved, for one citing work, that it's called gained or lost just
-    when it enters or leaves the list, and that it has some change if it moves the number of retracted
-    ones. Choosing the previous work, and that the pages together add up to the new count, are only
-    tested.
-11. **Released lists.** They're read through `Published`, so 5 and 7 cover them. That the draft's lists
-    are the ones that a release then gives readers is only tested, for every record of the drawn
-    editions.
-12. **What a retitle leaves alone.** It's proved that a retitle always fits, and changes no record's
-    work, mark or declarations. Counts and identifiers are worked out from those, and the checks in 1
-    to 4 run on its release too. That the release keeps each identifier, and lists the retitle for
-    just its own work with a `delta` of 0, is only tested, against the plain model.
-13. **Corrected titles.** It's proved that looking up a record's title as of some decision finds its
-    last retitle up to there, or else the title that it was entered with, whatever the other decisions
-    are. 5 covers that lookup, and every write checks that only a released record is retitled. That a
-    route asks as of the right edition, which record's title a work shows, and that a title outlasts
-    a restart, are only tested.
+One gap is shared by all of the rules. The proofs are about the functions that work out an answer.
+That a route asks them about the right work and the right edition, and sends their answer on, is only
+tested. The proofs also take the store and sign-in on trust, and those about released records and the
+draft's privacy assume that only this server has written the data.
 
-The proofs take the store and sign-in on trust, and stop before a reply is written as JSON. Those
-about released records and the draft's privacy also assume that only this server has written the data.
+1. **A work counts at most once toward another, and never toward itself.**
+   - Proved: a work's count is the number of other works that refer to it, by the stored references.
+   - Checked: every work's saved `citations` is that number, whether or not the work changed. The check
+     is proved to accept only true counts of the works that it's given.
+   - Only tested: that it's given all of the works, and a work's `retracted` and
+     `citations_from_retracted`.
+2. **Records declared distinct are never joined.**
+   - Proved: no sequence of decisions puts them in one work. A merge, split, declaration, retraction
+     or reinstatement is allowed just when it makes sense, so a merge is refused only if the two are
+     already one work, would be too large, or would join distinct records.
+   - Checked: every declaration ever made still holds, and each record is in exactly one work.
+   - Only tested: that a new draft starts with the released declarations and retraction marks.
+3. **An old identifier leads to all of its successors.**
+   - Proved: it leads to the work of each of its records, and to no other. Looking up an identifier or
+     a record in an edition finds the last thing saved about it up to then.
+   - Checked: a new identifier was never used before, and none loses a record. A retired one keeps
+     just its own records, stays retired, and says truly whether it was split.
+   - Only tested: which identifier survives a merge.
+4. **Every change in a count is explained.**
+   - Checked: each changed work's previous count and changes add up to a fresh count, in a preview
+     too. The previous count is the one that the last edition showed, and the decisions listed are the
+     new edition's.
+   - Proved: the explanation that's shown then adds up too.
+   - Only tested: that each change is put down to the right decision.
+5. **Readers see nothing of the draft.**
+   - Enforced by the compiler: only the readers' routes, the accounts' and `/healthz` can do without
+     signing in, and the readers' get their data only from src/published.stet.
+   - Proved: the lookups of that file's `Published` give the same answers whatever is in the draft, and
+     only a release changes them (src/privacy.stet). A new lookup has to be added to that proof by hand.
+   - Only tested: the rest of that file, which could reach the draft too. That's `Released`, which gives
+     readers each edition's titles and works, and `read`, which writes the reply. The tests compare
+     whole replies with and without a draft.
+   - The proof says nothing of timing, panics or the accounts' routes. Once released, a gap in the
+     decisions' numbers shows that one was withdrawn.
+6. **Only the chief releases, and only the draft that they previewed.**
+   - Proved: only an account with the chief's role adds an edition, and it takes the whole draft. Every
+     change to the draft makes a new revision. A release goes on to its checks just when the draft
+     isn't empty, and the revision that was sent and recounted is still the current one.
+   - Only tested: that other curators lack the role, that the checks let a good release through, and
+     that a preview shows its own revision and what the release saves.
+   - Nothing makes the chief read the preview.
+7. **A released edition never changes.**
+   - Proved: no route edits or removes an edition, what it saved about its works, or a released record
+     or decision. Only a new edition saves anything more about a work.
+   - Only tested: that readers keep getting the same replies about it. After each of several random
+     editions, every route has to repeat what it said about the earlier ones.
+8. **Once a chief is replaced, only the new one has the chief's rights.**
+   - Enforced by the compiler: only src/accounts.stet gives out the chief's role.
+   - Only tested: the rule itself, with random starts, additions and dismissals, on data with one chief
+     or several, and with crashes and disk faults during the start.
+9. **A list of citing works matches the count.**
+   - Proved: the works found for a list are exactly the other works that refer to this one, given which
+     work each record is in. The cache that they're found in has only released references, as stored.
+   - Only tested: what an item shows, the filter, the paging, and that the list matches the `citations`
+     and `citations_from_retracted` of `/works/:id`.
+10. **The works gained and lost add up to the new count.**
+    - Proved: just the choice of one citing work's `change`, given whether it's in each of the two lists
+      and retracted there. It's `gained` or `lost` just when it enters or leaves, and it has some
+      `change` if it moves the number of retracted ones.
+    - Only tested: the rule itself. That includes choosing the previous work, comparing the two lists
+      the right way round, and telling `retracted` from `reinstated`.
+11. **A released edition's lists never change, and show nothing of the draft.**
+    - Proved: the data that they're made from stays as it is and hides the draft, as in 5 and 7.
+    - Only tested: that the lists themselves stay the same, since each request works them out again, and
+      that the draft's lists are the ones that a release then gives readers.
+12. **A retitle changes no count and no identifier, and moves no record.**
+    - Proved: it changes no record's work, retraction mark or declarations, which with the references
+      are all that counts and identifiers come from. No other decision can block it.
+    - Checked: its release, like any other, by 1 to 4.
+    - Only tested: that the release keeps each identifier, and lists the retitle for just its own work
+      with a `delta` of 0.
+13. **A corrected title stays with its record.**
+    - Proved: a record's title as of any decision is its last retitle up to there, or else the title
+      that it was entered with, whatever merges and splits come between.
+    - Checked, on every write: only a released record is retitled.
+    - Only tested: which record's title a work shows, and that a title outlasts a restart. So is that
+      readers don't get a drafted title, as 5 says.
+
 Suggestions are only tested. The tests also break each stored rule on purpose, compare random editions
 with a plain model, race curators against a release, crash the server during one, and run the built
 server at its quotas and on its costliest inputs (test/, and slow/, which has to be run by hand).
