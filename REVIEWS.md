@@ -14,8 +14,9 @@ All of it on the built server, over HTTP.
   odd names for a curator or a new chief.
 - About 1,150 odd keys through a path, odd JSON and queries, and a work of 1,000 records split 1,000
   ways. Suggestions for authors and titles in ten scripts.
-- A full index with 2.9 million references and drafts of 10,000 decisions, and each limit that
-  README.md names, apart from a full disk.
+- A full index with 2.9 million references and drafts of 10,000 decisions, twelve readers of a 190 MB
+  reply at once, and low memory. Suggestions for 100,000 titles of about 2,000 bytes took up to 8 s a
+  page, and the three pages tried didn't get README.md's 507. A full disk wasn't tried.
 - A second server on the same data, data reached through a link, and a data file that was cut short,
   removed, or replaced while in use.
 
