@@ -67,3 +67,71 @@ All of it on the built server, over HTTP.
   recovering. After a clean stop, it refused the same damage.
 - **Is 507 the only answer to low memory?** With `STET_MEMORY=400M`, the import that didn't fit got 500
   `unsure`, where README.md says 507. It saved nothing, and withdrawing and releasing still worked.
+
+## 2027-01-07, a second review, at c849c13
+The code is the same as in the review above, so its bugs stand. This one looked where that one didn't,
+and found three more, all in suggestions. No wrong count or identifier turned up, and no lost data.
+
+### What was tried
+All of it on the built server, over HTTP.
+- Data from three earlier builds (a9ccca0, 0584fdf and 73b514d), each with five editions and a draft,
+  after a clean stop and after a kill. Replies, tokens and idempotency keys carried over, and the lists
+  added up in every edition. After a retitle, each earlier build refused the data and left it whole.
+- A disk that refuses writes, during a release and during a start that replaces the chief. Nothing was
+  half saved, and both worked once there was room. A limit on file size stood in for a full disk.
+- A dismissal or a logout while a request's body was still arriving, a dismissed curator's name given
+  out again, an idempotency key reused for another request or caller, and missing or odd `CHIEF_` settings.
+- Imports of 8 MB in five shapes, 40 editions of 10,000 declarations each, works merged from up to
+  1,000 released records, and four releases of a full index while 48 readers kept asking.
+- Suggestions for over 100 pairs of names and titles, and for 1,979 copies hidden in a full index.
+
+### Bugs, worst first
+Each input is just two records with the same year, followed by `GET /draft/suggestions`.
+
+**1. An exact duplicate isn't suggested if a surname has lost a hyphen or a space.**
+- Input: both are "How terns migrate". One is by "El-Sayed, M.", and the other by "Elsayed, M.".
+- Right answer: they're suggested. NOTES.md asks for a shared surname, "give or take a typo". The comma
+  shows where each surname ends, and the two differ by one hyphen.
+- What it did: no suggestion. Nor is there one for "De Silva, A." and "DeSilva, A.", "Mc Coy, J." and
+  "McCoy, J.", or "Garcia-Lopez, M." and "Garcialopez, M.". But "Elsayad, M." and "Elsayed, M." are
+  suggested, with a score of 100.
+
+**2. An exact duplicate isn't suggested if its Korean or Japanese text is in another Unicode form.**
+- Input: both are "북극제비갈매기의 이동 경로", by "김민수". One has its text composed (NFC), and the other
+  decomposed (NFD), as text from macOS file names often is. They look the same.
+- Right answer: they're suggested, at `title_percent` 100, since Unicode defines the two as the same
+  text. "Über Vögel" in those two forms does get 100.
+- What it did: no suggestion. It's enough for just the title, or just the author, to be decomposed.
+  "キョクアジサシの渡り" in the two forms is missed without authors, and gets 81 with one in common.
+
+**3. Different papers are suggested, for a surname or a title that they don't share.** This one is
+small, since a curator still decides.
+- Input: both are "Editorial", by one of these pairs.
+  - "अनिल कुमार" (Anil Kumar) and "सीता ठाकुर" (Sita Thakur).
+  - "Smith JA 3rd" and "Jones B 3rd", as PubMed writes such names.
+  - `["Ann Lee", "et al."]` and `["Bob Turing", "et al."]`.
+- Right answer: no suggestion, since NOTES.md asks for a shared surname. There's none for "Smith JA" and
+  "Jones B", or for "Ann Lee et al." and "Bob Turing et al.".
+- What it did: each is suggested with `shared_authors` 1, and the first two with the top score of 100.
+  Hindi titles go wrong too. Without authors, "काला पानी" and "कुल पीने" are suggested at `title_percent`
+  100, though they have no word in common, and differ in four of nine characters.
+
+### For the owner to decide
+- **Should a withdrawal be allowed to widen a later merge?** Release `a` and `b` as one work, and `c`.
+  Draft a split of `b`, and then a merge of `b` and `c`. Withdrawing the split gets 204, and the merge
+  now joins `a` to `c` too, which nobody decided. The draft shows it, but nothing warns. NOTES.md
+  refuses a withdrawal that the draft "depends on", and the program takes that to mean only that a later
+  decision would be refused.
+- **Should a mistaken import be withdrawn in one request?** Today it takes a `DELETE` for each record,
+  with the citing ones first. In a draft of 100,000 records each took 28 ms, which would come to almost
+  five minutes for one batch of 10,000.
+- **Are 100 comparisons enough for a title of common words?** Of the 1,979 copies, 13 weren't suggested
+  with their originals, and four of those shared an author too. Each had only gained "The" or lost a
+  space. NOTES.md's limit allows it.
+- **The release that gets 413 after a good preview, above, needs no repeated decisions.** Release two
+  works of 1,000 records each, and 16,000 records that cite both. Draft 8,000 merges of those in pairs,
+  and then split both works 1,000 ways. The preview gets 200, and the release gets 413 `over_memory`.
+  With one such work and 9,000 merges, the release succeeds.
+- **Should a `CHIEF_NAME` that isn't UTF-8 be refused?** With "José" in Latin-1, the old chief is
+  dismissed, "José" gets 401, and the log has no warning. Another start with the name in UTF-8 mends it.
+  A password with such a byte is refused, and the old chief stays.
