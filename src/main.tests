@@ -425,6 +425,57 @@ test "a decision can be withdrawn, unless a later one depends on it" with scenar
   })
 }
 
+// The decision that a refused withdrawal names, or none if the withdrawal is allowed.
+fn dependent_of(client: TestClient, id: Int) -> Int? {
+  before = contents(client)
+  reply = client.delete("/draft/decisions/{id}")
+  if reply.status() == 204 { return none }
+
+  expect refusal(reply) == "409 depended_on" and contents(client) == before
+  named = reply.text_at("message").words().filter_map(word => word.to_int())
+  expect named.size == 1
+  named[0]
+}
+
+fn drafted_work(client: TestClient, key: Str) -> Text {
+  json.parse(client.get("/draft/records/{key}").body)
+    .at("work_records")
+    .list(it => it.text())
+    .join(" ")
+}
+
+test "a split can't be withdrawn if a later merge would then join more" with scenarios {
+  with_server(() => {
+    chief = log_in("chief")
+    _ = add_records(chief, ["a", "b", "c"])
+    _ = decide(chief, ["merge a b"])
+    release(chief)
+    expect decide(chief, ["split b", "merge b c"]).json_at("ids") == "[2,3]"
+    expect dependent_of(chief, 2) == 3 and drafted_work(chief, "a") == "a"
+    expect dependent_of(chief, 3) is none and dependent_of(chief, 2) is none
+
+    // The merge names only what the split left behind, and is itself undone.
+    expect decide(chief, ["split b", "merge a c", "split c"]).json_at("ids") == "[4,5,6]"
+    expect dependent_of(chief, 4) == 5
+  })
+}
+
+test "a decision can be withdrawn if the later merges join no more than they did" with scenarios {
+  with_server(() => {
+    chief = log_in("chief")
+    _ = add_records(chief, ["a", "b", "c", "d", "e"])
+    _ = decide(chief, ["merge a b", "merge a c"])
+    release(chief)
+    expect decide(chief, ["split c", "split b", "merge b d"]).json_at("ids") == "[3,4,5]"
+    expect dependent_of(chief, 3) is none
+    expect drafted_work(chief, "a") == "a c" and drafted_work(chief, "b") == "b d"
+
+    _ = decide(chief, ["merge d e"])
+    expect dependent_of(chief, 5) is none
+    expect drafted_work(chief, "b") == "b" and drafted_work(chief, "d") == "d e"
+  })
+}
+
 test "two curators can't each add half of a forbidden chain at once" with scenarios {
   with_server(() => {
     chief = log_in("chief")
