@@ -1524,6 +1524,60 @@ fn release_at_random(
   ModelEdition { steps, decisions, identifiers }
 }
 
+// Tries random decisions, mostly merges and splits, and drafts those that the model allows.
+fn draft_regroupings(chief: TestClient, start: Model, edit rng: random.Rng) -> List<ModelDecision> {
+  actions = [
+    "merge", "merge", "merge", "split", "split", "split", "distinct", "retract", "reinstate",
+  ]
+  var now = copy start, draft = List<ModelDecision>()
+  for _ in 0..20 {
+    action = actions[rng.below(actions.size)]
+    count = match action {
+      "merge" | "distinct" => 2
+      "split" => 1 + rng.below(2)
+      else => 1
+    }
+
+    records = List.filled_by(count, _ => Int(rng.below(start.cites.size)))
+    now = now.after(action, records, "") else continue
+    id = post_decisions(chief, [drawn_decision(json.object(), action, records, none)])
+      .int_at("ids.0")
+    draft.push(ModelDecision { id, action, records, title: none })
+  }
+
+  draft
+}
+
+test "a withdrawal is refused just when a later decision depends on it" (seed: u32) with scenarios {
+  set_time_limit(5m)
+  with_server(() => {
+    chief = log_in("chief")
+    var rng = random.new(seed), start = Model {}
+    for record in 0..6 {
+      _ = add_records(chief, ["r{record}"])
+      start.add("Paper r{record}", [])
+    }
+
+    released = draft_regroupings(chief, start, edit rng)
+    start = copy start.steps(released)[released.size]
+    release(chief)
+
+    // Nothing depends on a draft's last decision, so each draft ends up empty.
+    for _ in 0..3 {
+      var draft = draft_regroupings(chief, start, edit rng)
+      while not draft.is_empty() {
+        at = rng.below(draft.size)
+        dependent = start.first_dependent(draft, at)
+        expect dependent_of(chief, draft[at].id) == dependent
+        if dependent is none { _ = draft.remove(at) }
+        for work in start.steps(draft)[draft.size].works {
+          expect drafted_work(chief, "r{work[0]}") == keys(work).join(" ")
+        }
+      }
+    }
+  })
+}
+
 // The JSON of each item in a page.
 fn items_of(page: Reply) -> List<Text> {
   json.parse(page.body).at("items").list(item => item.json())

@@ -84,6 +84,30 @@ pub data ModelEdition {
 
 pub data ModelDecision { id: Int, action: Text, records: List<Int>, title: Text? }
 
+// The model at the start of a draft, and after each of its decisions until one is refused.
+pub fn Model.steps(self, draft: [ModelDecision]) -> List<Model> {
+  var steps: List<Model> = [self]
+  for at, it in draft {
+    steps.push(steps[at].after(it.action, it.records, it.title else "") else break)
+  }
+
+  steps
+}
+
+// The first of a draft's decisions that depends on the one at `withdrawn`. Without that one it
+// would be refused, or it's a merge whose work would hold a record that it doesn't now.
+pub fn Model.first_dependent(self, draft: [ModelDecision], withdrawn: Int) -> Int? {
+  rest = draft.filter(it => it != draft[withdrawn])
+  (now, then) = (@steps(draft), @steps(rest))
+  for at in withdrawn..rest.size {
+    made = (then.get(at + 1) else return rest[at].id).work_of(rest[at].records[0])
+    intended = now[at + 2].work_of(rest[at].records[0])
+    if rest[at].action == "merge" and made.any(it => not intended.has(it)) { return rest[at].id }
+  }
+
+  none
+}
+
 // The records that an identifier names, or last named.
 pub data Identifier { status: Text, records: List<Int> }
 
