@@ -21,6 +21,7 @@ None.
 11. A released edition's lists never change, and show nothing of the draft.
 12. A retitle changes no count and no identifier, and moves no record to another work.
 13. A corrected title stays with its record through later merges, splits and restarts.
+14. Withdrawing a decision never makes a later merge join more records than it did.
 
 ## Other rules
 - A former chief's name can be given to an ordinary curator. A dismissed curator's can become the

@@ -115,6 +115,10 @@ the new title at once, and suggestions compare it. Readers get it from the editi
 on, for the record, and for its work if that shows this record's title. Nothing else about a released
 record can be corrected.
 
+A decision can't be withdrawn if a later one would then be refused, or if the work that a later merge
+makes would then hold a record that it doesn't now. That gets 409 `depended_on`, whose message names the
+first such decision, and changes nothing.
+
 `/works`, `/works/:id`, its `citations` and `citation-changes`, and `/records/:key` read an earlier
 edition with `?edition=N`. A list takes `limit` (100, and at most 1,000) and `from`, and returns
 `{items, next}`. A page ends with the item that takes it past 1 MB, and may be empty, so pass `next`
@@ -254,6 +258,9 @@ draft's privacy assume that only this server has written the data.
     - Checked, on every write: only a released record is retitled.
     - Only tested: which record's title a work shows, and that a title outlasts a restart. So is that
       readers don't get a drafted title, as 5 says.
+14. **A withdrawal never makes a later merge join more records.**
+    - Only tested: random drafts are emptied in a random order, and each reply is compared with a plain
+      model's.
 
 Suggestions are only tested. The tests also break each stored rule on purpose, compare random editions
 with a plain model, race curators against a release, crash the server during one, and run the built

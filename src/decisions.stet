@@ -4,7 +4,7 @@ import json { Json }
 import server/http { Created, Reply, Request, Response, SignedIn }
 import server/verbs { Verbs }
 import ./decision { Action, Decision, DecisionId, Reason }
-import ./draft { Misfit }
+import ./draft
 import ./grouping { Refusal }
 import ./paging { Page, Wanted }
 import ./record { RecordId, RecordKey, Title, unknown_record }
@@ -138,12 +138,12 @@ fn refuse(state: State, refusal: Refusal, field: Str) -> Response {
 fn withdraw(caller: SignedIn<Text>, request: Request, id: DecisionId) -> Response {
   database.write(request, caller, (state, _) => {
     if id <= state.latest().last_decision or not state.decisions.has(id) { fail error.not_found() }
-    state.decisions.remove(id)
-    state.revision += 1
-    _ = draft.replay(state) catch Misfit(misfit) {
-      fail error.conflict("decision {misfit.decision} depends on this one", code: "depended_on")
+    if draft.first_dependent(state, id) is some(later) {
+      fail error.conflict("decision {later} depends on this one", code: "depended_on")
     }
 
+    state.decisions.remove(id)
+    state.revision += 1
     http.empty(204)
   })
 }

@@ -2,7 +2,7 @@
 // leaves nothing behind.
 import ./catalog { Catalog }
 import ./citers { Members, Snapshot }
-import ./decision { DecisionId }
+import ./decision { Decision, DecisionId }
 import ./edition { Edition, EditionNumber, Note }
 import ./grouping { Group, Grouping }
 import ./record { RecordId }
@@ -10,22 +10,41 @@ import ./recount { Baseline, Changes, Draft }
 import ./state { State }
 import ./work { Work, WorkId }
 
-// A decision that doesn't fit after those that come before it.
-pub data Misfit { decision: DecisionId }
-
 // The works as they would be if the draft were released.
-pub fn grouping(state: State) -> Grouping {
-  replay(state) catch Misfit(_) { panic("a saved draft always fits") }
-}
+pub fn grouping(state: State) -> Grouping { grouping_after(state, state.last_decision) }
 
-// The same, for a draft that a decision has just been taken out of. Fails with a Misfit.
-pub fn replay(state: State) -> Grouping {
+// The works once the draft's decisions through `last` have taken effect.
+fn grouping_after(state: State, last: DecisionId) -> Grouping {
   var works = released_grouping(state)
-  for row in state.decisions.all().after(state.latest().last_decision) {
-    row.value().apply(edit works) catch _ { fail Misfit { decision: row.key() } }
+  for row in state.decisions.all().after(state.latest().last_decision).through(last) {
+    replay(row.value(), edit works)
   }
 
   works
+}
+
+fn replay(drafted: Decision, edit works: Grouping) {
+  drafted.apply(edit works) catch _ { panic("a saved draft always fits") }
+}
+
+// The first decision that depends on the draft's decision `id`. Without that one it wouldn't fit,
+// or it's a merge whose work would hold a record that it doesn't now.
+pub fn first_dependent(state: State, id: DecisionId) -> DecisionId? {
+  var works = grouping_after(state, id - 1), without = copy works
+  replay(state.decision(id), edit works)
+  for row in state.decisions.all().after(id) {
+    later = row.value()
+    replay(later, edit works)
+    later.apply(edit without) catch _ { return row.key() }
+    if later.action is not :merge { continue }
+
+    merged = later.records[0]
+    if without.work_of(merged).any(it => works.group_of[it] != works.group_of[merged]) {
+      return row.key()
+    }
+  }
+
+  none
 }
 
 // The latest edition's works, with each of the draft's records as a work of its own.

@@ -419,8 +419,12 @@ test "a decision can be withdrawn, unless a later one depends on it" with scenar
     expect refusal(chief.delete("/draft/decisions/3")) == "409 depended_on"
     expect chief.delete("/draft/decisions/1").status() == 204
     expect chief.delete("/draft/decisions/1").status() == 404
+
+    // That's so even once they're no longer declared distinct.
+    expect refusal(chief.delete("/draft/decisions/3")) == "409 depended_on"
+    expect chief.delete("/draft/decisions/4").status() == 204
     expect chief.delete("/draft/decisions/3").status() == 204
-    expect refusal(decide(chief, ["distinct a c"])) == "409 same_work"
+    expect refusal(decide(chief, ["distinct a b"])) == "409 same_work"
     expect decide(chief, ["retract a"]).json_at("ids") == "[5]"
   })
 }
