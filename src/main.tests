@@ -164,6 +164,38 @@ test "a new chief replaces the old one, and no other start changes an account" w
   })
 }
 
+// A setting that was saved as these bytes, as the server reads it.
+fn saved_as(bytes: [u8]) -> Text { system.decode_file_name(bytes) }
+
+fn warned_of_name(since: scenarios.Checkpoint) -> Bool {
+  since.log_lines().any(line => line.contains("WARNING") and line.contains("CHIEF_NAME"))
+}
+
+test "a chief isn't replaced by a name that was saved in Latin-1" with scenarios {
+  with_server(() => {
+    chief = log_in("chief")
+    since = scenarios.checkpoint()
+    restart_with(saved_as(['J', 'o', 's', 0xe9]), "José password")
+    expect chief.post("/curators", credentials("ann")).status() == 201
+    expect login_status("chief") == 200 and login_status("José") == 401
+    expect warned_of_name(since)
+
+    restart_with("José", "José password")
+    expect login_status("José") == 200 and login_status("chief") == 401
+  })
+}
+
+test "a first start with a name in Latin-1 warns, and adds nobody" with scenarios {
+  scenarios.run(main, autostart: false, () => {
+    (since, name) = (scenarios.checkpoint(), saved_as(['J', 'o', 's', 0xe9]))
+    restart_with(name, "José password")
+    expect try_password(name, "José password").status() == 401 and warned_of_name(since)
+
+    restart_with("José", "José password")
+    expect login_status("José") == 200
+  })
+}
+
 // Adds a chief beside any others, as a start did before it replaced them.
 fn older_build(_program: Str) -> u8 {
   {
