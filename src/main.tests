@@ -196,6 +196,63 @@ test "a first start with a name in Latin-1 warns, and adds nobody" with scenario
   })
 }
 
+// Some of what a file of settings can hold, whether or not it's UTF-8.
+type Oddity =
+  | byte(u8)
+  | char(Char)
+  | accent
+  | cut_off
+  | escape
+  | space
+  | line_end
+  | order_mark
+  | long
+
+fn Oddity.bytes(self) -> List<u8> {
+  match self {
+    :byte(byte) => [max(byte, 1)]  // No setting can hold a 0.
+    :char(char) => concat([if Int(char) == 0 { "0" } else { "{char}" }])
+    :accent => concat(["e\u{301}"])
+    :cut_off => copy "王".bytes[..2]
+    :escape => concat([saved_as([0xe9])])  // It's valid UTF-8, but isn't read as itself.
+    :space => concat([" "])
+    :line_end => concat(["\r"])
+    :order_mark => concat(["\u{feff}"])
+    :long => concat(["\u{23a}".repeat(30)])  // It's longer still in lower case.
+  }
+}
+
+type Oddities = List<Oddity> where it.size <= 3
+
+// Restarts with a new name and password. Either they log in as they were written, and are the only
+// chief's, or the log has a warning and the old chief stays.
+fn expect_a_chief_after(name: [u8], password: [u8]) {
+  with_server(() => {
+    earlier = log_in("chief")
+    since = scenarios.checkpoint()
+    restart_with(saved_as(name), saved_as(password))
+    login = try_password(name.utf8_lossy(), password.utf8_lossy())
+    if login.status() == 200 {
+      expect standing_of(as_user("new").with_login(login)) is :chief
+      expect standing_of(earlier) is :dismissed
+    } else {
+      expect standing_of(earlier) is :chief and login_status("chief") == 200
+      expect since.log_lines().any(line => line.contains("WARNING"))
+    }
+  })
+}
+
+test "whatever a start is given, a chief can log in" (in_name: Bool, oddities: Oddities)
+    with scenarios {
+  set_time_limit(5m)
+  odd = oddities.flat_map(it => it.bytes())
+  if in_name {
+    expect_a_chief_after(concat(["dana", odd]), "dana password")
+  } else {
+    expect_a_chief_after("dana", concat(["dana password", odd]))
+  }
+}
+
 // Adds a chief beside any others, as a start did before it replaced them.
 fn older_build(_program: Str) -> u8 {
   {
