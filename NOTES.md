@@ -14,7 +14,7 @@ None.
 6. Only the chief curator releases an edition, and only the draft that they previewed.
 7. A released edition never changes. What a reader is told about it is the same after any later one.
 8. Once a chief is replaced, only the new chief can release, or add or dismiss a curator. No start
-   leaves an index that had a chief without one.
+   leaves an index that had a chief without one who can log in.
 9. A work's list of citing works has exactly as many items as its `citations`, and as many retracted
    ones as its `citations_from_retracted`, in every edition and in the draft.
 10. The previous count, plus the works gained, less the works lost, is the new count.
@@ -26,6 +26,7 @@ None.
 ## Other rules
 - A former chief's name can be given to an ordinary curator. A dismissed curator's can become the
   chief's, unless a build that didn't yet replace chiefs was started with it as `CHIEF_NAME`.
+- A `CHIEF_NAME` that isn't UTF-8 gets a warning even on the first start, which then has no accounts.
 - In a merge, the oldest identifier whose records stayed together survives. A split retires the
   identifier, and each part gets a new one, unless it joins a work that has one. A retired identifier
   never names a work again.

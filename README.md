@@ -62,9 +62,9 @@ That account becomes the only chief. In the same step every earlier chief is dis
 tokens and their password get 401. The other curators, the editions and the draft stay as they were,
 including the former chief's work.
 
-The name must have no account, and must never have been a chief's. Capitals don't make it another
-name. So a curator who takes over needs a new name, and can then dismiss their old account. Data that
-already has several chiefs needs a new name too, even for the one who stays.
+The name must be in UTF-8, must have no account, and must never have been a chief's. Capitals don't
+make it another name. So a curator who takes over needs a new name, and can then dismiss their old
+account. Data that already has several chiefs needs a new name too, even for the one who stays.
 
 Any other start on existing data changes no account, and the server starts all the same. So does one
 that can't save the new chief, as on a full disk. Log in as the new chief to be sure that it worked,
@@ -230,7 +230,8 @@ draft's privacy assume that only this server has written the data.
 8. **Once a chief is replaced, only the new one has the chief's rights.**
    - Enforced by the compiler: only src/accounts.stet gives out the chief's role.
    - Only tested: the rule itself, with random starts, additions and dismissals, on data with one chief
-     or several, and with crashes and disk faults during the start.
+     or several, and with crashes and disk faults during the start. So is that a chief can still log in,
+     with random bytes in the new name or password.
 9. **A list of citing works matches the count.**
    - Proved: the works found for a list are exactly the other works that refer to this one, given which
      work each record is in. The cache that they're found in has only released references, as stored.

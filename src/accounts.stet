@@ -25,8 +25,17 @@ pub fn add_routes(edit router: http.Router<Text>) {
 // Makes CHIEF_NAME the only chief, if it has no account and was never a chief's. The earlier chiefs
 // are dismissed in the change that adds the new one, so a crash can't leave both or neither.
 pub fn appoint_chief() {
-  // server/members takes each name only once, and would count a curator's as taken for good.
   name = settings.text("CHIEF_NAME") else ""
+
+  // Bytes that aren't UTF-8 are read as escapes, which server/members would accept as a name.
+  if name.bytes != name.exact_bytes() {
+    Log.line(
+      "WARNING: nobody could log in with CHIEF_NAME, so no account changes. Give it in UTF-8"
+    )
+    return
+  }
+
+  // server/members takes each name only once, and would count a curator's as taken for good.
   if database.members().by_name(name) is some(member) and member.role < chief_role {
     Log.line("WARNING: CHIEF_NAME is a curator's, so the chief isn't replaced. Give a new name")
     return
