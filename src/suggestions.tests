@@ -1,5 +1,5 @@
 import json
-import ./record { Author }
+import ./record { Author, Title }
 
 test "pages that end early still reach every suggestion once" {
   var state = State {}
@@ -53,4 +53,42 @@ test "a page of suggestions ends once it's large" {
   }
 
   expect found == 29
+}
+
+fn paper(key: Str, title: Title, authors: List<Author> = []) -> Record {
+  Record { key, kind: :article, title, authors, year: 2020, cites: [] }
+}
+
+// The key and the likeness of each match for the last of these records.
+fn matches_of_last(records: [Record]) -> List<(Text, Likeness)> {
+  var state = State {}
+  for id, record in records { state.records.insert(id, record) }
+  page = find(state, Wanted { from: records.size - 1 }, steps_per_page)
+  page.items.flat_map(item => item.matches.map(it => (copy it.record.key, it.likeness.value)))
+}
+
+test "a Chinese or Japanese title with one typo is suggested, whatever comes between" {
+  terns = "北极燕鸥的迁徙路线与越冬地研究"
+  (title, typo, percent) = each<(Title, Title, Int)>(
+    (terns, "北极燕鸥的迁徙路线与越冬地研宄", 93),
+    (terns, "北及燕鸥的迁徙路线与越冬地研究", 93),
+    (terns, "北极燕鸥的迁路线与越冬地研究", 93),
+    (terns, "北极燕鸥的迁徙的路线与越冬地研究", 93),
+    ("キョクアジサシの渡りの経路について", "キョクアジサシの渡りの経路につい", 94),
+  )
+
+  reports = List.filled_by(2_000, at => paper("f{at + 1}", "第{at + 1}号海洋调查报告"))
+  reference = Record { ..paper("b", typo), kind: :reference }
+  found = matches_of_last([paper("a", title, ["王小明"])] + reports + [reference])
+  expect found.map(it => (copy it.0, it.1.title_percent)) == [("a", percent)]
+}
+
+test "two titles of one word are compared, though they share no part" {
+  (title, typo, percent) = each<(Title, Title, Int)>(
+    ("Seabirds", "Seabrids", 87),
+    ("北极燕鸥的迁徙路线与越冬地研究", "北及燕鸥的迁徒路线与越冬地研宄", 80),
+  )
+
+  found = matches_of_last([paper("a", title), paper("b", typo)])
+  expect found.map(it => it.1.title_percent) == [percent]
 }
