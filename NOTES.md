@@ -72,5 +72,9 @@ None.
 - Two authors share a surname if what looks like one's surname is any word of the other's name,
   before a comma. So "Li Wei" matches "Wei Li".
 - A record is compared with at most 100 earlier ones, chosen by the rarest things that they share
-  with it: a word, a surname, the title or half of it. Only the first 300 characters of the title,
-  the first 10 authors and the first 30 letters of each word in a name are compared.
+  with it: a word, a surname, the title or half of its words. Only the first 300 characters of the
+  title, the first 10 authors and the first 30 letters of each word in a name are compared.
+- A title without spaces, of ten characters or more, is also looked up by any four fifths of it. So
+  it's found with any one character wrong, missing or added. The titles still have to be 80% alike,
+  which takes five letters or digits. If punctuation leaves two such titles under ten characters, it's
+  enough that their letters and digits are.

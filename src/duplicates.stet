@@ -42,7 +42,7 @@ pub fn Finder.matches(edit self, id: RecordId, record: Record, grouping: Groupin
 
 // A rare term says more than a common one, so the records that share one come first.
 fn Finder.candidates(self, record: Record) -> List<RecordId> {
-  known = likeness.terms(record).keys().filter(term => @by_term.has(term))
+  known = likeness.sought_terms(record).keys().filter(term => @by_term.has(term))
   var found = Set<RecordId>()
   for term in known.sorted_by(term => @by_term[term].size) {
     for id in reverse @by_term[term] {

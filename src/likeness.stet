@@ -2,6 +2,7 @@
 import json { Json }
 import text_search
 import unicode
+import xxh
 import ./record { Record }
 
 // These bound the work of one comparison. A difference past them is left for a curator to notice.
@@ -12,23 +13,47 @@ const compared_letters = 30  // of each word in a name
 const least_title_percent = 80
 const most_years_apart = 3  // A manuscript often comes a few years before its article.
 
+// A title without spaces is found despite any one typo, if it has this many characters.
+const least_unspaced_chars = 10
+const title_parts = 5  // Two titles that differ in only one of these are about 80% alike.
+
 // A record without its case, accents and punctuation.
-pub type Profile { title: List<Char>, authors: List<Name>, year: Int? }
+pub type Profile {
+  title: List<Char>,
+  short_letters: List<Char>,  // Its unspaced_letters, if the title is too short for two edits.
+  authors: List<Name>,
+  year: Int?,
+}
 
 // The surname is only a guess, as in "ANN LEE" or "Li Wei", so the other words are kept too.
 data Name { surname: List<Char>, words: List<List<Char>> }
 
 pub fn Profile.new(record: Record) -> Profile {
+  title = copy words_of(record.title).join(" ").char_list().first_items(compared_chars)
   Profile {
-    title: copy words_of(record.title).join(" ").char_list().first_items(compared_chars),
+    short_letters: if most_edits(title.size) < 2 { unspaced_letters(record.title) } else { [] },
+    title,
     authors: record.authors.first_items(compared_authors).filter_map(author => name_of(author)),
     year: record.year,
   }
 }
 
-// What a record can be looked up by. Common words can make a rare title, so that's a term too, and
-// so is each of its halves, one of which a typo leaves whole.
+// What a record can be looked up by.
 pub fn terms(record: Record) -> Set<Text> {
+  letters = unspaced_letters(record.title)
+  Set.of(gapped_terms(letters, letters.size) + word_terms(record))
+}
+
+// What to look up a record's duplicates by. Their titles may have a letter more or less.
+pub fn sought_terms(record: Record) -> Set<Text> {
+  letters = unspaced_letters(record.title)
+  gapped = [-1, 0, 1].flat_map(more => gapped_terms(letters, letters.size + more))
+  Set.of(gapped + word_terms(record))
+}
+
+// Common words can make a rare title, so that's a term too, and so is each of its halves, one of
+// which a typo leaves whole.
+fn word_terms(record: Record) -> List<Text> {
   surnames = record.authors.first_items(compared_authors).filter_map(author => surname(author))
   words = words_of(record.title)
   half = words.size / 2
@@ -38,13 +63,36 @@ pub fn terms(record: Record) -> Set<Text> {
     "end: {words[half..].join(" ")}",
   ]
 
-  Set.of(phrases + words + surnames)
+  phrases + words + surnames
 }
+
+// A title of `size` letters with each of its parts left out in turn, so that one term has no typo.
+// What follows the gap is counted from the end, which a missing or added letter doesn't shift.
+fn gapped_terms(letters: [Char], size: Int) -> List<Text> {
+  if letters.is_empty() { return [] }
+  List.filled_by(title_parts, part => {
+    before = letters.first_items(size * part / title_parts)
+    after = letters.last_items(size - size * (part + 1) / title_parts)
+    var hash = xxh.Xxh64(u64(size * title_parts + part))
+    for letter in before { hash.add(u32(Int(letter)).le_bytes()) }
+    for letter in after { hash.add(u32(Int(letter)).le_bytes()) }
+    "gap: {hash.digest()}"
+  })
+}
+
+// The letters and digits of a title without spaces, as in Chinese, and none of any other title. A
+// typo may have added a space, or dropped a character. Accents stay, since folding makes two of
+// "ß".
+fn unspaced_letters(title: Str) -> List<Char> {
+  if unicode.words(title).size > 2 or title.char_count() < least_unspaced_chars - 1 { return [] }
+  title.char_list().filter(is_in_word).map(unicode.fold_char)
+}
+
+fn is_in_word(char: Char) -> Bool { unicode.is_letter(char) or unicode.is_digit(char) }
 
 fn words_of(text: Str) -> List<Text> {
   folded = text_search.fold(text)
-  parts =
-    unicode.split_where(folded, char => not (unicode.is_letter(char) or unicode.is_digit(char)))
+  parts = unicode.split_where(folded, char => not is_in_word(char))
   parts.filter_map(part => if part.is_empty() { none } else { copy part })
 }
 
@@ -104,11 +152,10 @@ pub fn compare(a: Profile, b: Profile, edit steps: Int) -> Likeness? {
   shared = min(shared_surnames(a, b, edit steps), shared_surnames(b, a, edit steps))
   if fewer_authors > 0 and shared == 0 { return none }
 
-  longer = max(a.title.size, b.title.size)
-  if longer == 0 { return none }
-  most_edits = longer * (100 - least_title_percent) / 100
-  edits = try edit_distance(a.title, b.title, most_edits, edit steps)
-  title_percent = 100 * (longer - edits) / longer
+  // A letter that's lost between two marks of punctuation takes a space with it, which is two
+  // edits.
+  title_percent = percent_alike(a.title, b.title, edit steps)
+    else try percent_alike(a.short_letters, b.short_letters, edit steps)
 
   author_points = if fewer_authors > 0 { 20 * shared / fewer_authors } else { 0 }
   year_points = years_apart.map(years => 10 - 2 * years) else 0
@@ -118,6 +165,16 @@ pub fn compare(a: Profile, b: Profile, edit steps: Int) -> Likeness? {
     shared_authors: if fewer_authors > 0 { shared } else { none },
     years_apart,
   }
+}
+
+fn most_edits(size: Int) -> Int { size * (100 - least_title_percent) / 100 }
+
+// Returns none unless the two are close.
+fn percent_alike(a: [Char], b: [Char], edit steps: Int) -> Int? {
+  longer = max(a.size, b.size)
+  if longer == 0 { return none }
+  edits = try edit_distance(a, b, most_edits(longer), edit steps)
+  100 * (longer - edits) / longer
 }
 
 fn shared_surnames(a: Profile, b: Profile, edit steps: Int) -> Int {
