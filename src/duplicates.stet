@@ -1,6 +1,6 @@
 // Finds the earlier records that a record may duplicate, without comparing it with all of them.
 import ./grouping { Group, Grouping }
-import ./likeness { Likeness, Profile }
+import ./likeness { Likeness, Profile, Term }
 import ./record { Record, RecordId }
 
 const max_candidates = 100
@@ -8,7 +8,7 @@ const steps_per_candidate = 100  // to find and load it
 
 // The records so far, by the words and phrases of their titles and their authors' surnames.
 pub type Finder {
-  by_term: Map<Text, List<RecordId>>,
+  by_term: Map<Term, List<RecordId>>,
   profiles: Map<RecordId, Profile>,
   // The work done so far. A step takes about as long as a pair of letters.
   pub readonly steps: Int,
@@ -19,8 +19,9 @@ pub data Match { record: RecordId, likeness: Likeness }
 pub fn Finder.new() -> Finder { Finder { by_term: Map(), profiles: Map(), steps: 0 } }
 
 pub fn Finder.add(edit self, id: RecordId, record: Record) {
-  for term in likeness.terms(record) { @by_term.get_or_insert(term, []).push(id) }
-  @profiles[id] = Profile(record)
+  profile = Profile(record)
+  for term in profile.terms { @by_term.get_or_insert(term, []).push(id) }
+  @profiles[id] = profile
 }
 
 // The closest record of each work that `record` looks like and could be merged with, best first.
@@ -42,7 +43,7 @@ pub fn Finder.matches(edit self, id: RecordId, record: Record, grouping: Groupin
 
 // A rare term says more than a common one, so the records that share one come first.
 fn Finder.candidates(self, record: Record) -> List<RecordId> {
-  known = likeness.sought_terms(record).keys().filter(term => @by_term.has(term))
+  known = likeness.sought_terms(record).filter(term => @by_term.has(term))
   var found = Set<RecordId>()
   for term in known.sorted_by(term => @by_term[term].size) {
     for id in reverse @by_term[term] {

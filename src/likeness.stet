@@ -23,39 +23,43 @@ pub type Profile {
   short_letters: List<Char>,  // Its unspaced_letters, if the title is too short for two edits.
   authors: List<Name>,
   year: Int?,
+  pub readonly terms: List<Term>,
 }
+
+// The hash of something that a record can be looked up by. A clash only costs a comparison.
+pub type Term = u64
 
 // The surname is only a guess, as in "ANN LEE" or "Li Wei", so the other words are kept too.
 data Name { surname: List<Char>, words: List<List<Char>> }
 
 pub fn Profile.new(record: Record) -> Profile {
-  title = copy words_of(record.title).join(" ").char_list().first_items(compared_chars)
+  var authors = List<Name>(), surnames = List<Text>()
+  for author in record.authors.first_items(compared_authors) {
+    found = surname(author) else continue
+    authors.push(Name(author, found))
+    surnames.push(found)
+  }
+
+  (words, letters) = (words_of(record.title), unspaced_letters(record.title))
+  title = copy words.join(" ").char_list().first_items(compared_chars)
   Profile {
-    short_letters: if most_edits(title.size) < 2 { unspaced_letters(record.title) } else { [] },
+    terms: Set.of(gapped_terms(letters, letters.size) + word_terms(words, surnames)).keys(),
+    short_letters: if most_edits(title.size) < 2 { letters } else { [] },
     title,
-    authors: record.authors.first_items(compared_authors).filter_map(author => name_of(author)),
+    authors,
     year: record.year,
   }
 }
 
-// What a record can be looked up by.
-pub fn terms(record: Record) -> Set<Text> {
-  letters = unspaced_letters(record.title)
-  Set.of(gapped_terms(letters, letters.size) + word_terms(record))
-}
-
 // What to look up a record's duplicates by. Their titles may have a letter more or less.
-pub fn sought_terms(record: Record) -> Set<Text> {
+pub fn sought_terms(record: Record) -> List<Term> {
   letters = unspaced_letters(record.title)
-  gapped = [-1, 0, 1].flat_map(more => gapped_terms(letters, letters.size + more))
-  Set.of(gapped + word_terms(record))
+  [-1, 1].flat_map(more => gapped_terms(letters, letters.size + more)) + Profile(record).terms
 }
 
 // Common words can make a rare title, so that's a term too, and so is each of its halves, one of
 // which a typo leaves whole.
-fn word_terms(record: Record) -> List<Text> {
-  surnames = record.authors.first_items(compared_authors).filter_map(author => surname(author))
-  words = words_of(record.title)
+fn word_terms(words: List<Text>, surnames: List<Text>) -> List<Term> {
   half = words.size / 2
   phrases: List<Text> = [
     "title: {words.join(" ")}",
@@ -63,20 +67,23 @@ fn word_terms(record: Record) -> List<Text> {
     "end: {words[half..].join(" ")}",
   ]
 
-  phrases + words + surnames
+  (phrases + words + surnames).map(text => xxh.xxh64(text))
 }
 
 // A title of `size` letters with each of its parts left out in turn, so that one term has no typo.
 // What follows the gap is counted from the end, which a missing or added letter doesn't shift.
-fn gapped_terms(letters: [Char], size: Int) -> List<Text> {
+fn gapped_terms(letters: [Char], size: Int) -> List<Term> {
   if letters.is_empty() { return [] }
+  used = min(size, compared_chars)
   List.filled_by(title_parts, part => {
-    before = letters.first_items(size * part / title_parts)
-    after = letters.last_items(size - size * (part + 1) / title_parts)
-    var hash = xxh.Xxh64(u64(size * title_parts + part))
-    for letter in before { hash.add(u32(Int(letter)).le_bytes()) }
-    for letter in after { hash.add(u32(Int(letter)).le_bytes()) }
-    "gap: {hash.digest()}"
+    var kept = List<u8>()
+    kept.reserve(4 * used)
+    for letter in letters.first_items(used * part / title_parts) { kept.put_le32(u32(Int(letter))) }
+    for letter in letters.last_items(used - used * (part + 1) / title_parts) {
+      kept.put_le32(u32(Int(letter)))
+    }
+
+    xxh.xxh64(kept, seed: u64(used * title_parts + part))
   })
 }
 
@@ -96,9 +103,9 @@ fn words_of(text: Str) -> List<Text> {
   parts.filter_map(part => if part.is_empty() { none } else { copy part })
 }
 
-fn name_of(author: Str) -> Name? {
+fn Name.new(author: Str, surname: Str) -> Name {
   Name {
-    surname: letters_of(try surname(author)),
+    surname: letters_of(surname),
     words: name_words(with_surname(author)).map(word => letters_of(word)),
   }
 }
