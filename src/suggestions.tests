@@ -92,3 +92,36 @@ test "two titles of one word are compared, though they share no part" {
   found = matches_of_last([paper("a", title), paper("b", typo)])
   expect found.map(it => it.1.title_percent) == [percent]
 }
+
+// The score and the shared authors of one title and year by each of these, whichever comes first.
+fn suggested_for(a: Author, b: Author) -> List<(Int, Int?)> {
+  records = [paper("a", "How terns migrate", [a]), paper("b", "How terns migrate", [b])]
+  found = matches_of_last(records).map(it => it.1)
+  expect matches_of_last(records.reversed()).map(it => it.1) == found
+  found.map(it => (it.score, it.shared_authors))
+}
+
+test "a surname that lost a hyphen or a space doesn't hide a duplicate" {
+  (a, b) = each<(Author, Author)>(
+    ("El-Sayed, M.", "Elsayed, M."),
+    ("Mona El Sayed", "Elsayed M"),
+    ("De Silva, A.", "DeSilva, A."),
+    ("van der Berg, J.", "Vanderberg, J."),
+    ("山田 太郎", "山田太郎"),
+  )
+
+  expect suggested_for(a, b) == [(100, 1)]
+}
+
+test "names aren't taken for each other by their start, an initial or what follows a comma" {
+  (a, b) = each<(Author, Author)>(
+    ("De Silva, A.", "De Souza, A."),
+    ("El-Sayed, M.", "El-Masri, M."),
+    ("Wei Li", "Wei Lu"),
+    ("Z. Hu", "Y. Zhu"),
+    ("Li N", "Lin Y"),
+    ("John, Son", "Johnson, A."),
+  )
+
+  expect suggested_for(a, b).is_empty()
+}
