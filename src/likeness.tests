@@ -73,6 +73,24 @@ test "an author is recognized however the name is written, and isn't taken for a
   }
 }
 
+test "a surname of several words is recognized when they're run together" {
+  words = each<List<Text>>(
+    ["El", "Sayed"],
+    ["García", "López"],
+    ["St", "John"],
+    ["O", "Day"],
+    ["Mac", "An", "Ri"],
+    ["Ortega", "y", "Gasset"],
+  )
+
+  apart = words.join(each(" ", "-", "\u{2010}", "'", "\u{a0}"))
+  for name in spellings("Mona", apart) {
+    expect is_same_author(name, Author("{words.join("")}, M."))
+    expect is_same_author(Author("M. {words.join("")}"), name)
+    expect not is_same_author(name, Author("{words[0]} Turing, A."))
+  }
+}
+
 expect surname(each("Wei Li", "Li, Wei", "Li W", "LI W.", "W. Li", "Li et al.")) == "li"
 expect surname(each("...", ", Wei")) is none
 
