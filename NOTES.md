@@ -70,7 +70,9 @@ None.
   and they share a surname, give or take a typo. A missing year or author list doesn't count against
   them. A pair that couldn't be merged isn't suggested.
 - Two authors share a surname if what looks like one's surname is any word of the other's name,
-  before a comma. So "Li Wei" matches "Wei Li".
+  before a comma. So "Li Wei" matches "Wei Li". Two or three neighbouring words there also count as one
+  when run together, so "El-Sayed, M." matches "Elsayed, M.". A Latin initial at the end or before a
+  full stop isn't run together, so "Z. Hu" doesn't match "Zhu".
 - A record is compared with at most 100 earlier ones, chosen by the rarest things that they share
   with it: a word, a surname, the title or half of its words. Only the first 300 characters of the
   title, the first 10 authors and the first 30 letters of each word in a name are compared.

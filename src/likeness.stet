@@ -10,6 +10,7 @@ const compared_chars = 300
 const compared_authors = 10
 const compared_letters = 30  // of each word in a name
 
+const most_joined_words = 3  // as in "Vanderberg"
 const least_title_percent = 80
 const most_years_apart = 3  // A manuscript often comes a few years before its article.
 
@@ -30,7 +31,11 @@ pub type Profile {
 pub type Term = u64
 
 // The surname is only a guess, as in "ANN LEE" or "Li Wei", so the other words are kept too.
-data Name { surname: List<Char>, words: List<List<Char>> }
+data Name {
+  surname: List<Char>,
+  letters: List<Char>,  // of all its words, run together
+  bounds: List<Size>,   // where each word starts in those, and where the last one ends
+}
 
 pub fn Profile.new(record: Record) -> Profile {
   var authors = List<Name>(), surnames = List<Text>()
@@ -104,10 +109,25 @@ fn words_of(text: Str) -> List<Text> {
 }
 
 fn Name.new(author: Str, surname: Str) -> Name {
-  Name {
-    surname: letters_of(surname),
-    words: name_words(with_surname(author)).map(word => letters_of(word)),
+  var letters = List<Char>(), bounds: List<Size> = [0]
+  for word in joinable_words(author) {
+    letters.append(letters_of(word))
+    bounds.push(letters.size)
   }
+
+  Name { surname: letters_of(surname), letters, bounds }
+}
+
+// Keeps the O of "O'Day", but not an initial at the end or before a full stop, so "Z. Hu" isn't
+// Zhu.
+fn joinable_words(author: Str) -> List<Text> {
+  var words = List<Text>()
+  for piece in with_surname(author).split('.') {
+    words.append(words_of(piece).filter(word => not is_suffix(word)))
+    while words.last()?.size == 1 { _ = words.pop() }
+  }
+
+  words
 }
 
 fn letters_of(word: Str) -> List<Char> { copy word.char_list().first_items(compared_letters) }
@@ -127,8 +147,10 @@ fn with_surname(author: Str) -> Str {
 
 // Leaves out what's never a surname.
 fn name_words(text: Str) -> List<Text> {
-  words_of(text).filter(word => word.size > 1 and word is not "jr" | "sr")
+  words_of(text).filter(word => word.size > 1 and not is_suffix(word))
 }
+
+fn is_suffix(word: Str) -> Bool { word is "jr" | "sr" }
 
 fn is_initials(word: Str) -> Bool {
   letters = word.char_list().filter(char => unicode.is_letter(char))
@@ -192,12 +214,18 @@ fn shared_surnames(a: Profile, b: Profile, edit steps: Int) -> Int {
   )
 }
 
-// A word of five letters or more may have one typo.
+// Whether a word is this surname, or a few neighbouring ones are when they're run together. Five
+// letters or more may have one typo.
 fn Name.has(self, surname: [Char], edit steps: Int) -> Bool {
-  @words.any(word => {
-    typos = if max(word.size, surname.size) >= 5 { 1 } else { 0 }
-    edit_distance(word, surname, typos, edit steps) is not none
-  })
+  for at, start in @bounds {
+    for end in @bounds[at + 1..].first_items(most_joined_words) {
+      word = @letters[start..end].first_items(compared_letters)
+      typos = if max(word.size, surname.size) >= 5 { 1 } else { 0 }
+      if edit_distance(word, surname, typos, edit steps) is not none { return true }
+    }
+  }
+
+  false
 }
 
 // How many characters have to be added, dropped, replaced or swapped with the next to turn one text
