@@ -125,3 +125,19 @@ test "names aren't taken for each other by their start, an initial or what follo
 
   expect suggested_for(a, b).is_empty()
 }
+
+test "a short surname in capitals doesn't hide a duplicate" {
+  (a, b) = each<(Author, Author)>(
+    ("Xiaoming LI", "Xiao-Ming LI"),
+    ("Xiaoming LI", "XM LI"),
+    ("Jaeho KIM", "Jae-Ho KIM"),
+    ("Smith JA", "Stone JA"),
+  )
+
+  expect suggested_for(a, b) == [(100, 1)]
+}
+
+test "names that end in the same capitals have to begin alike too" {
+  expect suggested_for("Smith JA", "Jones JA").is_empty()
+  expect suggested_for("Robert LEE", "Bob LEE").is_empty()
+}
