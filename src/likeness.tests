@@ -94,6 +94,30 @@ test "a surname of several words is recognized when they're run together" {
   }
 }
 
+test "a surname in capitals is recognized whatever form the given names take" {
+  family = each("LI", "KIM", "LÜ", "GO\u{308}Z", "ЦОЙ", "WANG")
+  forms = ["Éunjeong", "Eun-Jeong", "eun jeong", "EUN JEONG", "EJ", "E.-J.", "E"]
+  names = forms.flat_map(given => ["", ".", " Jr.", " et al.", ", et al."].map(ending => {
+    Author("{given} {family}{ending}")
+  }))
+
+  for a in names {
+    for b in names { expect is_same_author(a, b) }
+    expect not is_same_author(a, "Emma XU")
+  }
+}
+
+test "two surnames are only taken for one by a last word of two or three capitals" {
+  for ending in [" JA", " JAB", " JA.", ", JA"] {
+    expect is_same_author(Author("Smith{ending}"), Author("Stone{ending}"))
+    expect not is_same_author(Author("Smith{ending}"), Author("Jones{ending}"))
+  }
+
+  for ending in [" J", " J.A.", ", Ja", ", JABC", " JA, Ph.D.", " JR.", " ET AL."] {
+    expect not is_same_author(Author("Smith{ending}"), Author("Stone{ending}"))
+  }
+}
+
 expect surname(each("Wei Li", "Li, Wei", "Li W", "LI W.", "W. Li", "Li et al.")) == "li"
 expect surname(each("...", ", Wei")) is none
 
