@@ -73,6 +73,8 @@ None.
   before a comma. So "Li Wei" matches "Wei Li". Two or three neighbouring words there also count as one
   when run together, so "El-Sayed, M." matches "Elsayed, M.". A Latin initial at the end or before a
   full stop isn't run together, so "Z. Hu" doesn't match "Zhu".
+- Two names also share a surname if they begin with the same letter, and end in the same word of two or
+  three capitals, not counting "Jr.", "Sr." or "et al.".
 - A record is compared with at most 100 earlier ones, chosen by the rarest things that they share
   with it: a word, a surname, the title or half of its words. Only the first 300 characters of the
   title, the first 10 authors and the first 30 letters of each word in a name are compared.

@@ -146,6 +146,11 @@ A merged or split identifier answers for the one work that it leads to, which `w
 leads to several, it gets 409 `several_works`, and the message names them. The draft's two routes take
 a record's key instead, and use the preview's identifiers.
 
+### Suggestions
+NOTES.md has the rules for which records are suggested. A last word of two or three capitals may be a
+surname or initials, so it only counts between names that begin with the same letter. "Xiaoming LI" and
+"XM LI" match, but "Robert LEE" and "Bob LEE" are missed, while "Smith JA" and "Stone JA" match.
+
 ### Limits
 The index holds 100,000 records with 3,000,000 references between them. A work holds 1,000 records,
 and one request 10,000 records in 8 MB. A draft holds 10,000 decisions, with 32 MB of reasons,

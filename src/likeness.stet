@@ -35,6 +35,7 @@ data Name {
   surname: List<Char>,
   letters: List<Char>,  // of all its words, run together
   bounds: List<Size>,   // where each word starts in those, and where the last one ends
+  outline: Text?,
 }
 
 pub fn Profile.new(record: Record) -> Profile {
@@ -115,7 +116,17 @@ fn Name.new(author: Str, surname: Str) -> Name {
     bounds.push(letters.size)
   }
 
-  Name { surname: letters_of(surname), letters, bounds }
+  Name { surname: letters_of(surname), letters, bounds, outline: outline_of(author) }
+}
+
+// A last word of two or three capitals may be a surname or initials, so it only counts together
+// with the name's first letter. This is "x li" for both "Xiaoming LI" and "XM LI".
+fn outline_of(author: Str) -> Text? {
+  name = unicode.nfc(before_et_al(author))
+  words = unicode.split_where(name, char => not is_in_word(char))
+  last = try words.last_where(word => not word.is_empty() and not is_suffix(word.lower_ascii()))
+  if not (2 <= last.char_count() <= 3 and last.char_list().all(unicode.is_upper)) { return none }
+  "{try words_of(name).join("").char_list().first()} {text_search.fold(last)}"
 }
 
 // Keeps the O of "O'Day", but not an initial at the end or before a full stop, so "Z. Hu" isn't
@@ -140,10 +151,9 @@ fn surname(author: Str) -> Text? {
 }
 
 // The start of a name, up to any comma or "et al."
-fn with_surname(author: Str) -> Str {
-  name = author.cut(',').0
-  name[..name.lower_ascii().cut_text(" et al").0.size]
-}
+fn with_surname(author: Str) -> Str { before_et_al(author.cut(',').0) }
+
+fn before_et_al(name: Str) -> Str { name[..name.lower_ascii().cut_text(" et al").0.size] }
 
 // Leaves out what's never a surname.
 fn name_words(text: Str) -> List<Text> {
@@ -207,11 +217,13 @@ fn percent_alike(a: [Char], b: [Char], edit steps: Int) -> Int? {
 }
 
 fn shared_surnames(a: Profile, b: Profile, edit steps: Int) -> Int {
-  a.authors.count(
-    name => b.authors.any(
-      other => name.has(other.surname, edit steps) or other.has(name.surname, edit steps)
-    )
-  )
+  a.authors.count(name => b.authors.any(other => name.shares_surname(other, edit steps)))
+}
+
+fn Name.shares_surname(self, other: Name, edit steps: Int) -> Bool {
+  (@outline is not none and @outline == other.outline)
+    or @has(other.surname, edit steps)
+    or other.has(@surname, edit steps)
 }
 
 // Whether a word is this surname, or a few neighbouring ones are when they're run together. Five
