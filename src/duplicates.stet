@@ -28,7 +28,7 @@ pub fn Finder.add(edit self, id: RecordId, record: Record) {
 pub fn Finder.matches(edit self, id: RecordId, record: Record, grouping: Grouping) -> List<Match> {
   profile = Profile(record)
   var best = Map<Group, Match>()
-  for candidate in @candidates(record) {
+  for candidate in @candidates(likeness.near_terms(record.title) + profile.terms) {
     @steps += steps_per_candidate
     found = likeness.compare(profile, @profiles[candidate], edit @steps) else continue
     work = grouping.group_of[candidate]
@@ -42,8 +42,8 @@ pub fn Finder.matches(edit self, id: RecordId, record: Record, grouping: Groupin
 }
 
 // A rare term says more than a common one, so the records that share one come first.
-fn Finder.candidates(self, record: Record) -> List<RecordId> {
-  known = likeness.sought_terms(record).filter(term => @by_term.has(term))
+fn Finder.candidates(self, terms: [Term]) -> List<RecordId> {
+  known = terms.filter(term => @by_term.has(term))
   var found = Set<RecordId>()
   for term in known.sorted_by(term => @by_term[term].size) {
     for id in reverse @by_term[term] {

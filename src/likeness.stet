@@ -57,10 +57,10 @@ pub fn Profile.new(record: Record) -> Profile {
   }
 }
 
-// What to look up a record's duplicates by. Their titles may have a letter more or less.
-pub fn sought_terms(record: Record) -> List<Term> {
-  letters = unspaced_letters(record.title)
-  [-1, 1].flat_map(more => gapped_terms(letters, letters.size + more)) + Profile(record).terms
+// The terms of titles that have a letter more or less than this one. They're only looked up.
+pub fn near_terms(title: Str) -> List<Term> {
+  letters = unspaced_letters(title)
+  [-1, 1].flat_map(more => gapped_terms(letters, letters.size + more))
 }
 
 // Common words can make a rare title, so that's a term too, and so is each of its halves, one of
