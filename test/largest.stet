@@ -115,6 +115,10 @@ fn main() {
   )
   _ = call(api, "GET", "/draft/records/r0")
   _ = call(api, "DELETE", "/draft/decisions/10000")
+
+  // Withdrawing the first decision has to compare the work that each later merge makes.
+  _ = call(api, "DELETE", "/draft/decisions/1")
+  decide(api, 1, _ => ("merge", [0, 1]))
   expect_items(call(api, "GET", "/draft/citations/r0?limit=1000"), 1_000)
   expect_items(call(api, "GET", "/draft/citation-changes/r0?limit=1000"), 1_000)
   release(api, 90_001)
