@@ -94,8 +94,8 @@ fn gapped_terms(letters: [Char], size: Int) -> List<Term> {
 }
 
 // The letters and digits of a title without spaces, as in Chinese, and none of any other title. A
-// typo may have added a space, or dropped a character. Accents stay, since folding makes two of
-// "ß".
+// typo may have added a space, or dropped a character. Only the case is folded, since `words_of`
+// would turn a mistaken "ß" into two mistakes.
 fn unspaced_letters(title: Str) -> List<Char> {
   if unicode.words(title).size > 2 or title.char_count() < least_unspaced_chars - 1 { return [] }
   title.char_list().filter(is_in_word).map(unicode.fold_char)
@@ -129,8 +129,7 @@ fn outline_of(author: Str) -> Text? {
   "{try words_of(name).join("").char_list().first()} {text_search.fold(last)}"
 }
 
-// Keeps the O of "O'Day", but not an initial at the end or before a full stop, so "Z. Hu" isn't
-// Zhu.
+// Keeps the O of "O'Day", but no initial at the end or before a full stop: "Z. Hu" isn't Zhu.
 fn joinable_words(author: Str) -> List<Text> {
   var words = List<Text>()
   for piece in with_surname(author).split('.') {
@@ -191,8 +190,7 @@ pub fn compare(a: Profile, b: Profile, edit steps: Int) -> Likeness? {
   shared = min(shared_surnames(a, b, edit steps), shared_surnames(b, a, edit steps))
   if fewer_authors > 0 and shared == 0 { return none }
 
-  // A letter that's lost between two marks of punctuation takes a space with it, which is two
-  // edits.
+  // A letter lost between two marks of punctuation takes a space with it, and so is two edits.
   title_percent = percent_alike(a.title, b.title, edit steps)
     else try percent_alike(a.short_letters, b.short_letters, edit steps)
 
