@@ -1,7 +1,9 @@
 # Notes
 
 ## Open questions
-None.
+- Should the rule for a last word in capitals stop at a comma? The ticket says so for words that are run
+  together, but not for this rule, so it reads the whole name. "Smith, JA" then matches "Stone, JA", and
+  "Ann Lee, MD" matches "Adam Smith, MD".
 
 ## Rules that must always hold
 1. One work counts at most once toward another, and never toward itself.
@@ -22,6 +24,8 @@ None.
 12. A retitle changes no count and no identifier, and moves no record to another work.
 13. A corrected title stays with its record through later merges, splits and restarts.
 14. Withdrawing a decision never makes a later merge join more records than it did.
+
+These hold so long as the stored data is whole. If it's cut short, it has to come back from a backup.
 
 ## Other rules
 - A former chief's name can be given to an ordinary curator. A dismissed curator's can become the
@@ -45,8 +49,9 @@ None.
 - Two lists of citing works are compared by identifier. So a citing work that's split is lost and its
   parts are gained, and one that only refers by other records than before isn't a change.
 - Editions that were released before there were such lists have them too.
-- On a full index, a reader's page about a work with 100 citing records takes under 50 ms. A curator's
-  may take as long as a preview.
+- On a full index, a reader's page about a work with 100 citing records takes under 50 ms, except for
+  its citation changes in an edition that makes a very large split. A curator's may take as long as a
+  preview.
 - A released "distinct" is permanent. For that reason a split doesn't declare its parts distinct.
 - A work shows the title and year of its oldest article, or else manuscript, or else reference.
 - A record can only cite records that are in the index or in the same request. A reference to
@@ -63,12 +68,13 @@ None.
 - Suggestions compare titles as the draft leaves them. A retitle doesn't make a record one of the
   draft's, so `new_only` doesn't look it up.
 - The curators share one draft. Any of them may withdraw anything from it, unless the rest of the
-  draft depends on it. An empty draft can't be released.
+  draft depends on it. An empty draft can't be released, and a very large one may not be either.
 - Readers see a released decision's reason, but not its curator. A withdrawn decision leaves a gap in
   the numbers.
-- Two records are suggested if their titles are at least 80% alike, their years are at most 3 apart,
-  and they share a surname, give or take a typo. A missing year or author list doesn't count against
-  them. A pair that couldn't be merged isn't suggested.
+- Two records that are compared are suggested if their titles are at least 80% alike, their years are
+  at most 3 apart, and they share a surname, give or take a typo. A missing year or author list doesn't
+  count against them. A pair that couldn't be merged isn't suggested. README.md lists what this can
+  miss or mistake.
 - Two authors share a surname if what looks like one's surname is any word of the other's name,
   before a comma. So "Li Wei" matches "Wei Li". Two or three neighbouring words there also count as one
   when run together, so "El-Sayed, M." matches "Elsayed, M.". A Latin initial at the end or before a
@@ -76,8 +82,9 @@ None.
 - Two names also share a surname if they begin with the same letter, and end in the same word of two or
   three capitals, not counting "Jr.", "Sr." or "et al.".
 - A record is compared with at most 100 earlier ones, chosen by the rarest things that they share
-  with it: a word, a surname, the title or half of its words. Only the first 300 characters of the
-  title, the first 10 authors and the first 30 letters of each word in a name are compared.
+  with it: a word, the word that looks like a surname, the title or half of its words. Only the first
+  300 characters of the title, the first 10 authors and the first 30 letters of each word in a name are
+  compared.
 - A title without spaces, of ten characters or more, is also looked up by any four fifths of it. So
   it's found with any one character wrong, missing or added. The titles still have to be 80% alike,
   which takes five letters or digits. If punctuation leaves two such titles under ten characters, it's

@@ -151,27 +151,36 @@ NOTES.md has the rules for which records are suggested. A last word of two or th
 surname or initials, so it only counts between names that begin with the same letter. "Xiaoming LI" and
 "XM LI" match, but "Robert LEE" and "Bob LEE" are missed, while "Smith JA" and "Stone JA" match.
 
+Suggestions can also miss decomposed (NFD) Korean or Japanese text, titles that share no whole word, and
+titles of common words. They ignore Hindi vowel signs, and can take "3rd", or an author "et al.", for a
+surname.
+
 ### Limits
 The index holds 100,000 records with 3,000,000 references between them. A work holds 1,000 records,
 and one request 10,000 records in 8 MB. A draft holds 10,000 decisions, with 32 MB of reasons,
 titles and keys, where each key counts for 32 bytes more than its length. Other writes wait while a
-release is checked and saved, which takes a second or two for a full index.
+release is checked and saved, which takes a second or two for a full index. An import is withdrawn one
+record at a time.
 
 Curators are trusted with the server's memory, so no quota covers these, and each can get 507:
 
 | What gets 507 | When | What a curator can do |
 |-|-|-|
-| The later pages of suggestions | The titles are very long in all, as with 100,000 of 2,000 bytes | Shorten or withdraw the records that aren't released. Retitle released ones, or look for later duplicates by hand. Decisions need no suggestion |
+| The later pages of suggestions | The titles are very long in all, as with 100,000 of 250 different words each | Shorten or withdraw the records that aren't released. Retitle released ones, or look for later duplicates by hand. Decisions need no suggestion |
 | A preview | Thousands of the draft's decisions each change thousands of counts. Releasing that draft gets 500, and saves nothing | Withdraw some, and draft them again for the next edition |
 | A write that adds data | The disk is full, or three quarters of the server's memory (`STET_MEMORY`) is in use | Withdraw what the draft doesn't need, or have the server given more |
 
-The first two come from a limit of 1 GB for one request, so more memory doesn't help them.
+The first two come from a limit of 1 GB for one request, so more memory doesn't help them. A draft that
+previews can still be too large to release, which gets 413 and saves nothing. Low memory can give 500
+`unsure` as well as 507.
+
+Data that's cut short after a kill can open without its last editions, so keep a backup.
 
 Readers have no rate limit, though one reply can be up to about 190 MB. On a full index, a page about a
 work with 100 citing records takes a few milliseconds, or about 30 if their works have 1,000 records
-each. Where one edition splits each of those works 100 ways, the page that lists them all as lost
-takes about 65. A page about a work that all the others cite takes up to 0.4 s, and the server answers
-429 if too many such pages are under way. The draft's lists are answered even if its preview gets 507.
+each. A page of citation changes can pass 50 ms in the edition that makes a very large split. A page
+about a work that all the others cite takes up to 0.4 s, and the server answers 429 if too many such
+pages are under way. The draft's lists are answered even if its preview gets 507.
 
 These times rely on a cache of the released references, which each start and each release brings up to
 date. If a start can't, it logs a warning, and each page then reads every record.
