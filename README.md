@@ -112,8 +112,9 @@ and look for a warning in the log if it didn't.
 A retitle's `title` is 1 to 2,000 bytes and not blank, like a new record's, and a record's last retitle
 wins. A record that's only in the draft gets 409 `not_released`, since `PUT` corrects it. Curators see
 the new title at once, and suggestions compare it. Readers get it from the edition that releases it
-on, for the record, and for its work if that shows this record's title. Nothing else about a released
-record can be corrected.
+on, for the record, and for its work if that shows this record's title. A released record is never
+removed, and nothing else about it can be corrected. For any other mistake, add the right record, and
+merge the two.
 
 A decision can't be withdrawn if a later one would then be refused, or if the work that a later merge
 makes would then hold a record that it doesn't now. That gets 409 `depended_on`, whose message names the
@@ -147,13 +148,26 @@ leads to several, it gets 409 `several_works`, and the message names them. The d
 a record's key instead, and use the preview's identifiers.
 
 ### Suggestions
-NOTES.md has the rules for which records are suggested. A last word of two or three capitals may be a
-surname or initials, so it only counts between names that begin with the same letter. "Xiaoming LI" and
-"XM LI" match, but "Robert LEE" and "Bob LEE" are missed, while "Smith JA" and "Stone JA" match.
+A suggestion is a record, together with the earlier records that look like the same paper. It changes
+nothing by itself. A curator can answer it with a merge, or by declaring the records distinct.
 
-Suggestions can also miss decomposed (NFD) Korean or Japanese text, titles that share no whole word, and
-titles of common words. They ignore Hindi vowel signs, and can take "3rd", or an author "et al.", for a
-surname.
+Two records are suggested if their titles are at least 80% alike, their years are at most 3 apart, and
+they have an author's surname in common, give or take a typo. Case, accents and punctuation don't
+matter, and a missing year or author list doesn't count against them. A pair that couldn't be merged
+isn't suggested. NOTES.md says how names are read, and which records are compared.
+
+Each item is `{record, matches}`, with the closest record of each matching work, best first. A match is
+`{record, score, title_percent, shared_authors?, years_apart?}`. Its `score` is out of 100, of which the
+title gives 70, the authors 20 and the year 10.
+
+Suggestions have these limits:
+- A last word of two or three capitals may be a surname or initials, so it only counts between names
+  that begin with the same letter. "Xiaoming LI" and "XM LI" match, but "Robert LEE" and "Bob LEE" are
+  missed, while "Smith JA" and "Stone JA" match. "Jr.", "Sr." and "et al." are never that word.
+- That rule reads the whole name, even past a comma, so "Ann Lee, MD" matches "Adam Smith, MD".
+- They can miss decomposed (NFD) Korean or Japanese text, titles that share no whole word, and titles
+  of common words.
+- They ignore Hindi vowel signs, and can take "3rd", or an author "et al.", for a surname.
 
 ### Limits
 The index holds 100,000 records with 3,000,000 references between them. A work holds 1,000 records,
@@ -185,97 +199,78 @@ pages are under way. The draft's lists are answered even if its preview gets 507
 These times rely on a cache of the released references, which each start and each release brings up to
 date. If a start can't, it logs a warning, and each page then reads every record.
 
-## What's proved, and what's tested
-The numbers are those of the rules in NOTES.md. *Proved* holds for every input. *Checked* means that
-each release tests the edition that it's about to save, and saves nothing if that fails
-(src/audit.stet). A preview isn't checked, unless this says so. *Only tested* means tried on examples.
+## What's proved, and what's only tested
+Each numbered paragraph is about the rule with that number in NOTES.md. What is *proved* holds for every
+input. What a release *checks* is tested on the edition that it's about to save, and nothing is saved if
+that fails. What is *only tested* has been tried on examples, many of them random.
 
-One gap is shared by all of the rules. The proofs are about the functions that work out an answer.
-That a route asks them about the right work and the right edition, and sends their answer on, is only
-tested. The proofs also take the store and sign-in on trust, and those about released records and the
-draft's privacy assume that only this server has written the data.
+The proofs are about the functions that work out an answer. It's only tested that a route asks them
+about the right work and the right edition, and sends their answer on. The proofs also take the store and
+sign-in on trust, and those about released records and the draft's privacy assume that only this server
+has written the data.
 
-1. **A work counts at most once toward another, and never toward itself.**
-   - Proved: a work's count is the number of other works that refer to it, by the stored references.
-   - Checked: every work's saved `citations` is that number, whether or not the work changed. The check
-     is proved to accept only true counts of the works that it's given.
-   - Only tested: that it's given all of the works, and a work's `retracted` and
-     `citations_from_retracted`.
-2. **Records declared distinct are never joined.**
-   - Proved: no sequence of decisions puts them in one work. A merge, split, declaration, retraction
-     or reinstatement is allowed just when it makes sense, so a merge is refused only if the two are
-     already one work, would be too large, or would join distinct records.
-   - Checked: every declaration ever made still holds, and each record is in exactly one work.
-   - Only tested: that a new draft starts with the released declarations and retraction marks.
-3. **An old identifier leads to all of its successors.**
-   - Proved: it leads to the work of each of its records, and to no other. Looking up an identifier or
-     a record in an edition finds the last thing saved about it up to then.
-   - Checked: a new identifier was never used before, and none loses a record. A retired one keeps
-     just its own records, stays retired, and says truly whether it was split.
-   - Only tested: which identifier survives a merge.
-4. **Every change in a count is explained.**
-   - Checked: each changed work's previous count and changes add up to a fresh count, in a preview
-     too. The previous count is the one that the last edition showed, and the decisions listed are the
-     new edition's.
-   - Proved: the explanation that's shown then adds up too.
-   - Only tested: that each change is put down to the right decision.
-5. **Readers see nothing of the draft.**
-   - Enforced by the compiler: only the readers' routes, the accounts' and `/healthz` can do without
-     signing in, and the readers' get their data only from src/published.stet.
-   - Proved: the lookups of that file's `Published` give the same answers whatever is in the draft, and
-     only a release changes them (src/privacy.stet). A new lookup has to be added to that proof by hand.
-   - Only tested: the rest of that file, which could reach the draft too. That's `Released`, which gives
-     readers each edition's titles and works, and `read`, which writes the reply. The tests compare
-     whole replies with and without a draft.
-   - The proof says nothing of timing, panics or the accounts' routes. Once released, a gap in the
-     decisions' numbers shows that one was withdrawn.
-6. **Only the chief releases, and only the draft that they previewed.**
-   - Proved: only an account with the chief's role adds an edition, and it takes the whole draft. Every
-     change to the draft makes a new revision. A release goes on to its checks just when the draft
-     isn't empty, and the revision that was sent and recounted is still the current one.
-   - Only tested: that other curators lack the role, that the checks let a good release through, and
-     that a preview shows its own revision and what the release saves.
-   - Nothing makes the chief read the preview.
-7. **A released edition never changes.**
-   - Proved: no route edits or removes an edition, what it saved about its works, or a released record
-     or decision. Only a new edition saves anything more about a work.
-   - Only tested: that readers keep getting the same replies about it. After each of several random
-     editions, every route has to repeat what it said about the earlier ones.
-8. **Once a chief is replaced, only the new one has the chief's rights.**
-   - Enforced by the compiler: only src/accounts.stet gives out the chief's role.
-   - Only tested: the rule itself, with random starts, additions and dismissals, on data with one chief
-     or several, and with crashes and disk faults during the start. So is that a chief can still log in,
-     with random bytes in the new name or password.
-9. **A list of citing works matches the count.**
-   - Proved: the works found for a list are exactly the other works that refer to this one, given which
-     work each record is in. The cache that they're found in has only released references, as stored.
-   - Only tested: what an item shows, the filter, the paging, and that the list matches the `citations`
-     and `citations_from_retracted` of `/works/:id`.
-10. **The works gained and lost add up to the new count.**
-    - Proved: just the choice of one citing work's `change`, given whether it's in each of the two lists
-      and retracted there. It's `gained` or `lost` just when it enters or leaves, and it has some
-      `change` if it moves the number of retracted ones.
-    - Only tested: the rule itself. That includes choosing the previous work, comparing the two lists
-      the right way round, and telling `retracted` from `reinstated`.
-11. **A released edition's lists never change, and show nothing of the draft.**
-    - Proved: the data that they're made from stays as it is and hides the draft, as in 5 and 7.
-    - Only tested: that the lists themselves stay the same, since each request works them out again, and
-      that the draft's lists are the ones that a release then gives readers.
-12. **A retitle changes no count and no identifier, and moves no record.**
-    - Proved: it changes no record's work, retraction mark or declarations, which with the references
-      are all that counts and identifiers come from. No other decision can block it.
-    - Checked: its release, like any other, by 1 to 4.
-    - Only tested: that the release keeps each identifier, and lists the retitle for just its own work
-      with a `delta` of 0.
-13. **A corrected title stays with its record.**
-    - Proved: a record's title as of any decision is its last retitle up to there, or else the title
-      that it was entered with, whatever merges and splits come between.
-    - Checked, on every write: only a released record is retitled.
-    - Only tested: which record's title a work shows, and that a title outlasts a restart. So is that
-      readers don't get a drafted title, as 5 says.
-14. **A withdrawal never makes a later merge join more records.**
-    - Only tested: random drafts are emptied in a random order, and each reply is compared with a plain
-      model's.
+1. **A work counts at most once toward another, and never toward itself.** A count is proved to be the
+   number of other works that refer to the work. Each release checks every work's count again, and that
+   check is proved to accept only true counts. It's only tested that the check is given all of the works,
+   and that `retracted` and `citations_from_retracted` are right.
+
+2. **Records declared distinct are never joined.** It's proved that no sequence of decisions joins them,
+   and that a decision is allowed just when it makes sense. So a merge is only refused if its records
+   are already one work, if the work would be too large, or if it would join distinct records. Each
+   release checks every declaration, and that each record is in exactly one work. It's only tested that
+   a new draft starts with the released declarations and retraction marks.
+
+3. **An old identifier leads to all of its successors.** It's proved to lead to the work of each of its
+   records and to no other, by the last thing that was saved up to that edition. Each release checks that
+   no identifier is reused or loses a record, and that a retired one keeps just its own records, stays
+   retired and says truly whether it was split. Which identifier survives a merge is only tested.
+
+4. **Every change in a count is explained.** Each preview and release checks that the previous count and
+   the changes add up to a fresh count, and the explanation that's shown is proved to add up then too. A
+   release also checks that it starts from the last edition's count, and lists only its own decisions.
+   It's only tested that each change is put down to the right decision.
+
+5. **Readers see nothing of the draft.** The compiler ensures that only the readers' routes, the
+   accounts' and `/healthz` can do without signing in, and that the readers' get their data from
+   src/published.stet. The lookups of `Published` in that file are proved to give the same answers
+   whatever is in the draft. How a reply is put together from them, with its edition's titles, works and
+   lists, is only tested, by comparing whole replies with and without a draft. The proof says nothing of
+   timing, panics or the accounts' routes. After a release, a gap in the decisions' numbers shows that
+   one was withdrawn.
+
+6. **Only the chief releases, and only the draft that they previewed.** It's proved that only an account
+   with the chief's role adds an edition, that the edition takes the whole draft, and that every change
+   to the draft makes a new revision. A release is proved to go on to its checks just when the draft isn't
+   empty and is still at the revision that was sent. It's only tested that other curators lack the role,
+   that the checks let a good release through, and that a preview shows its own revision and the counts
+   and lists that the release then gives readers. Nothing makes the chief read the preview.
+
+7. **A released edition never changes.** It's proved that no route edits or removes an edition, what it
+   saved about its works, or a released record or decision, and that only a new edition saves more about
+   a work. Replies and lists are worked out again for each request, and it's only tested that they stay
+   the same after later editions.
+
+8. **Once a chief is replaced, only the new one has the chief's rights.** The compiler ensures that only
+   src/accounts.stet gives out the chief's role. The rule itself is only tested, and so is that some chief
+   can always log in. The tests try random starts, additions and dismissals, data with several chiefs,
+   odd bytes in a name or a password, and crashes and disk faults during a start.
+
+9. **A work's lists agree with its counts.** Given which work each record is in, the works found for a
+   list are proved to be exactly the others that refer to this one, and the cache that they're found in
+   is proved to hold the references as they're stored. Given one citing work's place in two lists, it's
+   proved to be `gained` or `lost` just when it enters or leaves, and to be listed if it moves the number
+   of retracted ones. The rule itself is only tested. So are what an item shows, the filter, the paging,
+   which two lists are compared, and telling `retracted` from `reinstated`.
+
+10. **A retitle changes only a title, which stays with its record.** It's proved that a retitle changes no
+    record's work, mark or declarations, and that no other decision can block it. A record's title is
+    proved to be its last retitle so far, or else the one that it was entered with. Every write checks
+    that only a released record is retitled. It's only tested that the release keeps each identifier and
+    lists the retitle for just its own work with a `delta` of 0, that a work shows the right record's
+    title, and that a title outlasts a restart.
+
+11. **A withdrawal never makes a later merge join more records.** This is only tested, by emptying random
+    drafts in a random order and comparing each reply with a plain model's.
 
 Suggestions are only tested. The tests also break each stored rule on purpose, compare random editions
 with a plain model, race curators against a release, crash the server during one, and run the built
