@@ -1,7 +1,8 @@
 import ./record { Author, Title, Year }
+import ./samples
 
 fn profile(title: Title, authors: List<Author>, year: Year?) -> Profile {
-  Profile(Record { key: "k", kind: :article, title, authors, year, cites: [] })
+  Profile(samples.article(title, authors, year))
 }
 
 fn compared(a: Profile, b: Profile) -> Likeness? {

@@ -1,15 +1,9 @@
 import ./decision { Action }
+import ./samples
 import ./trail { Effect }
 
 fn draft_of(records: [RecordId], steps: [(Action, List<RecordId>)]) -> Draft {
-  decisions = List.filled_by(steps.size, at => {
-    (
-      Size(at + 1),
-      Decision { action: steps[at].0, records: steps[at].1, reason: "why", curator: "ann" },
-    )
-  })
-
-  Draft { records: copy records, decisions }
+  Draft { records: copy records, decisions: samples.numbered_decisions(steps) }
 }
 
 // Records 0 and 1 are W1, and 2 and 3 are W2 and W3. Record 4 is new. 2 cites 0, and 3 and 4

@@ -3,26 +3,19 @@
 import ./decision { Action }
 import ./draft
 import ./record { Title }
+import ./samples
 import ./trail { Effect }
 import ./work { Origin, Retired, Work }
 
 fn add_record(edit state: State, id: RecordId, cites: List<RecordId> = []) {
-  record = Record { key: "r{id}", kind: :article, title: "T", authors: [], year: none, cites }
-  state.records.put(id, record)
+  state.records.put(id, samples.article("T", key: "r{id}", cites: cites))
   state.reference_count += cites.size
   state.revision += 1
 }
 
 fn add_decision(edit state: State, action: Action, records: List<RecordId>, title: Title? = none) {
   state.last_decision += 1
-  state.decisions.put(state.last_decision, Decision {
-    action,
-    records,
-    title,
-    reason: "why",
-    curator: "ann",
-  })
-
+  state.decisions.put(state.last_decision, samples.decision(action, records, title))
   state.revision += 1
 }
 
@@ -275,11 +268,8 @@ test "a title counts toward the draft's 32 MB" {
 
   // With its key, each of these counts for 4,000 bytes.
   retitle = Decision {
-    action: :retitle,
-    records: [2],
-    title: "t".repeat(2_000),
+    ..samples.decision(:retitle, [2], "t".repeat(2_000)),
     reason: "r".repeat(1_966),
-    curator: "ann",
   }
 
   count = each(8_000, 8_001)

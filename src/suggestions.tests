@@ -1,20 +1,10 @@
 import json
 import ./record { Author, Title }
+import ./samples { article }
 
 test "pages that end early still reach every suggestion once" {
   var state = State {}
-  for id in 0..6 {
-    record = Record {
-      key: "k{id}",
-      kind: :article,
-      title: "Terns",
-      authors: [],
-      year: none,
-      cites: [],
-    }
-
-    state.records.insert(id, record)
-  }
+  for id in 0..6 { state.records.insert(id, article("Terns", key: "k{id}")) }
 
   (limit, max_steps) = (each(1, 2, 100), each(1, 500, steps_per_page))
   var keys = List<Text>(), next: Size? = 0
@@ -34,14 +24,7 @@ test "a page of suggestions ends once it's large" {
   authors = List.filled_by(1_000, at => Author("A. Name{at}"))
   for id in 0..30 {
     title = "A search for particle {id} in proton collisions"
-    state.records.insert(id, Record {
-      key: "k{id}",
-      kind: :article,
-      title,
-      authors,
-      year: none,
-      cites: [],
-    })
+    state.records.insert(id, article(title, authors, key: "k{id}"))
   }
 
   var found = 0, next: Size? = 0
@@ -53,10 +36,6 @@ test "a page of suggestions ends once it's large" {
   }
 
   expect found == 29
-}
-
-fn paper(key: Str, title: Title, authors: List<Author> = []) -> Record {
-  Record { key, kind: :article, title, authors, year: 2020, cites: [] }
 }
 
 // The key and the likeness of each match for the last of these records.
@@ -77,9 +56,9 @@ test "a Chinese or Japanese title with one typo is suggested, whatever comes bet
     ("キョクアジサシの渡りの経路について", "キョクアジサシの渡りの経路につい", 94),
   )
 
-  reports = List.filled_by(2_000, at => paper("f{at + 1}", "第{at + 1}号海洋调查报告"))
-  reference = Record { ..paper("b", typo), kind: :reference }
-  found = matches_of_last([paper("a", title, ["王小明"])] + reports + [reference])
+  reports = List.filled_by(2_000, at => article("第{at + 1}号海洋调查报告", [], 2020, "f{at + 1}"))
+  reference = Record { ..article(typo, [], 2020, "b"), kind: :reference }
+  found = matches_of_last([article(title, ["王小明"], 2020, "a")] + reports + [reference])
   expect found.map(it => (copy it.0, it.1.title_percent)) == [("a", percent)]
 }
 
@@ -89,13 +68,16 @@ test "two titles of one word are compared, though they share no part" {
     ("北极燕鸥的迁徙路线与越冬地研究", "北及燕鸥的迁徒路线与越冬地研宄", 80),
   )
 
-  found = matches_of_last([paper("a", title), paper("b", typo)])
+  found = matches_of_last([article(title, [], 2020, "a"), article(typo, [], 2020, "b")])
   expect found.map(it => it.1.title_percent) == [percent]
 }
 
 // The score and the shared authors of one title and year by each of these, whichever comes first.
 fn suggested_for(a: Author, b: Author) -> List<(Int, Int?)> {
-  records = [paper("a", "How terns migrate", [a]), paper("b", "How terns migrate", [b])]
+  records = [
+    article("How terns migrate", [a], 2020, "a"),
+    article("How terns migrate", [b], 2020, "b"),
+  ]
   found = matches_of_last(records).map(it => it.1)
   expect matches_of_last(records.reversed()).map(it => it.1) == found
   found.map(it => (it.score, it.shared_authors))

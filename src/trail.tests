@@ -1,9 +1,6 @@
 import random
 import ./decision { Action }
-
-fn decided(action: Action, records: List<RecordId>) -> Decision {
-  Decision { action, records, reason: "why", curator: "ann" }
-}
+import ./samples
 
 // Follows these decisions, numbered from 1, and returns each record's effects as (decision, delta).
 fn effects_of(
@@ -12,8 +9,7 @@ fn effects_of(
 ) -> List<List<(Int, Int)>> {
   var references = References(4), grouping = Grouping(4)
   for (citing, cited) in pairs { references.add(citing, cited) }
-  decisions = List.filled_by(steps.size, at => (Size(at + 1), decided(steps[at].0, steps[at].1)))
-  trail = follow(edit grouping, references, decisions)
+  trail = follow(edit grouping, references, samples.numbered_decisions(steps))
 
   List.filled_by(4, record => {
     trail.effects_on(grouping.work_of(record), record).map(it => (Int(it.decision), it.delta))
@@ -40,10 +36,10 @@ const record_count = 12
 fn random_regrouping(grouping: Grouping, edit rng: random.Rng) -> Decision {
   (a, b) = (rng.below(record_count), rng.below(record_count))
   if grouping.group_of[a] != grouping.group_of[b] and rng.below(2) == 0 {
-    return decided(:merge, [a, b])
+    return samples.decision(:merge, [a, b])
   }
 
-  decided(:split, [a] + grouping.work_of(a).filter(_ => rng.below(3) == 0))
+  samples.decision(:split, [a] + grouping.work_of(a).filter(_ => rng.below(3) == 0))
 }
 
 fn count_of(grouping: Grouping, references: References, record: RecordId) -> Int {
