@@ -10,70 +10,18 @@ import server/scenarios {
 }
 import server/two_worlds
 import ./model { Model, ModelDecision, ModelEdition }
+import ./scenes/replies {
+  changes_in, changes_of, citers_in, citers_of, contents, drafted_work, follow, heading_of,
+  items_of, refusal, without_revision,
+}
+import ./scenes/steps {
+  add_curator, add_records, credentials, decide, decision_json, dependent_of, log_in,
+  post_decisions, post_records, release, retitle, revision_of,
+}
 
 fn with_server(scene: fn()) {
   scenarios.run(main, settings: ["CHIEF_NAME=chief", "CHIEF_PASSWORD=chief password"], scene)
 }
-
-fn credentials(name: Str) -> Text {
-  json.object().put("name", name).put("password", "{name} password").finish()
-}
-
-fn log_in(name: Str) -> TestClient {
-  as_user(name).with_login(anonymous().post("/login", credentials(name)))
-}
-
-fn add_curator(chief: TestClient, name: Str) -> TestClient {
-  expect chief.post("/curators", credentials(name)).status() == 201
-  log_in(name)
-}
-
-// Adds a record for each line such as "a b c", which means that a cites b and c.
-fn add_records(client: TestClient, lines: [Str]) -> Reply {
-  records = lines.map(line => {
-    words = line.words().map(word => copy word)
-    json.object()
-      .put("key", words[0])
-      .put("kind", "article")
-      .put("title", "Paper {words[0]}")
-      .put("cites", copy words[1..])
-      .finish()
-  })
-
-  client.post("/draft/records", "\{\"records\":[{records.join(",")}]}")
-}
-
-// Drafts a decision for each line, such as "merge a b".
-fn decide(client: TestClient, lines: [Str]) -> Reply {
-  batch = lines.map(line => {
-    words = line.words().map(word => copy word)
-    json.object()
-      .put("action", words[0])
-      .put("records", copy words[1..])
-      .put("reason", "Why we {line}")
-      .finish()
-  })
-
-  post_decisions(client, batch)
-}
-
-fn revision_of(client: TestClient) -> Text {
-  json.object().put("revision", client.get("/draft/preview").int_at("revision")).finish()
-}
-
-fn release(chief: TestClient) {
-  expect chief.post("/editions", revision_of(chief)).status() == 201
-}
-
-// What an identifier leads to, as in "split W3 W4".
-fn follow(id: Str) -> Text {
-  reply = anonymous().get("/works/{id}")
-  ids = List.filled_by(reply.int_at("works.size"), at => reply.text_at("works.{at}.id"))
-  "{reply.text_at("status")} {ids.join(" ")}"
-}
-
-// A refusal's status and code, as in "409 key_taken".
-fn refusal(reply: Reply) -> Text { "{reply.status()} {reply.text_at("error")}" }
 
 test "a batch of records is saved whole or not at all, and survives a crash" with scenarios {
   with_server(() => {
@@ -295,16 +243,6 @@ fn standing_of(client: TestClient) -> Standing {
   :dismissed
 }
 
-// Everything that a curator or a reader can see of the draft and the editions.
-fn contents(curator: TestClient) -> List<Text> {
-  paths = ["/draft/preview", "/draft/records", "/draft/decisions", "/editions", "/works"]
-  paths.map(path => {
-    reply = curator.get(path)
-    expect reply.status() == 200
-    copy reply.body
-  })
-}
-
 type Person = ann | bo | cy | di
 type Spelling = plain | capitals | padded
 type GivenPassword = usual | other | short | missing
@@ -516,25 +454,6 @@ test "a decision can be withdrawn, unless a later one depends on it" with scenar
     expect refusal(decide(chief, ["distinct a b"])) == "409 same_work"
     expect decide(chief, ["retract a"]).json_at("ids") == "[5]"
   })
-}
-
-// The decision that a refused withdrawal names, or none if the withdrawal is allowed.
-fn dependent_of(client: TestClient, id: Int) -> Int? {
-  before = contents(client)
-  reply = client.delete("/draft/decisions/{id}")
-  if reply.status() == 204 { return none }
-
-  expect refusal(reply) == "409 depended_on" and contents(client) == before
-  named = reply.text_at("message").words().filter_map(word => word.to_int())
-  expect named.size == 1
-  named[0]
-}
-
-fn drafted_work(client: TestClient, key: Str) -> Text {
-  json.parse(client.get("/draft/records/{key}").body)
-    .at("work_records")
-    .list(it => it.text())
-    .join(" ")
 }
 
 test "a split can't be withdrawn if a later merge would then join more" with scenarios {
@@ -783,7 +702,7 @@ test "a reader sees which decisions raised and lowered a count" with scenarios {
 test "a work takes its title from its article" with scenarios {
   with_server(() => {
     chief = log_in("chief")
-    _ = chief.post("/draft/records", `{"records":[{"key":"r","kind":"reference","title":"Papr"}]}`)
+    _ = post_records(chief, [`{"key":"r","kind":"reference","title":"Papr"}`])
     _ = add_records(chief, ["a"])
     _ = decide(chief, ["merge r a"])
     release(chief)
@@ -802,27 +721,6 @@ fn release_six_papers(chief: TestClient) {
 fn draft_second_edition(chief: TestClient) {
   _ = add_records(chief, ["t m"])
   expect decide(chief, ["merge a m", "merge p s", "retract q"]).status() == 201
-}
-
-// A page of citing works, as in "W1 has 4 in 2: W3 p,s>a; W4 retracted q>a,m".
-fn citers_in(reply: Reply) -> Text {
-  page = json.parse(reply.body)
-  items = page.at("items").list(item => {
-    mark = if item.at("retracted").bool() { " retracted" } else { "" }
-    citing = item.at("citing_records").list(key => key.text()).join(",")
-    cited = item.at("cited_records").list(key => key.text()).join(",")
-    "{item.at("id").text()}{mark} {citing}>{cited}"
-  })
-
-  "{heading_of(reply)}: {items.join("; ")}"
-}
-
-fn heading_of(page: Reply) -> Text {
-  "{page.text_at("work")} has {page.int_at("citations")} in {page.int_at("edition")}"
-}
-
-fn citers_of(id: Str, query: Str = "") -> Text {
-  citers_in(anonymous().get("/works/{id}/citations?{query}"))
 }
 
 test "a reader sees which works make up a count" with scenarios {
@@ -879,28 +777,6 @@ test "a reader sees which works make up a count" with scenarios {
   })
 }
 
-// A page of changes, as in "W1 has 4 in 2, after W1 had 4: W2 lost to W1; W5 gained".
-fn changes_in(reply: Reply) -> Text {
-  page = json.parse(reply.body)
-  previous: Text = if page.at("previous").at("id").opt_text() is some(id) {
-    ", after {id} had {reply.int_at("previous.citations")}"
-  } else {
-    ""
-  }
-
-  items = page.at("items").list(item => {
-    shown = "{item.at("id").text()} {item.at("change").text()}"
-    if item.at("change").text() != "lost" { return shown }
-    "{shown} to {item.at("leads_to").list(id => id.text()).join(" ")}"
-  })
-
-  "{heading_of(reply)}{previous}: {items.join("; ")}"
-}
-
-fn changes_of(id: Str, query: Str = "") -> Reply {
-  anonymous().get("/works/{id}/citation-changes?{query}")
-}
-
 const second_changes =
   "W1 has 4 in 2, after W1 had 4: W2 lost to W1; W4 retracted; W5 gained; W6 lost to W3; W7 gained"
 
@@ -949,11 +825,6 @@ test "a reader sees which works changed a count" with scenarios {
     expect changes_of("W9", "edition=3").body == manuscript.body
     expect changes_in(chief.get("/draft/citation-changes/m")) == "W9 has 3 in 5, after W9 had 3: "
   })
-}
-
-// What a draft's route says, as a reader's would put it.
-fn without_revision(reply: Reply) -> Text {
-  reply.body.replace("\"revision\":{reply.int_at("revision")},", "")
 }
 
 test "a curator sees the lists that a release would make" with scenarios {
@@ -1042,13 +913,12 @@ test "a citing work has the title and year that it had in that edition" with sce
   with_server(() => {
     chief = log_in("chief")
     _ = add_records(chief, ["a"])
-    _ = chief.post(
-      "/draft/records",
-      `{"records":[{"key":"typo","kind":"reference","title":"Trens","cites":["a"]},`
-        + `{"key":"early","kind":"manuscript","title":"On terns","year":2019},`
-        + `{"key":"final","kind":"article","title":"Terns","year":2021},`
-        + `{"key":"reprint","kind":"article","title":"Terns again","year":2022}]}`,
-    )
+    _ = post_records(chief, [
+      `{"key":"typo","kind":"reference","title":"Trens","cites":["a"]}`,
+      `{"key":"early","kind":"manuscript","title":"On terns","year":2019}`,
+      `{"key":"final","kind":"article","title":"Terns","year":2021}`,
+      `{"key":"reprint","kind":"article","title":"Terns again","year":2022}`,
+    ])
     _ = decide(chief, ["merge typo early"])
     release(chief)
     _ = decide(chief, ["merge reprint typo", "merge final typo"])
@@ -1090,36 +960,16 @@ test "a record can be corrected or withdrawn until it's released" with scenarios
 
 // The ticket's first edition, in which a, b, m and x are W1 to W4.
 fn release_misspelled(chief: TestClient) {
-  _ = chief.post(
-    "/draft/records",
-    `{"records":[{"key":"a","kind":"article","title":"How trens migrate","cites":["b"]},`
-      + `{"key":"b","kind":"article","title":"Seabirds"},`
-      + `{"key":"m","kind":"manuscript","title":"Arctic flyways"},`
-      + `{"key":"x","kind":"reference","title":"Untitled"}]}`,
-  )
+  _ = post_records(chief, [
+    `{"key":"a","kind":"article","title":"How trens migrate","cites":["b"]}`,
+    `{"key":"b","kind":"article","title":"Seabirds"}`,
+    `{"key":"m","kind":"manuscript","title":"Arctic flyways"}`,
+    `{"key":"x","kind":"reference","title":"Untitled"}`,
+  ])
   release(chief)
 }
 
-// A decision's JSON, with a title.
-fn titled(action: Str, records: List<Text>, title: Str) -> Text {
-  json.object()
-    .put("action", action)
-    .put("records", records)
-    .put("title", title)
-    .put("reason", "Typo")
-    .finish()
-}
-
-fn post_decisions(client: TestClient, batch: List<Text>) -> Reply {
-  client.post("/draft/decisions", "\{\"decisions\":[{batch.join(",")}]}")
-}
-
-fn retitle(client: TestClient, key: Str, title: Str) -> Reply {
-  post_decisions(client, [titled("retitle", [key], title)])
-}
-
-const first_retitle =
-  `{"id":1,"action":"retitle","records":["a"],"title":"How terns migrate","reason":"Typo"}`
+const first_retitle = `{"id":1,"action":"retitle","records":["a"],"title":"How terns migrate","reason":"Why we retitle a"}`
 
 test "a retitle is listed and released like any other decision" with scenarios {
   with_server(() => {
@@ -1161,23 +1011,25 @@ test "a retitle needs one released record and a title, which no other action tak
       retitle(chief, "b", "t".repeat(2_001)),
       post_decisions(chief, [`{"action":"retitle","records":["b"],"title":null,"reason":"Typo"}`]),
       post_decisions(chief, [`{"action":"retract","records":["b"],"title":null,"reason":"Typo"}`]),
-      post_decisions(chief, [titled("retract", ["b"], "Gulls")]),
-      post_decisions(chief, [titled("reinstate", ["b"], "Gulls")]),
-      post_decisions(chief, [titled("split", ["b"], "Gulls")]),
-      post_decisions(chief, [titled("merge", ["a", "b"], "Gulls")]),
-      post_decisions(chief, [titled("distinct", ["a", "b"], "Gulls")]),
+      post_decisions(chief, [decision_json("retract", ["b"], "Gulls")]),
+      post_decisions(chief, [decision_json("reinstate", ["b"], "Gulls")]),
+      post_decisions(chief, [decision_json("split", ["b"], "Gulls")]),
+      post_decisions(chief, [decision_json("merge", ["a", "b"], "Gulls")]),
+      post_decisions(chief, [decision_json("distinct", ["a", "b"], "Gulls")]),
     ] {
       expect refusal(refused) == "400 bad_request"
         and refused.text_at("field") == "decisions[0].title"
     }
 
-    expect refusal(post_decisions(chief, [titled("retitle", ["a", "b"], "Gulls")]))
+    expect refusal(post_decisions(chief, [decision_json("retitle", ["a", "b"], "Gulls")]))
       == "400 record_count"
     expect refusal(retitle(chief, "d", "Gulls")) == "400 unknown_record"
 
     _ = add_records(chief, ["d"])
-    early =
-      post_decisions(chief, [titled("retitle", ["b"], "Gulls"), titled("retitle", ["d"], "Auks")])
+    early = post_decisions(chief, [
+      decision_json("retitle", ["b"], "Gulls"),
+      decision_json("retitle", ["d"], "Auks"),
+    ])
     expect refusal(early) == "409 not_released" and early.text_at("field") == "decisions[1]"
     expect chief.get("/draft/records/b").text_at("title") == "Seabirds"
     expect chief.get("/draft/decisions").int_at("items.size") == 0
@@ -1379,18 +1231,13 @@ test "a path can name every key that's accepted" with scenarios {
 test "duplicates are suggested until they're merged or declared distinct" with scenarios {
   with_server(() => {
     chief = log_in("chief")
-    _ = chief.post(
-      "/draft/records",
-      `{"records":[`
-        + `{"key":"early","kind":"manuscript","title":"How terns migrate","authors":["Ann Lee"],"year":2019},`
-        + `{"key":"final","kind":"article","title":"How Terns Migrate","authors":["Lee, A."],"year":2021},`
-        + `{"key":"other","kind":"article","title":"How gulls nest","authors":["Ann Lee"],"year":2021}]}`,
-    )
+    _ = post_records(chief, [
+      `{"key":"early","kind":"manuscript","title":"How terns migrate","authors":["Ann Lee"],"year":2019}`,
+      `{"key":"final","kind":"article","title":"How Terns Migrate","authors":["Lee, A."],"year":2021}`,
+      `{"key":"other","kind":"article","title":"How gulls nest","authors":["Ann Lee"],"year":2021}`,
+    ])
     release(chief)
-    _ = chief.post(
-      "/draft/records",
-      `{"records":[{"key":"typo","kind":"reference","title":"How trens migrate"}]}`,
-    )
+    _ = post_records(chief, [`{"key":"typo","kind":"reference","title":"How trens migrate"}`])
     expect anonymous().get("/draft/suggestions").status() == 401
 
     all = chief.get("/draft/suggestions")
@@ -1565,13 +1412,6 @@ fn release_as_previewed(chief: TestClient, records: [Text]) {
   }
 }
 
-// Ends the JSON of a decision, as it's both sent and shown.
-fn drawn_decision(take start: json.Writer, action: Str, records: [Int], title: Text?) -> Text {
-  var fields = start.put("action", action).put("records", keys(records))
-  if title is some(text) { fields = fields.put("title", text) }
-  fields.put("reason", "Why we {action} {keys(records).join(" ")}").finish()
-}
-
 // Adds some records that cite at random, drafts random decisions, and releases them. The server has
 // to accept just the decisions that the model does.
 fn release_at_random(
@@ -1605,7 +1445,7 @@ fn release_at_random(
 
     records = List.filled_by(count, _ => Int(rng.below(size)))
     title: Text? = if action == "retitle" { "Title {rng.below(100)}" } else { none }
-    reply = post_decisions(chief, [drawn_decision(json.object(), action, records, title)])
+    reply = post_decisions(chief, [decision_json(action, keys(records), title)])
     next = steps[steps.size - 1].after(action, records, title else "")
     expect reply.status() == if next is none { 409 } else { 201 }
     steps.push(next else continue)
@@ -1633,8 +1473,7 @@ fn draft_regroupings(chief: TestClient, start: Model, edit rng: random.Rng) -> L
 
     records = List.filled_by(count, _ => Int(rng.below(start.cites.size)))
     now = now.after(action, records, "") else continue
-    id = post_decisions(chief, [drawn_decision(json.object(), action, records, none)])
-      .int_at("ids.0")
+    id = post_decisions(chief, [decision_json(action, keys(records))]).int_at("ids.0")
     draft.push(ModelDecision { id, action, records, title: none })
   }
 
@@ -1669,11 +1508,6 @@ test "a withdrawal is refused just when a later decision depends on it" (seed: u
       }
     }
   })
-}
-
-// The JSON of each item in a page.
-fn items_of(page: Reply) -> List<Text> {
-  json.parse(page.body).at("items").list(item => item.json())
 }
 
 // The list has just these items, wherever a page of it starts. Each is its number and its JSON.
@@ -1740,7 +1574,7 @@ fn expect_records(number: Int, edition: ModelEdition) {
 // The edition lists its own decisions, and no others.
 fn expect_decisions(number: Int, edition: ModelEdition) {
   expect_list("/editions/{number}/decisions", edition.decisions.map(it => {
-    (it.id, drawn_decision(json.object().put("id", it.id), it.action, it.records, it.title))
+    (it.id, decision_json(it.action, keys(it.records), it.title, it.id))
   }))
 }
 
