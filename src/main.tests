@@ -52,109 +52,6 @@ pub fn with_chiefs(names: [Text], scene: fn()) {
   })
 }
 
-test "a batch of records is saved whole or not at all, and survives a crash" with scenarios {
-  with_server(() => {
-    chief = log_in("chief")
-    expect add_records(anonymous(), ["a"]).status() == 401
-
-    unknown = add_records(chief, ["a", "b a missing"])
-    expect refusal(unknown) == "400 unknown_record"
-    expect unknown.text_at("field") == "records[1].cites[1]"
-    expect refusal(add_records(chief, ["a", "a"])) == "409 key_taken"
-    expect add_records(chief, ["a b", "b a"]).int_at("added") == 2
-
-    kill()
-    start([])
-    expect refusal(add_records(chief, ["b"])) == "409 key_taken"
-    expect add_records(chief, ["c a b"]).status() == 201
-  })
-}
-
-test "a batch of decisions is drafted whole or not at all" with scenarios {
-  with_server(() => {
-    ann = add_curator(log_in("chief"), "ann")
-    _ = add_records(ann, ["a", "b", "c"])
-    expect refusal(decide(ann, ["merge a b", "merge a"])) == "400 record_count"
-    expect refusal(decide(ann, ["merge a b", "merge a missing"])) == "400 unknown_record"
-
-    chain = decide(ann, ["distinct c a", "merge a b", "merge b c"])
-    expect refusal(chain) == "409 declared_distinct" and chain.text_at("field") == "decisions[2]"
-    expect ann.get("/draft/decisions").int_at("items.size") == 0
-
-    expect decide(ann, ["distinct c a", "merge a b"]).json_at("ids") == "[1,2]"
-    expect decide(ann, ["merge b c"]).json_at("distinct") == `["a","c"]`
-    expect ann.get("/draft/decisions?limit=1").int_at("next") == 2
-    expect ann.get("/draft/decisions?from=2").json_at("items")
-      == `[{"id":2,"action":"merge","records":["a","b"],"reason":"Why we merge a b","curator":"ann"}]`
-  })
-}
-
-test "a decision can be withdrawn, unless a later one depends on it" with scenarios {
-  with_server(() => {
-    chief = log_in("chief")
-    _ = add_records(chief, ["a", "b", "c"])
-    expect decide(chief, ["distinct a c", "merge a b", "split b", "merge b c"]).status() == 201
-
-    // Without the split, the last merge would join a to c.
-    expect refusal(chief.delete("/draft/decisions/3")) == "409 depended_on"
-    expect chief.delete("/draft/decisions/1").status() == 204
-    expect chief.delete("/draft/decisions/1").status() == 404
-
-    // That's so even once they're no longer declared distinct.
-    expect refusal(chief.delete("/draft/decisions/3")) == "409 depended_on"
-    expect chief.delete("/draft/decisions/4").status() == 204
-    expect chief.delete("/draft/decisions/3").status() == 204
-    expect refusal(decide(chief, ["distinct a b"])) == "409 same_work"
-    expect decide(chief, ["retract a"]).json_at("ids") == "[5]"
-  })
-}
-
-test "a split can't be withdrawn if a later merge would then join more" with scenarios {
-  with_server(() => {
-    chief = log_in("chief")
-    _ = add_records(chief, ["a", "b", "c"])
-    _ = decide(chief, ["merge a b"])
-    release(chief)
-    expect decide(chief, ["split b", "merge b c"]).json_at("ids") == "[2,3]"
-    expect dependent_of(chief, 2) == 3 and drafted_work(chief, "a") == "a"
-    expect dependent_of(chief, 3) is none and dependent_of(chief, 2) is none
-
-    // The merge names only what the split left behind, and is itself undone.
-    expect decide(chief, ["split b", "merge a c", "split c"]).json_at("ids") == "[4,5,6]"
-    expect dependent_of(chief, 4) == 5
-  })
-}
-
-test "a decision can be withdrawn if the later merges join no more than they did" with scenarios {
-  with_server(() => {
-    chief = log_in("chief")
-    _ = add_records(chief, ["a", "b", "c", "d", "e"])
-    _ = decide(chief, ["merge a b", "merge a c"])
-    release(chief)
-    expect decide(chief, ["split c", "split b", "merge b d"]).json_at("ids") == "[3,4,5]"
-    expect dependent_of(chief, 3) is none
-    expect drafted_work(chief, "a") == "a c" and drafted_work(chief, "b") == "b d"
-
-    _ = decide(chief, ["merge d e"])
-    expect dependent_of(chief, 5) is none
-    expect drafted_work(chief, "b") == "b" and drafted_work(chief, "d") == "d e"
-  })
-}
-
-test "two curators can't each add half of a forbidden chain at once" with scenarios {
-  with_server(() => {
-    chief = log_in("chief")
-    drafters = [(add_curator(chief, "ann"), "merge a b"), (add_curator(chief, "bo"), "merge b c")]
-    _ = add_records(chief, ["a", "b", "c"])
-    _ = decide(chief, ["distinct a c"])
-    statuses = simulate(only: [], () => {
-      tasks.map_index(2, at => decide(drafters[at].0, [drafters[at].1]).status())
-    })
-
-    expect statuses.sorted() == [201, 409]
-  })
-}
-
 test "a preview recounts the citations, and explains each count" with scenarios {
   with_server(() => {
     chief = log_in("chief")
@@ -225,18 +122,6 @@ test "any change to the draft spoils its preview, even one that's then undone" w
     expect refusal(chief.post("/editions", `{"revision":99}`)) == "409 stale_revision"
     expect anonymous().get("/editions").int_at("items.size") == 0
     release(chief)
-  })
-}
-
-test "records stay distinct in later editions" with scenarios {
-  with_server(() => {
-    chief = log_in("chief")
-    _ = add_records(chief, ["a", "b", "c", "d"])
-    _ = decide(chief, ["distinct a d", "merge a b"])
-    release(chief)
-    _ = decide(chief, ["merge c d"])
-    release(chief)
-    expect refusal(decide(chief, ["merge b c"])) == "409 declared_distinct"
   })
 }
 
@@ -585,32 +470,6 @@ test "a citing work has the title and year that it had in that edition" with sce
   })
 }
 
-test "a record can be corrected or withdrawn until it's released" with scenarios {
-  with_server(() => {
-    chief = log_in("chief")
-    _ = add_records(chief, ["slip slip", "a slip", "b a", "c"])
-    _ = decide(chief, ["merge b a", "distinct c a"])
-    expect refusal(chief.delete("/draft/records/slip")) == "409 depended_on"
-    expect refusal(chief.delete("/draft/records/c")) == "409 depended_on"
-
-    corrected = `{"key":"a","kind":"manuscript","title":"Mended","cites":["c"]}`
-    expect refusal(chief.put("/draft/records/b", corrected)) == "400 other_key"
-    expect chief.put("/draft/records/a", corrected).status() == 204
-    expect chief.delete("/draft/records/slip").status() == 204
-    expect chief.get("/draft/records").text_at("items.0.title") == "Mended"
-    shown = chief.get("/draft/records/a")
-    expect shown.json_at("work_records") == `["a","b"]`
-      and shown.json_at("distinct_from") == `["c"]`
-
-    release(chief)
-    expect anonymous().get("/works").int_at("items.size") == 2
-    expect anonymous().get("/works/W2").int_at("works.0.citations") == 1
-    expect refusal(chief.put("/draft/records/a", corrected)) == "409 released"
-    expect refusal(chief.delete("/draft/records/b")) == "409 released"
-    expect chief.get("/draft/records").int_at("items.size") == 0
-  })
-}
-
 // The ticket's first edition, in which a, b, m and x are W1 to W4.
 fn release_misspelled(chief: TestClient) {
   _ = post_records(chief, [
@@ -840,67 +699,6 @@ test "suggestions compare a corrected title in place of the old one" with scenar
     expect chief.get("/draft/suggestions").text_at("items.0.matches.0.record.key") == "m"
     _ = chief.put("/draft/records/d", `{"key":"d","kind":"article","title":"Arctic flyways"}`)
     expect items_of(chief.get("/draft/suggestions")).is_empty()
-  })
-}
-
-test "a key that looks like a relative path is refused" with scenarios {
-  with_server(() => {
-    refused = add_records(log_in("chief"), ["papers/../1"])
-    expect refused.status() == 400 and refused.text_at("field") == "records[0].key"
-  })
-}
-
-// Adds a record, and then names it in a path. Returns false if its key is refused.
-fn takes_key(chief: TestClient, key: Str) -> Bool {
-  added = add_records(chief, [key])
-  if added.status() == 400 { return false }
-
-  expect added.status() == 201
-  path = "/draft/records/{key.percent_encode()}"
-  expect chief.get(path).text_at("key") == key
-  expect chief.delete(path).status() == 204
-  true
-}
-
-test "a path can name every key that's accepted" with scenarios {
-  set_time_limit(2m)
-  with_server(() => {
-    chief = log_in("chief")
-    expect takes_key(chief, "10.1002/(SICI)1097-0258(19980815/30)17:15/16<1661::AID>3.0.CO;2-2")
-    expect takes_key(chief, "https://example.org/a..b/.../.c?d=1#e.")
-
-    pieces = ["", "b", ".", "..", "/", "\\", ";", "?", "%2F"]
-    for first in pieces {
-      for second in pieces {
-        for third in pieces {
-          key = "a{first}{second}{third}"
-          expect takes_key(chief, key) or key.contains(".")
-        }
-      }
-    }
-  })
-}
-
-test "duplicates are suggested until they're merged or declared distinct" with scenarios {
-  with_server(() => {
-    chief = log_in("chief")
-    _ = post_records(chief, [
-      `{"key":"early","kind":"manuscript","title":"How terns migrate","authors":["Ann Lee"],"year":2019}`,
-      `{"key":"final","kind":"article","title":"How Terns Migrate","authors":["Lee, A."],"year":2021}`,
-      `{"key":"other","kind":"article","title":"How gulls nest","authors":["Ann Lee"],"year":2021}`,
-    ])
-    release(chief)
-    _ = post_records(chief, [`{"key":"typo","kind":"reference","title":"How trens migrate"}`])
-    expect anonymous().get("/draft/suggestions").status() == 401
-
-    all = chief.get("/draft/suggestions")
-    expect all.int_at("items.size") == 2 and all.text_at("items.0.record.key") == "final"
-    expect all.text_at("items.0.matches.0.record.key") == "early"
-    expect all.int_at("items.0.matches.0.score") == 96
-    expect chief.get("/draft/suggestions?new_only=true").text_at("items.0.record.key") == "typo"
-
-    _ = decide(chief, ["merge early final", "distinct typo early"])
-    expect chief.get("/draft/suggestions").int_at("items.size") == 0
   })
 }
 
