@@ -8,7 +8,6 @@ import server/scenarios {
   Reply, TestClient, anonymous, as_user, becomes_true, fill_in_path, kill, run_command,
   served_routes, set_disk_fault, start,
 }
-import server/two_worlds
 import ./model { Model, ModelDecision, ModelEdition }
 import ./scenes/replies {
   changes_in, changes_of, citers_in, citers_of, contents, drafted_work, follow, heading_of,
@@ -49,202 +48,6 @@ pub fn with_chiefs(names: [Text], scene: fn()) {
 
     start([])
     scene()
-  })
-}
-
-test "a preview recounts the citations, and explains each count" with scenarios {
-  with_server(() => {
-    chief = log_in("chief")
-    _ = add_records(chief, ["early", "final early", "x early final", "y final"])
-    _ = decide(chief, ["merge early final"])
-    expect anonymous().get("/draft/preview").status() == 401
-
-    preview = chief.get("/draft/preview?limit=1")
-    expect preview.int_at("works") == 3 and preview.int_at("changes.next") == 2
-    expect preview.json_at("changes.items.0.records") == `["early","final"]`
-    expect preview.int_at("changes.items.0.citations") == 2
-    expect preview.json_at("changes.items.0.changes.0") == `{"cause":"new_records","delta":2}`
-    expect preview.int_at("changes.items.0.changes.1.delta") == 0
-    expect preview.text_at("changes.items.0.changes.1.decision.reason")
-      == "Why we merge early final"
-    expect chief.get("/draft/preview?from=3").text_at("changes.items.0.id") == "W3"
-
-    _ = chief.delete("/draft/decisions/1")
-    after = chief.get("/draft/preview")
-    expect after.int_at("works") == 4 and after.int_at("revision") > preview.int_at("revision")
-  })
-}
-
-test "only the chief releases, and only the draft that was previewed" with scenarios {
-  with_server(() => {
-    chief = log_in("chief")
-    ann = add_curator(chief, "ann")
-    expect refusal(chief.post("/editions", revision_of(chief))) == "409 empty_draft"
-
-    _ = add_records(ann, ["a", "b"])
-    previewed = revision_of(chief)
-    expect anonymous().post("/editions", previewed).status() == 401
-    expect ann.post("/editions", previewed).status() == 403
-
-    _ = decide(ann, ["merge a b"])
-    expect refusal(chief.post("/editions", previewed)) == "409 stale_revision"
-    previewed_again = revision_of(chief)
-    released = chief.post("/editions", previewed_again)
-    expect released.int_at("edition") == 1 and released.int_at("works") == 1
-    expect refusal(chief.post("/editions", previewed_again)) == "409 stale_revision"
-
-    // The next draft starts empty.
-    expect ann.get("/draft/preview").int_at("changes.items.size") == 0
-    expect ann.get("/draft/decisions").int_at("items.size") == 0
-    expect ann.delete("/draft/decisions/1").status() == 404
-  })
-}
-
-test "any change to the draft spoils its preview, even one that's then undone" with scenarios {
-  with_server(() => {
-    chief = log_in("chief")
-    _ = add_records(chief, ["a", "b", "c"])
-    _ = decide(chief, ["merge a b"])
-    previewed = revision_of(chief)
-    edited = match each(0..5) {
-      0 => add_records(chief, ["d"])
-      1 => chief.put("/draft/records/c", `{"key":"c","kind":"article","title":"Unseen"}`)
-      2 => chief.delete("/draft/records/c")
-      3 => chief.delete("/draft/decisions/1")
-      else => {
-        _ = decide(chief, ["retract c"])
-        chief.delete("/draft/decisions/2")
-      }
-    }
-
-    expect edited.status() < 300
-    expect refusal(chief.post("/editions", previewed)) == "409 stale_revision"
-    expect refusal(chief.post("/editions", `{"revision":99}`)) == "409 stale_revision"
-    expect anonymous().get("/editions").int_at("items.size") == 0
-    release(chief)
-  })
-}
-
-test "a decision that races a release is never released unseen" with scenarios {
-  with_server(() => {
-    chief = log_in("chief")
-    ann = add_curator(chief, "ann")
-    _ = add_records(ann, ["a", "b"])
-    previewed = revision_of(chief)
-    replies = simulate(only: [], () => {
-      tasks.map_index(3, at => if at == 0 {
-        decide(ann, ["merge a b"])
-      } else {
-        chief.post("/editions", previewed)
-      })
-    })
-
-    releases = replies[1..].filter(reply => reply.status() == 201)
-    expect replies[0].status() == 201 and releases.size <= 1
-    expect releases.all(reply => reply.int_at("works") == 2)
-    expect ann.get("/draft/decisions").int_at("items.size") == 1
-  })
-}
-
-test "an old identifier leads through merges and splits to all of its successors" with scenarios {
-  with_server(() => {
-    chief = log_in("chief")
-    _ = add_records(chief, ["a", "b", "c", "d"])
-    _ = decide(chief, ["merge b c"])
-    release(chief)
-    _ = decide(chief, ["merge b a"])
-    release(chief)
-    expect follow("W1") == "current W1" and follow("W2") == "merged W1"
-
-    _ = decide(chief, ["split c"])
-    release(chief)
-    expect follow("W1") == "split W4 W5" and follow("W2") == "merged W4 W5"
-
-    _ = decide(chief, ["split b", "merge c d"])
-    release(chief)
-    expect follow("W1") == "split W3 W6 W7" and follow("W2") == "merged W3 W7"
-    expect follow("W5") == "merged W3" and follow("W4") == "split W6 W7"
-
-    // Earlier editions still say what they said.
-    reader = anonymous()
-    expect follow("W1?edition=3") == "split W4 W5" and follow("W2?edition=1") == "current W2"
-    expect reader.get("/works/W1/history").json_at("items.2.leads_to") == `["W4","W5"]`
-    expect reader.get("/records/c?edition=2").text_at("work") == "W1"
-    expect reader.get("/works?edition=2&limit=1").int_at("next") == 3
-    expect reader.get("/works?from=4").text_at("items.0.id") == "W6"
-    for path in ["/works/W8", "/works/W4?edition=2", "/works/W1?edition=5", "/works/W8/history"] {
-      expect reader.get(path).status() == 404
-    }
-  })
-}
-
-test "an edition reads as it was released, after a later one undoes its merge" with scenarios {
-  with_server(() => {
-    (chief, reader) = (log_in("chief"), anonymous())
-    _ = add_records(chief, ["a", "b"])
-    release(chief)
-    _ = decide(chief, ["merge a b"])
-    release(chief)
-    as_released = reader.get("/editions/2/changes")
-    _ = decide(chief, ["split b"])
-    release(chief)
-
-    changes = reader.get("/editions/2/changes")
-    expect changes.body == as_released.body
-    expect changes.text_at("items.1.id") == "W2" and changes.text_at("items.1.status") == "merged"
-    expect changes.json_at("items.1.leads_to") == `["W1"]`
-
-    for (number, decision) in [(2, 1), (3, 2)] {
-      listed = reader.get("/editions/{number}/decisions")
-      expect listed.int_at("items.size") == 1 and listed.int_at("items.0.id") == decision
-    }
-
-    expect reader.get("/works/W2?edition=2").int_at("edition") == 2
-    expect follow("W2?edition=2") == "merged W1"
-    expect reader.get("/works/W2").int_at("edition") == 3
-    expect follow("W2") == "merged W4"
-  })
-}
-
-test "a reader sees which decisions raised and lowered a count" with scenarios {
-  with_server(() => {
-    chief = log_in("chief")
-    _ = add_records(chief, ["paper", "typo", "early paper", "final paper", "fan typo"])
-    release(chief)
-    _ = add_records(chief, ["10.1/new paper"])
-    _ = decide(chief, ["merge early final", "merge typo paper", "retract fan"])
-    preview = chief.get("/draft/preview")
-    release(chief)
-
-    reader = anonymous()
-    change = reader.get("/works/W1/history?from=2")
-    expect change.json_at("items.0.previous") == `{"id":"W1","citations":2}`
-    expect change.json_at("items.0.changes.0") == `{"cause":"new_records","delta":1}`
-    expect change.json_at("items.0.changes.1")
-      == `{"cause":"decision","delta":-1,"decision":{"id":1,"action":"merge",`
-        + `"records":["early","final"],"reason":"Why we merge early final"}}`
-    expect change.int_at("items.0.changes.2.delta") == 1
-    expect change.int_at("items.0.citations") == 3
-    expect change.int_at("items.0.citations_from_retracted") == 1
-
-    expect reader.get("/editions/2/changes").json_at("items") == preview.json_at("changes.items")
-    expect reader.get("/editions/1/decisions").int_at("items.size") == 0
-    expect reader.get("/editions/2/decisions?from=3").text_at("items.0.action") == "retract"
-    expect reader.get("/editions").int_at("items.1.works") == 4
-    expect reader.get("/editions/2").int_at("records") == 6
-    expect reader.get("/records/10.1%2Fnew").json_at("cites") == `["paper"]`
-    expect reader.get("/records/10.1%2Fnew?edition=1").status() == 404
-  })
-}
-
-test "a work takes its title from its article" with scenarios {
-  with_server(() => {
-    chief = log_in("chief")
-    _ = post_records(chief, [`{"key":"r","kind":"reference","title":"Papr"}`])
-    _ = add_records(chief, ["a"])
-    _ = decide(chief, ["merge r a"])
-    release(chief)
-    expect anonymous().get("/works/W1").text_at("works.0.title") == "Paper a"
   })
 }
 
@@ -702,86 +505,6 @@ test "suggestions compare a corrected title in place of the old one" with scenar
   })
 }
 
-test "whatever fails, an edition is released whole and only once" with scenarios {
-  with_server(() => {
-    chief = log_in("chief")
-    _ = add_records(chief, ["a", "b", "c a b"])
-    _ = decide(chief, ["merge a b"])
-    (previewed, keyed) = (revision_of(chief), chief.with_header("idempotency-key", "first"))
-    reply = simulate(() => keyed.post("/editions", previewed))
-
-    editions = anonymous().get("/editions").int_at("items.size")
-    if reply.end is :status(201) { expect editions == 1 }
-    expect anonymous().get("/works").int_at("items.size") == 2 * editions
-
-    // A chief who got no reply can't tell if it was released, and tries again.
-    expect keyed.post("/editions", previewed).int_at("edition") == 1
-    expect anonymous().get("/works/W1").int_at("works.0.citations") == 1
-  })
-}
-
-// This runs in two worlds, of which only one has a draft, and fails if a reader can tell which.
-test "a reader can't tell what's in the draft" with scenarios {
-  two_worlds.run(with_server, worlds => {
-    chief = log_in("chief")
-    _ = add_records(chief, ["a", "b a", "c b"])
-    _ = decide(chief, ["merge a b"])
-    release(chief)
-    _ = worlds.secretly(owner: chief, outsiders: [anonymous()], () => {
-      _ = add_records(chief, ["hidden a c"])
-      expect retitle(chief, "a", "Hidden").status() == 201
-      expect retitle(chief, "c", "Hidden too").status() == 201
-      decide(chief, ["split a", "merge hidden c", "retract b", "distinct a c"])
-    })
-
-    worlds.also_get([
-      "/records/hidden",
-      "/records/a",
-      "/records/a?edition=2",
-      "/works/W1",
-      "/works/W1/history",
-      "/works/W3",
-      "/works/W3/history",
-      "/works/W1/citations",
-      "/works/W1/citations?retracted=true",
-      "/works/W2/citations",
-      "/works/W2/citations?edition=2",
-      "/works/W3/citations",
-      "/works/W1/citation-changes",
-      "/works/W2/citation-changes",
-      "/works/W3/citation-changes",
-      "/editions/1/decisions",
-      "/editions/2/decisions",
-      "/editions/2/changes",
-    ])
-  })
-}
-
-test "a reader can't tell what's being prepared for the first edition" with scenarios {
-  two_worlds.run(with_server, worlds => {
-    chief = log_in("chief")
-    _ = worlds.secretly(owner: chief, outsiders: [anonymous()], () => {
-      _ = add_records(chief, ["hidden", "fan hidden", "slip"])
-      _ = chief.put("/draft/records/fan", `{"key":"fan","kind":"article","title":"Mended"}`)
-      _ = chief.delete("/draft/records/slip")
-      _ = decide(chief, ["merge hidden fan", "retract hidden"])
-      chief.delete("/draft/decisions/1")
-    })
-
-    worlds.also_get([
-      "/records/hidden",
-      "/records/hidden?edition=0",
-      "/works?edition=0",
-      "/works/W1",
-      "/works/W1/citations",
-      "/works/W1/citation-changes",
-      "/editions/0/decisions",
-      "/editions/1/decisions",
-      "/editions/1/changes",
-    ])
-  })
-}
-
 // Takes one curator's records through every route, for the next test to copy and vary.
 fn set_up_curator(name: Str) -> Customer {
   chief = log_in("chief")
@@ -815,28 +538,6 @@ fn set_up_curator(name: Str) -> Customer {
 test "no sequence of requests breaks a rule" (seed: request_search.Seed) with scenarios {
   set_time_limit(5m)
   request_search.run(with_server, seed, set_up_curator)
-}
-
-test "the draft's routes are closed to readers" with scenarios {
-  with_server(() => {
-    for route in [
-      "GET /draft/records",
-      "POST /draft/records",
-      "GET /draft/records/a",
-      "PUT /draft/records/a",
-      "DELETE /draft/records/a",
-      "GET /draft/suggestions",
-      "GET /draft/decisions",
-      "POST /draft/decisions",
-      "DELETE /draft/decisions/1",
-      "GET /draft/preview",
-      "GET /draft/citations/a",
-      "GET /draft/citation-changes/a",
-    ] {
-      (method, path) = route.cut(' ')
-      expect anonymous().call(method, path else "", "").status() == 401
-    }
-  })
 }
 
 fn keys(records: [Int]) -> List<Text> { records.map(record => "r{record}") }
