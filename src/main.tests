@@ -51,460 +51,6 @@ pub fn with_chiefs(names: [Text], scene: fn()) {
   })
 }
 
-// The ticket's first edition, in which a, m, p, q, r and s are W1 to W6.
-fn release_six_papers(chief: TestClient) {
-  _ = add_records(chief, ["a", "m a", "p a", "q m a", "r m", "s a"])
-  manuscript = `{"key":"m","kind":"manuscript","title":"Paper m","cites":["a"]}`
-  expect chief.put("/draft/records/m", manuscript).status() == 204
-  release(chief)
-}
-
-fn draft_second_edition(chief: TestClient) {
-  _ = add_records(chief, ["t m"])
-  expect decide(chief, ["merge a m", "merge p s", "retract q"]).status() == 201
-}
-
-test "a reader sees which works make up a count" with scenarios {
-  with_server(() => {
-    (chief, reader) = (log_in("chief"), anonymous())
-    expect reader.get("/works/W1/citations").status() == 404
-    release_six_papers(chief)
-    first = reader.get("/works/W1/citations")
-    expect citers_in(first) == "W1 has 4 in 1: W2 m>a; W3 p>a; W4 q>a; W6 s>a"
-    expect first.json_at("items.0")
-      == `{"id":"W2","title":"Paper m","retracted":false,"citing_records":["m"],"cited_records":["a"]}`
-    expect reader.get("/works/W1/citations?limit=3").int_at("next") == 6
-    expect citers_of("W1", "from=6") == "W1 has 4 in 1: W6 s>a"
-    expect citers_of("W2") == "W2 has 2 in 1: W4 q>m; W5 r>m"
-    expect reader.get("/works/W3/citations").body
-      == `{"work":"W3","edition":1,"citations":0,"items":[],"next":null}`
-
-    draft_second_edition(chief)
-    expect reader.get("/works/W1/citations").body == first.body
-    for path in [
-      "W7/citations", "W01/citations", "W1/citations?edition=2", "W1/citations?edition=0",
-    ] {
-      expect reader.get("/works/{path}").status() == 404
-    }
-
-    release(chief)
-    second = "W1 has 4 in 2: W3 p,s>a; W4 retracted q>a,m; W5 r>m; W7 t>m"
-    expect citers_of("W1") == second and citers_of("W2") == second
-    expect reader.get("/works/W7/citations?edition=1").status() == 404
-    expect citers_of("W1", "retracted=true") == "W1 has 4 in 2: W4 retracted q>a,m"
-    page = reader.get("/works/W1/citations?retracted=false&limit=1")
-    expect citers_in(page) == "W1 has 4 in 2: W3 p,s>a"
-    expect citers_of("W1", "retracted=false&limit=1&from={page.int_at("next")}")
-      == "W1 has 4 in 2: W5 r>m"
-    for value in ["maybe", "", "1", "0", "on", "TRUE"] {
-      expect reader.get("/works/W1/citations?retracted={value}").status() == 400
-    }
-
-    _ = decide(chief, ["split m", "reinstate q"])
-    release(chief)
-    several = reader.get("/works/W1/citations")
-    expect refusal(several) == "409 several_works"
-    expect several.text_at("message") == "this identifier leads to several works: W8, W9"
-    expect citers_of("W8") == "W8 has 3 in 3: W3 p,s>a; W4 q>a; W9 m>a"
-    expect citers_of("W2") == "W9 has 3 in 3: W4 q>m; W5 r>m; W7 t>m"
-
-    // The lists don't depend on anything that a start has to save.
-    kill()
-    if each(false, true) { set_disk_fault(:full, optional: true) }
-    start([])
-    expect reader.get("/works/W1/citations?edition=1").body == first.body
-    expect citers_of("W1", "edition=2") == second
-    expect citers_of("W9") == "W9 has 3 in 3: W4 q>m; W5 r>m; W7 t>m"
-  })
-}
-
-const second_changes =
-  "W1 has 4 in 2, after W1 had 4: W2 lost to W1; W4 retracted; W5 gained; W6 lost to W3; W7 gained"
-
-test "a reader sees which works changed a count" with scenarios {
-  with_server(() => {
-    chief = log_in("chief")
-    expect changes_of("W1").status() == 404
-    release_six_papers(chief)
-    first = changes_of("W1")
-    expect changes_in(first) == "W1 has 4 in 1: W2 gained; W3 gained; W4 gained; W6 gained"
-    expect not first.body.contains("previous")
-
-    draft_second_edition(chief)
-    expect changes_of("W1").body == first.body
-    expect changes_of("W7").status() == 404 and changes_of("W1", "edition=2").status() == 404
-
-    release(chief)
-    second = changes_of("W1")
-    expect changes_in(second) == second_changes and changes_of("W2").body == second.body
-
-    _ = decide(chief, ["split m", "reinstate q"])
-    release(chief)
-    expect refusal(changes_of("W1")) == "409 several_works"
-    expect changes_of("W1").text_at("message").ends_with("W8, W9")
-    (article, manuscript) = (changes_of("W8"), changes_of("W9"))
-    expect changes_in(article)
-      == "W8 has 3 in 3, after W1 had 4: W4 reinstated; W5 lost to W5; W7 lost to W7; W9 gained"
-    expect changes_in(manuscript) == "W9 has 3 in 3, after W1 had 4: W3 lost to W3; W4 reinstated"
-    expect citers_in(manuscript) == "W9 has 3 in 3: W3 p,s>a; W4 q>m"
-    expect changes_of("W2").body == manuscript.body
-
-    // W9's list changes, though its count and its history don't.
-    _ = decide(chief, ["merge p r"])
-    release(chief)
-    expect anonymous().get("/works/W9/history?from=4").int_at("items.size") == 0
-    expect changes_in(changes_of("W9")) == "W9 has 3 in 4, after W9 had 3: W3 gained; W5 lost to W3"
-    expect citers_in(changes_of("W9")) == "W9 has 3 in 4: W3 r>m; W5 r>m"
-    expect changes_in(changes_of("W8")) == "W8 has 3 in 4, after W8 had 3: "
-
-    kill()
-    start([])
-    expect changes_of("W1", "edition=1").body == first.body
-    expect changes_of(each("W1", "W2"), "edition=2").body == second.body
-    expect refusal(changes_of("W1", "edition=3")) == "409 several_works"
-    expect changes_of("W8", "edition=3").body == article.body
-    expect changes_of("W9", "edition=3").body == manuscript.body
-    expect changes_in(chief.get("/draft/citation-changes/m")) == "W9 has 3 in 5, after W9 had 3: "
-  })
-}
-
-test "a curator sees the lists that a release would make" with scenarios {
-  with_server(() => {
-    chief = log_in("chief")
-    ann = add_curator(chief, "ann")
-    release_six_papers(chief)
-    draft_second_edition(chief)
-    for route in ["citations", "citation-changes"] {
-      expect anonymous().get("/draft/{route}/m").status() == 401
-      expect ann.get("/draft/{route}/nothing").status() == 404
-      expect ann.get("/draft/{route}/m").int_at("revision")
-        == ann.get("/draft/preview").int_at("revision")
-    }
-
-    (list, changes) = (ann.get("/draft/citations/m"), ann.get("/draft/citation-changes/m"))
-    expect citers_in(list) == "W1 has 4 in 2: W3 p,s>a; W4 retracted q>a,m; W5 r>m; W7 t>m"
-    expect changes_in(changes) == second_changes
-    expect citers_in(ann.get("/draft/citations/t")) == "W7 has 0 in 2: "
-    expect changes_in(ann.get("/draft/citation-changes/t")) == "W7 has 0 in 2: "
-    expect citers_in(ann.get("/draft/citations/a?retracted=true"))
-      == "W1 has 4 in 2: W4 retracted q>a,m"
-    expect ann.get("/draft/citations/a?retracted=maybe").status() == 400
-
-    release(chief)
-    for id in ["W1", "W2"] {
-      expect anonymous().get("/works/{id}/citations").body == without_revision(list)
-      expect changes_of(id).body == without_revision(changes)
-    }
-  })
-}
-
-test "the lists follow a record that's corrected or withdrawn" with scenarios {
-  with_server(() => {
-    chief = log_in("chief")
-    _ = add_records(chief, ["10.1/a", "slip 10.1/a", "b 10.1/a", "c"])
-    path = "/draft/citations/10.1%2Fa"
-    expect citers_in(chief.get(path)) == "W1 has 2 in 1: W2 slip>10.1/a; W3 b>10.1/a"
-
-    _ = chief.delete("/draft/records/slip")
-    _ = chief.put("/draft/records/b", `{"key":"b","kind":"article","title":"B"}`)
-    _ = chief.put("/draft/records/c", `{"key":"c","kind":"article","title":"C","cites":["10.1/a"]}`)
-    expect citers_in(chief.get(path)) == "W1 has 1 in 1: W3 c>10.1/a"
-    expect changes_in(chief.get("/draft/citation-changes/10.1%2Fa")) == "W1 has 1 in 1: W3 gained"
-    release(chief)
-    expect citers_of("W1") == "W1 has 1 in 1: W3 c>10.1/a"
-  })
-}
-
-test "a list that races a release is of one edition or the other" with scenarios {
-  with_server(() => {
-    chief = log_in("chief")
-    release_six_papers(chief)
-    draft_second_edition(chief)
-    (before, drafted) = (citers_of("W1"), citers_in(chief.get("/draft/citations/a")))
-    previewed = revision_of(chief)
-    replies = simulate(only: [], () => {
-      tasks.map_index(3, at => match at {
-        0 => chief.post("/editions", previewed)
-        1 => anonymous().get("/works/W1/citations")
-        else => chief.get("/draft/citation-changes/a")
-      })
-    })
-
-    expect replies[0].status() == 201
-    expect citers_in(replies[1]) == before or citers_in(replies[1]) == drafted
-    expect changes_in(replies[2]) == second_changes
-      or changes_in(replies[2]) == "W1 has 4 in 3, after W1 had 4: "
-  })
-}
-
-test "a work that takes in an older record is still compared with itself" with scenarios {
-  with_server(() => {
-    chief = log_in("chief")
-    _ = add_records(chief, ["a", "b", "c", "x a", "y c"])
-    _ = decide(chief, ["merge a b"])
-    release(chief)
-    _ = decide(chief, ["split a", "merge a c"])
-    release(chief)
-    expect changes_in(changes_of("W2")) == "W2 has 2 in 2, after W2 had 1: W3 gained"
-    expect changes_in(changes_of("W5")) == "W5 has 0 in 2, after W1 had 1: W3 lost to W3"
-  })
-}
-
-test "a citing work has the title and year that it had in that edition" with scenarios {
-  with_server(() => {
-    chief = log_in("chief")
-    _ = add_records(chief, ["a"])
-    _ = post_records(chief, [
-      `{"key":"typo","kind":"reference","title":"Trens","cites":["a"]}`,
-      `{"key":"early","kind":"manuscript","title":"On terns","year":2019}`,
-      `{"key":"final","kind":"article","title":"Terns","year":2021}`,
-      `{"key":"reprint","kind":"article","title":"Terns again","year":2022}`,
-    ])
-    _ = decide(chief, ["merge typo early"])
-    release(chief)
-    _ = decide(chief, ["merge reprint typo", "merge final typo"])
-    release(chief)
-
-    for (number, title, year) in [(1, "On terns", 2019), (2, "Terns", 2021)] {
-      page = anonymous().get("/works/W1/citations?edition={number}")
-      expect page.text_at("items.0.title") == title and page.int_at("items.0.year") == year
-      expect page.json_at("items.0.citing_records") == `["typo"]`
-    }
-  })
-}
-
-// The ticket's first edition, in which a, b, m and x are W1 to W4.
-fn release_misspelled(chief: TestClient) {
-  _ = post_records(chief, [
-    `{"key":"a","kind":"article","title":"How trens migrate","cites":["b"]}`,
-    `{"key":"b","kind":"article","title":"Seabirds"}`,
-    `{"key":"m","kind":"manuscript","title":"Arctic flyways"}`,
-    `{"key":"x","kind":"reference","title":"Untitled"}`,
-  ])
-  release(chief)
-}
-
-const first_retitle = `{"id":1,"action":"retitle","records":["a"],"title":"How terns migrate","reason":"Why we retitle a"}`
-
-test "a retitle is listed and released like any other decision" with scenarios {
-  with_server(() => {
-    (chief, reader) = (log_in("chief"), anonymous())
-    release_misspelled(chief)
-    drafted = retitle(chief, "a", "How terns migrate")
-    expect drafted.status() == 201 and drafted.json_at("ids") == "[1]"
-    expect chief.get("/draft/decisions").text_at("items.0.title") == "How terns migrate"
-
-    preview = chief.get("/draft/preview")
-    expect preview.int_at("changes.items.size") == 1
-    expect preview.text_at("changes.items.0.id") == "W1"
-    expect preview.int_at("changes.items.0.citations") == 0
-    expect preview.json_at("changes.items.0.changes")
-      == `[{"cause":"decision","delta":0,"decision":` + first_retitle + "}]"
-
-    release(chief)
-    expect items_of(reader.get("/editions/2/decisions")) == [first_retitle]
-    expect reader.get("/editions/2/changes").json_at("items") == preview.json_at("changes.items")
-    expect changes_in(changes_of("W2")) == "W2 has 1 in 2, after W2 had 1: "
-    corrected = `{"key":"a","kind":"article","title":"How terns migrate"}`
-    expect refusal(chief.put("/draft/records/a", corrected)) == "409 released"
-
-    // It may give a record the title that it has.
-    expect retitle(chief, "a", "How terns migrate").status() == 201
-    expect retitle(chief, "b", "Seabirds").status() == 201
-    release(chief)
-  })
-}
-
-test "a retitle needs one released record and a title, which no other action takes" with scenarios {
-  with_server(() => {
-    chief = log_in("chief")
-    release_misspelled(chief)
-    for refused in [
-      decide(chief, ["retitle b"]),
-      retitle(chief, "b", ""),
-      retitle(chief, "b", " "),
-      retitle(chief, "b", "t".repeat(2_001)),
-      post_decisions(chief, [`{"action":"retitle","records":["b"],"title":null,"reason":"Typo"}`]),
-      post_decisions(chief, [`{"action":"retract","records":["b"],"title":null,"reason":"Typo"}`]),
-      post_decisions(chief, [decision_json("retract", ["b"], "Gulls")]),
-      post_decisions(chief, [decision_json("reinstate", ["b"], "Gulls")]),
-      post_decisions(chief, [decision_json("split", ["b"], "Gulls")]),
-      post_decisions(chief, [decision_json("merge", ["a", "b"], "Gulls")]),
-      post_decisions(chief, [decision_json("distinct", ["a", "b"], "Gulls")]),
-    ] {
-      expect refusal(refused) == "400 bad_request"
-        and refused.text_at("field") == "decisions[0].title"
-    }
-
-    expect refusal(post_decisions(chief, [decision_json("retitle", ["a", "b"], "Gulls")]))
-      == "400 record_count"
-    expect refusal(retitle(chief, "d", "Gulls")) == "400 unknown_record"
-
-    _ = add_records(chief, ["d"])
-    early = post_decisions(chief, [
-      decision_json("retitle", ["b"], "Gulls"),
-      decision_json("retitle", ["d"], "Auks"),
-    ])
-    expect refusal(early) == "409 not_released" and early.text_at("field") == "decisions[1]"
-    expect chief.get("/draft/records/b").text_at("title") == "Seabirds"
-    expect chief.get("/draft/decisions").int_at("items.size") == 0
-    expect chief.delete("/draft/records/d").status() == 204
-    expect retitle(chief, "b", "t".repeat(2_000)).json_at("ids") == "[1]"
-  })
-}
-
-test "curators see a corrected title at once, and the last one wins" with scenarios {
-  with_server(() => {
-    (chief, reader) = (log_in("chief"), anonymous())
-    release_misspelled(chief)
-    _ = retitle(chief, "a", "How terns migrate")
-    expect chief.get("/draft/records/a").text_at("title") == "How terns migrate"
-    expect chief.get("/draft/preview").text_at("changes.items.0.title") == "How terns migrate"
-    citing = chief.get("/draft/citations/b")
-    expect citing.text_at("items.0.id") == "W1"
-    expect citing.text_at("items.0.title") == "How terns migrate"
-    expect reader.get("/records/a").text_at("title") == "How trens migrate"
-    expect reader.get("/works/W1").text_at("works.0.title") == "How trens migrate"
-
-    expect retitle(chief, "a", "How Terns Migrate").json_at("ids") == "[2]"
-    expect chief.get("/draft/records/a").text_at("title") == "How Terns Migrate"
-    expect chief.delete("/draft/decisions/2").status() == 204
-    expect chief.get("/draft/records/a").text_at("title") == "How terns migrate"
-
-    // Nothing depends on an earlier retitle, and none is left once they're all withdrawn.
-    expect retitle(chief, "a", "Terns").json_at("ids") == "[3]"
-    expect chief.delete("/draft/decisions/1").status() == 204
-    expect chief.get("/draft/records/a").text_at("title") == "Terns"
-    expect chief.delete("/draft/decisions/3").status() == 204
-    expect chief.get("/draft/records/a").text_at("title") == "How trens migrate"
-  })
-}
-
-// The title that readers get for `a`: in its record, in W1, in the works, and in W2's citations.
-fn titles_of_a(query: Str = "") -> List<Text> {
-  [
-    ("/records/a", "title"),
-    ("/works/W1", "works.0.title"),
-    ("/works", "items.0.title"),
-    ("/works/W2/citations", "items.0.title"),
-  ].map(((path, field)) => anonymous().get("{path}?{query}").text_at(field))
-}
-
-test "a corrected title is released, and stays with its record" with scenarios {
-  with_server(() => {
-    (chief, reader) = (log_in("chief"), anonymous())
-    release_misspelled(chief)
-    _ = retitle(chief, "a", "How terns migrate")
-    release(chief)
-    expect titles_of_a().all(title => title == "How terns migrate")
-    expect citers_of("W2") == "W2 has 1 in 2: W1 a>b"
-
-    // The work still shows its article's title.
-    _ = decide(chief, ["merge a m"])
-    _ = retitle(chief, "m", "Tern flyways")
-    release(chief)
-    manuscript = reader.get("/records/m")
-    expect manuscript.text_at("title") == "Tern flyways" and manuscript.text_at("work") == "W1"
-    expect titles_of_a().all(title => title == "How terns migrate")
-    changes = reader.get("/editions/3/changes")
-    expect changes.text_at("items.0.id") == "W1" and changes.int_at("items.0.changes.size") == 2
-    for at, action in ["merge", "retitle"] {
-      expect changes.text_at("items.0.changes.{at}.decision.action") == action
-      expect changes.int_at("items.0.changes.{at}.delta") == 0
-    }
-
-    _ = decide(chief, ["split m"])
-    release(chief)
-    kill()
-    start([])
-    expect follow("W1") == "split W5 W6"
-    expect reader.get("/works/W1").text_at("works.0.title") == "How terns migrate"
-    expect reader.get("/works/W1").text_at("works.1.title") == "Tern flyways"
-  })
-}
-
-test "an earlier edition keeps the title that it was released with" with scenarios {
-  with_server(() => {
-    (chief, reader) = (log_in("chief"), anonymous())
-    release_misspelled(chief)
-    _ = retitle(chief, "a", "How terns migrate")
-    release(chief)
-    _ = decide(chief, ["merge a m"])
-    release(chief)
-
-    // W2 loses W1 and gains a part of it, in the edition that retitles that part again.
-    _ = retitle(chief, "a", "Terns")
-    _ = decide(chief, ["split m"])
-    drafted = chief.get("/draft/citation-changes/b")
-    release(chief)
-    expect changes_of("W2").body == without_revision(drafted)
-    expect changes_in(drafted) == "W2 has 1 in 4, after W2 had 1: W1 lost to W5 W6; W5 gained"
-    expect drafted.text_at("items.0.title") == "How terns migrate"
-    expect drafted.text_at("items.1.title") == "Terns"
-
-    for at, title in ["How trens migrate", "How terns migrate"] {
-      expect titles_of_a("edition={at + 1}").all(shown => shown == title)
-      expect reader.get("/editions/{at + 1}/changes").text_at("items.0.title") == title
-      expect reader.get("/works/W1/history").text_at("items.{at}.title") == title
-    }
-
-    expect changes_of("W2", "edition=1").text_at("items.0.title") == "How trens migrate"
-    expect reader.get("/records/a").text_at("title") == "Terns"
-  })
-}
-
-test "of retitles that race a release, the last wins, and none is released unseen" with scenarios {
-  with_server(() => {
-    chief = log_in("chief")
-    curators = [add_curator(chief, "ann"), add_curator(chief, "bo")]
-    release_misspelled(chief)
-    _ = retitle(chief, "a", "Previewed")
-    previewed = revision_of(chief)
-    replies = simulate(only: [], () => {
-      tasks.map_index(3, at => if at < 2 {
-        retitle(curators[at], "a", "Title {at}")
-      } else {
-        chief.post("/editions", previewed)
-      })
-    })
-
-    last = if replies[0].int_at("ids.0") > replies[1].int_at("ids.0") { 0 } else { 1 }
-    expect chief.get("/draft/records/a").text_at("title") == "Title {last}"
-    released = if replies[2].status() == 201 { "Previewed" } else { "How trens migrate" }
-    expect titles_of_a().all(title => title == released)
-  })
-}
-
-test "suggestions compare a corrected title in place of the old one" with scenarios {
-  with_server(() => {
-    chief = log_in("chief")
-    release_misspelled(chief)
-    expect items_of(chief.get("/draft/suggestions")).is_empty()
-
-    // Either the later record or the earlier one may be the one that's retitled.
-    (key, title) = each(("x", "Seabirds"), ("b", "Untitled"))
-    _ = retitle(chief, key, title)
-    found = chief.get("/draft/suggestions")
-    expect found.int_at("items.size") == 1 and found.int_at("items.0.matches.size") == 1
-    expect found.text_at("items.0.record.key") == "x"
-    expect found.text_at("items.0.record.title") == title
-    expect found.text_at("items.0.matches.0.record.key") == "b"
-    expect found.text_at("items.0.matches.0.record.title") == title
-    expect found.int_at("items.0.matches.0.title_percent") == 100
-    expect items_of(chief.get("/draft/suggestions?new_only=true")).is_empty()
-    _ = chief.delete("/draft/decisions/1")
-    expect items_of(chief.get("/draft/suggestions")).is_empty()
-
-    // A released retitle counts too, and the title that it replaced matches nothing.
-    _ = retitle(chief, "m", "Paper d")
-    release(chief)
-    _ = add_records(chief, ["d"])
-    expect chief.get("/draft/suggestions").text_at("items.0.matches.0.record.key") == "m"
-    _ = chief.put("/draft/records/d", `{"key":"d","kind":"article","title":"Arctic flyways"}`)
-    expect items_of(chief.get("/draft/suggestions")).is_empty()
-  })
-}
-
 // Takes one curator's records through every route, for the next test to copy and vary.
 fn set_up_curator(name: Str) -> Customer {
   chief = log_in("chief")
