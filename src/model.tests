@@ -1,5 +1,6 @@
 // A slow, plain index, written from SPEC.md and README.md. It calls nothing of the server's, and
-// main.tests compares the two. A record is a number here, and a work is a sorted list of them.
+// scenes/against_model.tests compares the two. A record is a number here, and a work is a sorted
+// list of them.
 
 pub data Model {
   cites: List<List<Int>> = [],

@@ -1,7 +1,10 @@
 // Adding decisions to the draft, and withdrawing them.
+import random
 import tasks
 import server/scenarios
 import ../main { with_server }
+import ../model { Model }
+import ./random_drafts { draft_regroupings, keys }
 import ./replies { drafted_work, refusal }
 import ./steps { add_curator, add_records, decide, dependent_of, log_in, release }
 
@@ -99,5 +102,35 @@ test "a decision can be withdrawn if the later merges join no more than they did
     _ = decide(chief, ["merge d e"])
     expect dependent_of(chief, 5) is none
     expect drafted_work(chief, "b") == "b" and drafted_work(chief, "d") == "d e"
+  })
+}
+
+test "a withdrawal is refused just when a later decision depends on it" (seed: u32) with scenarios {
+  set_time_limit(5m)
+  with_server(() => {
+    chief = log_in("chief")
+    var rng = random.new(seed), start = Model {}
+    for record in 0..6 {
+      _ = add_records(chief, ["r{record}"])
+      start.add("Paper r{record}", [])
+    }
+
+    released = draft_regroupings(chief, start, edit rng)
+    start = copy start.steps(released)[released.size]
+    release(chief)
+
+    // Nothing depends on a draft's last decision, so each draft ends up empty.
+    for _ in 0..3 {
+      var draft = draft_regroupings(chief, start, edit rng)
+      while not draft.is_empty() {
+        at = rng.below(draft.size)
+        dependent = start.first_dependent(draft, at)
+        expect dependent_of(chief, draft[at].id) == dependent
+        if dependent is none { _ = draft.remove(at) }
+        for work in start.steps(draft)[draft.size].works {
+          expect drafted_work(chief, "r{work[0]}") == keys(work).join(" ")
+        }
+      }
+    }
   })
 }

@@ -1,7 +1,11 @@
 // What readers are told about editions, works and identifiers.
-import server/scenarios { anonymous }
+import json
+import random
+import server/scenarios { anonymous, fill_in_path, served_routes }
 import ../main { with_server }
-import ./replies { follow }
+import ../model
+import ./random_drafts { release_at_random }
+import ./replies { follow, items_of }
 import ./steps { add_records, decide, log_in, post_records, release }
 
 test "an old identifier leads through merges and splits to all of its successors" with scenarios {
@@ -103,5 +107,49 @@ test "a work takes its title from its article" with scenarios {
     _ = decide(chief, ["merge r a"])
     release(chief)
     expect anonymous().get("/works/W1").text_at("works.0.title") == "Paper a"
+  })
+}
+
+// What each reader's route says of an edition, even about works and records that only come later.
+// The routes are the server's own list, so one that's added is covered too.
+fn told_about(number: Int) -> List<(Text, Text)> {
+  names = List.filled_by(16, at => "W{at + 1}") + List.filled_by(8, at => "r{at}")
+  var told = List<(Text, Text)>()
+  for (method, pattern) in served_routes() {
+    if method != "GET" or pattern.starts_with("/draft/") { continue }
+    for path in fill_in_path(pattern.replace(":number", "{number}"), names) {
+      reply = anonymous().get("{path}?edition={number}")
+      if pattern is "/editions" | "/works/:id/history" {
+        // These lists grow with each edition, so only this one's items are kept.
+        items = if reply.status() == 404 { [] } else { items_of(reply) }
+        own = items.filter(item => json.parse(item).at("edition").int() == number)
+        told.push((path, own.join(",")))
+      } else {
+        told.push((path, "{reply.status()} {reply.body}"))
+      }
+    }
+  }
+
+  told
+}
+
+test "what a reader is told about an edition is the same after any later one" (seed: u32)
+    with scenarios {
+  set_time_limit(5m)
+  with_server(() => {
+    chief = log_in("chief")
+    var rng = random.new(seed), latest = model.empty_edition()
+    var as_released = List<List<(Text, Text)>>()
+    for number in 1..=4 {
+      latest = release_at_random(chief, latest, edit rng)
+      for at, then in as_released {
+        for line, now in told_about(at + 1) { expect now == then[line] }
+      }
+
+      as_released.push(told_about(number))
+      expect as_released[number - 1].any(((path, reply)) => {
+        path == "/records/r0" and reply.starts_with("200")
+      })
+    }
   })
 }
