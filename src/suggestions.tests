@@ -73,11 +73,8 @@ test "two titles of one word are compared, though they share no part" {
 }
 
 // The score and the shared authors of one title and year by each of these, whichever comes first.
-fn suggested_for(a: Author, b: Author) -> List<(Int, Int?)> {
-  records = [
-    article("How terns migrate", [a], 2020, "a"),
-    article("How terns migrate", [b], 2020, "b"),
-  ]
+fn suggested_for(a: List<Author>, b: List<Author>) -> List<(Int, Int?)> {
+  records = [article("How terns migrate", a, 2020, "a"), article("How terns migrate", b, 2020, "b")]
   found = matches_of_last(records).map(it => it.1)
   expect matches_of_last(records.reversed()).map(it => it.1) == found
   found.map(it => (it.score, it.shared_authors))
@@ -92,7 +89,7 @@ test "a surname that lost a hyphen or a space doesn't hide a duplicate" {
     ("山田 太郎", "山田太郎"),
   )
 
-  expect suggested_for(a, b) == [(100, 1)]
+  expect suggested_for([a], [b]) == [(100, 1)]
 }
 
 test "names aren't taken for each other by their start, an initial or what follows a comma" {
@@ -105,7 +102,7 @@ test "names aren't taken for each other by their start, an initial or what follo
     ("John, Son", "Johnson, A."),
   )
 
-  expect suggested_for(a, b).is_empty()
+  expect suggested_for([a], [b]).is_empty()
 }
 
 test "a short surname in capitals doesn't hide a duplicate" {
@@ -116,10 +113,36 @@ test "a short surname in capitals doesn't hide a duplicate" {
     ("Smith JA", "Stone JA"),
   )
 
-  expect suggested_for(a, b) == [(100, 1)]
+  expect suggested_for([a], [b]) == [(100, 1)]
 }
 
 test "names that end in the same capitals have to begin alike too" {
-  expect suggested_for("Smith JA", "Jones JA").is_empty()
-  expect suggested_for("Robert LEE", "Bob LEE").is_empty()
+  expect suggested_for(["Smith JA"], ["Jones JA"]).is_empty()
+  expect suggested_for(["Robert LEE"], ["Bob LEE"]).is_empty()
+}
+
+test "a last word in capitals counts even after a comma" {
+  expect suggested_for(["Ann Lee, MD"], ["Adam Smith, MD"]) == [(100, 1)]
+  expect suggested_for(["Ann Lee, MD"], ["Bob Smith, MD"]).is_empty()
+}
+
+test "only the first ten authors are compared" {
+  (lee, turing) = (Author("Ann Lee"), Author("Bob Turing"))
+  expect suggested_for(["B. Turing"], List.filled(9, lee) + [turing]) == [(100, 1)]
+  expect suggested_for(["B. Turing"], List.filled(10, lee) + [turing]).is_empty()
+}
+
+// The title's percent and the score of two records that have no authors or years.
+fn suggested_by_title(a: Title, b: Title) -> List<(Int, Int)> {
+  found = matches_of_last([article(a, key: "a"), article(b, key: "b")])
+  found.map(it => (it.1.title_percent, it.1.score))
+}
+
+test "only the first 300 characters of a title are compared" {
+  start = "terns ".repeat(50)
+  expect suggested_by_title(start + "north ".repeat(50), start + "gulls ".repeat(50)) == [(100, 70)]
+}
+
+test "titles that punctuation leaves short are compared by their letters" {
+  expect suggested_by_title("《北极》·鸥·《研究》", "《北极》··《研究》") == [(80, 56)]
 }

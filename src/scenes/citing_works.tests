@@ -1,4 +1,5 @@
 // The lists of the works that make up a count, and of those that changed it.
+import json
 import tasks
 import server/scenarios { TestClient, anonymous, kill, set_disk_fault, start }
 import ../main { with_server }
@@ -223,6 +224,28 @@ test "a citing work has the title and year that it had in that edition" with sce
       page = anonymous().get("/works/W1/citations?edition={number}")
       expect page.text_at("items.0.title") == title and page.int_at("items.0.year") == year
       expect page.json_at("items.0.citing_records") == `["typo"]`
+    }
+  })
+}
+
+test "a work whose oldest article has no year shows none, in a list too" with scenarios {
+  with_server(() => {
+    (chief, reader) = (log_in("chief"), anonymous())
+    _ = add_records(chief, ["x"])
+    _ = post_records(chief, [
+      `{"key":"m","kind":"manuscript","title":"Early","year":2019,"cites":["x"]}`,
+      `{"key":"p","kind":"article","title":"Final"}`,
+      `{"key":"q","kind":"article","title":"Reprint","year":2022}`,
+    ])
+    _ = decide(chief, ["merge q m", "merge q p"])
+    release(chief)
+
+    citing = reader.get("/works/W1/citations")
+    expect citing.int_at("items.size") == 1
+    for shown in [reader.get("/works/W2").json_at("works.0"), citing.json_at("items.0")] {
+      work = json.parse(shown)
+      expect work.at("id").text() == "W2" and work.at("title").text() == "Final"
+      expect not shown.contains("year")
     }
   })
 }

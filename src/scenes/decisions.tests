@@ -1,7 +1,7 @@
 // Adding decisions to the draft, and withdrawing them.
 import random
 import tasks
-import server/scenarios
+import server/scenarios { TestClient, anonymous }
 import ../main { with_server }
 import ../model { Model }
 import ./random_drafts { draft_regroupings, keys }
@@ -24,6 +24,45 @@ test "a batch of decisions is drafted whole or not at all" with scenarios {
     expect ann.get("/draft/decisions?limit=1").int_at("next") == 2
     expect ann.get("/draft/decisions?from=2").json_at("items")
       == `[{"id":2,"action":"merge","records":["a","b"],"reason":"Why we merge a b","curator":"ann"}]`
+  })
+}
+
+fn draft_merge_and_marks(chief: TestClient) {
+  _ = add_records(chief, ["a", "b", "c"])
+  expect decide(chief, ["merge a b", "distinct a c", "retract a"]).status() == 201
+}
+
+test "a decision that doesn't fit is refused, and says why" with scenarios {
+  with_server(() => {
+    chief = log_in("chief")
+    draft_merge_and_marks(chief)
+    for (line, code) in [
+      ("split a c", "not_one_work"),
+      ("split a b", "nothing_left"),
+      ("distinct c a", "already_distinct"),
+      ("retract a", "already_retracted"),
+      ("reinstate b", "not_retracted"),
+    ] {
+      reply = decide(chief, [line])
+      expect refusal(reply) == "409 {code}" and reply.text_at("field") == "decisions[0]"
+    }
+  })
+}
+
+test "a retraction marks one record, and readers see its work as retracted" with scenarios {
+  with_server(() => {
+    chief = log_in("chief")
+    draft_merge_and_marks(chief)
+    for is_released in [false, true] {
+      if is_released { release(chief) }
+      for (key, is_retracted) in [("a", true), ("b", false)] {
+        shown = chief.get("/draft/records/{key}")
+        expect shown.json_at("retracted") == "{is_retracted}"
+        expect shown.json_at("released") == "{is_released}"
+      }
+    }
+
+    expect anonymous().get("/works/W1").json_at("works.0.retracted") == "true"
   })
 }
 

@@ -22,6 +22,43 @@ test "a batch of records is saved whole or not at all, and survives a crash" wit
   })
 }
 
+test "a repeated import gets the first reply, and is drafted once" with scenarios {
+  with_server(() => {
+    chief = log_in("chief")
+    keyed = chief.with_header("idempotency-key", "import a")
+    for _ in 0..2 {
+      reply = add_records(keyed, ["a"])
+      expect reply.status() == 201 and reply.int_at("added") == 1
+    }
+
+    expect chief.get("/draft/preview").int_at("revision") == 1
+  })
+}
+
+test "a record cites each key once, and a key's case matters" with scenarios {
+  with_server(() => {
+    chief = log_in("chief")
+    _ = add_records(chief, ["a", "A", "b A a A"])
+    before = chief.get("/draft/records/b")
+    expect before.json_at("cites") == `["A","a"]`
+
+    corrected = `{"key":"b","kind":"article","title":"Mended","cites":["a","B"]}`
+    unknown = chief.put("/draft/records/b", corrected)
+    expect refusal(unknown) == "400 unknown_record" and unknown.text_at("field") == "cites[1]"
+    expect chief.get("/draft/records/b").body == before.body
+  })
+}
+
+test "a page's limit is 1 to 1,000" with scenarios {
+  with_server(() => {
+    chief = log_in("chief")
+    _ = add_records(chief, ["a", "A", "b A a A"])
+    for (limit, status) in [(0, 400), (1, 200), (1_000, 200), (1_001, 400)] {
+      expect chief.get("/draft/records?limit={limit}").status() == status
+    }
+  })
+}
+
 test "a record can be corrected or withdrawn until it's released" with scenarios {
   with_server(() => {
     chief = log_in("chief")

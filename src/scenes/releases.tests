@@ -1,6 +1,7 @@
 // Previewing the draft and releasing it.
+import json
 import tasks
-import server/scenarios { anonymous }
+import server/scenarios { Reply, TestClient, anonymous, kill, start }
 import ../main { with_server }
 import ./replies { refusal }
 import ./steps { add_curator, add_records, decide, log_in, release, revision_of }
@@ -114,5 +115,28 @@ test "whatever fails, an edition is released whole and only once" with scenarios
     // A chief who got no reply can't tell if it was released, and tries again.
     expect keyed.post("/editions", previewed).int_at("edition") == 1
     expect anonymous().get("/works/W1").int_at("works.0.citations") == 1
+  })
+}
+
+fn release_with_note(chief: TestClient, note: Str) -> Reply {
+  revision = chief.get("/draft/preview").int_at("revision")
+  chief.post("/editions", json.object().put("revision", revision).put("note", note).finish())
+}
+
+test "an edition keeps its note, which may be left out but not be too long" with scenarios {
+  with_server(() => {
+    chief = log_in("chief")
+    _ = add_records(chief, ["a"])
+    too_long = release_with_note(chief, "n".repeat(10_001))
+    expect too_long.status() == 400 and too_long.text_at("field") == "note"
+    expect anonymous().get("/editions").int_at("items.size") == 0
+    expect release_with_note(chief, "First import").status() == 201
+    _ = add_records(chief, ["b"])
+    release(chief)
+
+    kill()
+    start([])
+    editions = json.parse(anonymous().get("/editions").body)
+    expect editions.at("items").list(item => item.at("note").text()) == ["First import", ""]
   })
 }
