@@ -1,16 +1,15 @@
 // Judges from titles, authors and years whether two records look like the same paper.
 import json { Json }
-import text_search
 import unicode
 import xxh
+import ./names { Name }
 import ./record { Record }
+import ./spelling { edit_distance, folded_words, is_in_word }
 
 // These bound the work of one comparison. A difference past them is left for a curator to notice.
 const compared_chars = 300
 const compared_authors = 10
-const compared_letters = 30  // of each word in a name
 
-const most_joined_words = 3  // as in "Vanderberg"
 const least_title_percent = 80
 const most_years_apart = 3  // A manuscript often comes a few years before its article.
 
@@ -30,23 +29,15 @@ pub type Profile {
 // The hash of something that a record can be looked up by. A clash only costs a comparison.
 pub type Term = u64
 
-// The surname is only a guess, as in "ANN LEE" or "Li Wei", so the other words are kept too.
-data Name {
-  surname: List<Char>,
-  letters: List<Char>,  // of all its words, run together
-  bounds: List<Size>,   // where each word starts in those, and where the last one ends
-  outline: Text?,
-}
-
 pub fn Profile.new(record: Record) -> Profile {
   var authors = List<Name>(), surnames = List<Text>()
   for author in record.authors.first_items(compared_authors) {
-    found = surname(author) else continue
+    found = names.guess_surname(author) else continue
     authors.push(Name(author, found))
     surnames.push(found)
   }
 
-  (words, letters) = (words_of(record.title), unspaced_letters(record.title))
+  (words, letters) = (folded_words(record.title), unspaced_letters(record.title))
   title = copy words.join(" ").char_list().first_items(compared_chars)
   Profile {
     terms: Set.of(gapped_terms(letters, letters.size) + word_terms(words, surnames)).keys(),
@@ -94,76 +85,11 @@ fn gapped_terms(letters: [Char], size: Int) -> List<Term> {
 }
 
 // The letters and digits of a title without spaces, as in Chinese, and none of any other title. A
-// typo may have added a space, or dropped a character. Only the case is folded, since `words_of`
-// would turn a mistaken "ß" into two mistakes.
+// typo may have added a space, or dropped a character. Only the case is folded, since
+// `folded_words` would turn a mistaken "ß" into two mistakes.
 fn unspaced_letters(title: Str) -> List<Char> {
   if unicode.words(title).size > 2 or title.char_count() < least_unspaced_chars - 1 { return [] }
   title.char_list().filter(is_in_word).map(unicode.fold_char)
-}
-
-fn is_in_word(char: Char) -> Bool { unicode.is_letter(char) or unicode.is_digit(char) }
-
-fn words_of(text: Str) -> List<Text> {
-  folded = text_search.fold(text)
-  parts = unicode.split_where(folded, char => not is_in_word(char))
-  parts.filter_map(part => if part.is_empty() { none } else { copy part })
-}
-
-fn Name.new(author: Str, surname: Str) -> Name {
-  var letters = List<Char>(), bounds: List<Size> = [0]
-  for word in joinable_words(author) {
-    letters.append(letters_of(word))
-    bounds.push(letters.size)
-  }
-
-  Name { surname: letters_of(surname), letters, bounds, outline: outline_of(author) }
-}
-
-// A last word of two or three capitals may be a surname or initials, so it only counts together
-// with the name's first letter. This is "x li" for both "Xiaoming LI" and "XM LI".
-fn outline_of(author: Str) -> Text? {
-  name = unicode.nfc(before_et_al(author))
-  words = unicode.split_where(name, char => not is_in_word(char))
-  last = try words.last_where(word => not word.is_empty() and not is_suffix(word.lower_ascii()))
-  if not (2 <= last.char_count() <= 3 and last.char_list().all(unicode.is_upper)) { return none }
-  "{try words_of(name).join("").char_list().first()} {text_search.fold(last)}"
-}
-
-// Keeps the O of "O'Day", but no initial at the end or before a full stop: "Z. Hu" isn't Zhu.
-fn joinable_words(author: Str) -> List<Text> {
-  var words = List<Text>()
-  for piece in with_surname(author).split('.') {
-    words.append(words_of(piece).filter(word => not is_suffix(word)))
-    while words.last()?.size == 1 { _ = words.pop() }
-  }
-
-  words
-}
-
-fn letters_of(word: Str) -> List<Char> { copy word.char_list().first_items(compared_letters) }
-
-// Finds "Smith" in "Jane A. Smith", "Smith, Jane", "Smith JA" or "Smith et al."
-fn surname(author: Str) -> Text? {
-  parts = unicode.words(with_surname(author)).filter(part => not name_words(part).is_empty())
-  part = parts.last_where(it => not is_initials(it)) else try parts.first()
-  name_words(part).pop()
-}
-
-// The start of a name, up to any comma or "et al."
-fn with_surname(author: Str) -> Str { before_et_al(author.cut(',').0) }
-
-fn before_et_al(name: Str) -> Str { name[..name.lower_ascii().cut_text(" et al").0.size] }
-
-// Leaves out what's never a surname.
-fn name_words(text: Str) -> List<Text> {
-  words_of(text).filter(word => word.size > 1 and not is_suffix(word))
-}
-
-fn is_suffix(word: Str) -> Bool { word is "jr" | "sr" }
-
-fn is_initials(word: Str) -> Bool {
-  letters = word.char_list().filter(char => unicode.is_letter(char))
-  letters.size <= 3 and letters.all(letter => unicode.is_upper(letter))
 }
 
 // Why two records look alike. The authors or the years are left out if either record has none.
@@ -216,54 +142,4 @@ fn percent_alike(a: [Char], b: [Char], edit steps: Int) -> Int? {
 
 fn shared_surnames(a: Profile, b: Profile, edit steps: Int) -> Int {
   a.authors.count(name => b.authors.any(other => name.shares_surname(other, edit steps)))
-}
-
-fn Name.shares_surname(self, other: Name, edit steps: Int) -> Bool {
-  (@outline is not none and @outline == other.outline)
-    or @has(other.surname, edit steps)
-    or other.has(@surname, edit steps)
-}
-
-// Whether a word is this surname, or a few neighbouring ones are when they're run together. Five
-// letters or more may have one typo.
-fn Name.has(self, surname: [Char], edit steps: Int) -> Bool {
-  for at, start in @bounds {
-    for end in @bounds[at + 1..].first_items(most_joined_words) {
-      word = @letters[start..end].first_items(compared_letters)
-      typos = if max(word.size, surname.size) >= 5 { 1 } else { 0 }
-      if edit_distance(word, surname, typos, edit steps) is not none { return true }
-    }
-  }
-
-  false
-}
-
-// How many characters have to be added, dropped, replaced or swapped with the next to turn one text
-// into the other. Returns none if that's over `most`.
-fn edit_distance(a: [Char], b: [Char], most: Int, edit steps: Int) -> Int? {
-  steps += 1
-  if (a.size - b.size).abs() > most { return none }
-  if most == 0 {
-    return if a == b { 0 } else { none }
-  }
-
-  // Each row has the distances from a prefix of a to every prefix of b.
-  var row = List.filled_by(b.size + 1, at => Int(at)), above = copy row, two_above = copy row
-  for i in 1..=a.size {
-    swap(edit two_above, edit above)
-    swap(edit above, edit row)
-    steps += row.size
-    row[0] = i
-    for j in 1..=b.size {
-      replaced = above[j - 1] + if a[i - 1] == b[j - 1] { 0 } else { 1 }
-      row[j] = min(replaced, min(above[j], row[j - 1]) + 1)
-      if i > 1 and j > 1 and a[i - 1] == b[j - 2] and a[i - 2] == b[j - 1] {
-        row[j] = min(row[j], two_above[j - 2] + 1)
-      }
-    }
-
-    if row.all(distance => distance > most) { return none }
-  }
-
-  if row[b.size] <= most { row[b.size] } else { none }
 }
