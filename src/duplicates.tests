@@ -9,7 +9,7 @@ test "a duplicate is found among many records that share its common words" {
 
   typo = article("A study of the migraton of Artic terns")
   expect finder.matches(1_000, typo, Grouping(1_001)).map(it => it.record) == [0]
-  expect finder.candidates(Profile(typo).terms).size == max_candidates
+  expect finder.candidates(terms.to_file(Wording(typo))).size == max_candidates
 }
 
 test "a copy is found though each of its words is common" {

@@ -2,7 +2,7 @@ import ./record { Author, Title, Year }
 import ./samples
 
 pub fn profile(title: Title, authors: List<Author>, year: Year?) -> Profile {
-  Profile(samples.article(title, authors, year))
+  Profile(Wording(samples.article(title, authors)), year)
 }
 
 pub fn compared(a: Profile, b: Profile) -> Likeness? {
