@@ -6,7 +6,7 @@ limits src/main.stet
   may read $BACKUP_SENT
   // `including` lets an operator link a subfolder to another disk, which they name in MORE_DATA.
   may edit ($DATA or data) including $MORE_DATA
-  // That would let a route go round the proofs in src/state.stet.
+  // That would let a route go round the proofs in src/state_rules.stet.
   nobody may use saved_state.Tx.skip_proof
   only src/releases may use src/draft.release
   // The chief's role only comes from accounts.appoint_chief, which dismisses the earlier chiefs.

@@ -1,25 +1,16 @@
-// The stored data, and the rules that every change to it has to pass.
-import server/saved_state { Tx }
+// The stored data, and how it's read. state_rules.stet has what every change to it has to pass.
+part state_rules
+
+import server/saved_state
 import server/store
-import ./audit
 import ./catalog { Catalog }
 import ./decision { Decision, DecisionId }
 import ./edition { Edition, EditionNumber }
-import ./privacy
 import ./record { Heading, Record, RecordId, Title }
 import ./views { Source }
 import ./work { Version, WorkId }
 
 pub const chief_role = 1  // Other curators have role 0.
-
-// A preview recounts the whole index, so these quotas keep it to a few seconds.
-pub const max_records = 100_000
-pub const max_references = 3_000_000
-pub const max_draft_decisions = 10_000
-
-// One work's explanation may show all of a draft's decisions, and has to fit in a reader's request.
-const max_draft_bytes = 32_000_000
-const extra_bytes_per_key = 32  // what it takes to hold one, however short it is
 
 pub data RecordIndexes { key: store.Index<Text> }
 
@@ -228,18 +219,6 @@ pub fn State.draft_decision_count(self) -> Size {
   @decisions.all().after(@latest().last_decision).count()
 }
 
-// The size of the reasons, titles and keys that the draft's decisions would show.
-fn State.draft_bytes(self) -> Int {
-  var bytes = 0
-  for row in @decisions.all().after(@latest().last_decision) {
-    decision = row.value()
-    bytes += decision.reason.size + (decision.title?.size else 0)
-    bytes += decision.records.sum(id => @heading(id).key.size + extra_bytes_per_key)
-  }
-
-  bytes
-}
-
 // Whether there's a record or a decision that hasn't been released.
 pub fn State.has_draft(self) -> Bool {
   claim result
@@ -250,186 +229,4 @@ pub fn State.has_draft(self) -> Bool {
 
   @records.all().from(@latest().next_record).limit(1).keys().first() is not none
     or @decisions.all().after(@latest().last_decision).limit(1).keys().first() is not none
-}
-
-// The next record and the next decision get numbers beyond the latest edition's marks.
-spec fn State.is_past_marks(self) -> Bool {
-  latest = @marks()
-  latest.last_decision <= @last_decision
-    and (latest.next_record == 0 or @records.row(latest.next_record - 1) is not none)
-}
-
-pub proof fn new_state_is_past_marks() { claim State {}.is_past_marks() }
-
-pub proof fn new_state_has_true_cache() { claim State {}.has_true_cache() }
-
-pub State is saved_state.Stored {
-  keeps_members = true
-
-  fn rules(before: State, after: State, edit tx: Tx) {
-    // A new table won't compile until it's listed here.
-    State {
-      records,
-      reference_count,
-      decisions,
-      last_decision: _,
-      revision,
-      editions,
-      versions,
-      placements,
-      catalog_cache: _,
-    } = after
-
-    // What's been released can't be edited, removed or added to.
-    released = before.latest()
-    next = EditionNumber(before.editions.size() + 1)
-    kept_editions = tx.keeps_rule(
-      "a released edition never changes",
-      editions.all_changes(before.editions, (number, was, _) => was is none and number == next)
-        and versions.all_changes(
-          before.versions,
-          ((_, number), was, _) => was is none and number == next,
-        )
-        and placements.all_changes(
-          before.placements,
-          ((_, number), was, _) => was is none and number == next,
-        ),
-    )
-    proved require kept_editions
-
-    keeps_released = records.all_changes(before.records, (id, _, _) => id >= released.next_record)
-      and decisions.all_changes(before.decisions, (id, _, _) => id > released.last_decision)
-    tx.guard_rule("released records and decisions never change", keeps_released)
-    if not tx.skips_proof {
-      proved require if before.is_past_marks() { after.is_past_marks() }
-      proved require if before.is_past_marks() { keeps_released }
-      proved require if before.is_past_marks() and before.has_true_cache() {
-        after.has_true_cache()
-      }
-
-      // Until the next release, no write changes anything that a reader is given.
-      proved require if before.is_past_marks() and editions.row(next) is none {
-        privacy.differ_only_in_draft(before, after)
-      }
-    }
-
-    // A work's history shows all of its rows, so none may come ahead of its edition.
-    kept_with_edition = tx.keeps_rule(
-      "works only change in a release",
-      versions.all_changes(before.versions, (_, _, _) => editions.has(next))
-        and placements.all_changes(before.placements, (_, _, _) => editions.has(next)),
-    )
-    proved require kept_with_edition
-
-    kept_only_chief = tx.keeps_rule(
-      "only the chief curator releases an edition",
-      editions.all_changes(before.editions, (_, _, _) => tx.role >= chief_role),
-    )
-    proved require kept_only_chief
-
-    tx.guard_rule(
-      "no edition joins records that were declared distinct",
-      editions.all_changes(
-        before.editions,
-        (number, _, _) => audit.keeps_distinct_apart(after, number),
-      ),
-    )
-
-    tx.guard_rule(
-      "an identifier keeps all of its records, and stays retired",
-      versions.all_changes(before.versions, ((id, _), _, version) => {
-        audit.may_follow(before.version(id, before.editions.size()), version)
-      }),
-    )
-
-    last_work = after.latest().last_work
-    tx.guard_rule(
-      "a new identifier is a new number, within its edition's mark",
-      last_work >= released.last_work and versions.all_changes(before.versions, ((id, _), _, _) => {
-        id <= last_work and (id > released.last_work or before.versions.count_under(id) > 0)
-      }),
-    )
-
-    tx.guard_rule(
-      "a retired identifier says whether it was split",
-      versions.all_changes(before.versions, ((_, number), _, now) => match now {
-        some(:retired(retired)) => audit.has_true_fate(after, number, retired)
-        else => true
-      }),
-    )
-
-    // These go through the whole edition, and so also cover the works that it didn't save again.
-    if editions.has(next) {
-      works = audit.current_works(after, next)
-      tx.guard_rule(
-        "each released record is in exactly one work",
-        audit.places_each_record(after, next, works),
-      )
-      tx.guard_rule(
-        "each count is the number of other works that refer to the work",
-        audit.has_true_counts(after, works.values()),
-      )
-    }
-
-    tx.guard_rule(
-      "an explanation starts from the last edition's count, and lists this edition's decisions",
-      versions.all_changes(before.versions, ((id, _), _, now) => {
-        now is some(version) and audit.is_explained(before, id, version)
-      }),
-    )
-
-    // A retitle would hide any later correction of a draft's record.
-    tx.guard_rule(
-      "only a released record is retitled",
-      decisions.all_changes(before.decisions, (_, _, now) => match now {
-        some(made) if made.action is :retitle => made.records[0] < released.next_record
-        else => true
-      }),
-    )
-
-    is_same_draft = records.all_changes(before.records, (_, _, _) => false)
-      and decisions.all_changes(before.decisions, (_, _, _) => false)
-    kept_revision = tx.keeps_rule(
-      "each change to the draft makes a new revision",
-      revision > before.revision or (revision == before.revision and is_same_draft),
-    )
-    proved require kept_revision
-
-    kept_whole_draft = tx.keeps_rule(
-      "a release takes the whole draft as it stands, and makes a new revision",
-      editions.all_changes(before.editions, (_, _, now) => {
-        now is some(edition)
-          and edition.next_record == before.next_record()
-          and edition.last_decision == before.last_decision
-          and is_same_draft
-          and revision > before.revision
-      }),
-    )
-    proved require kept_whole_draft
-
-    added_references = records.total_change(before.records, record => record.cites.size)
-    tx.guard_rule(
-      "the references are counted",
-      added_references == i128(reference_count) - i128(before.reference_count),
-    )
-
-    tx.guard_rule(
-      "the records are within their quotas",
-      records.size() <= max_records and reference_count <= max_references,
-      message: "The index holds at most 100,000 records, with 3,000,000 references between them.",
-    )
-
-    tx.guard_rule(
-      "the draft's decisions are within their quota",
-      after.draft_decision_count() <= max_draft_decisions,
-      message: "A draft holds at most 10,000 decisions.",
-    )
-
-    // A draft from before this quota may be over it, and can still be trimmed or released.
-    tx.guard_rule(
-      "the draft's reasons, titles and keys are within their quota",
-      after.last_decision == before.last_decision or after.draft_bytes() <= max_draft_bytes,
-      message: "A draft's decisions hold at most 32 MB of reasons, titles and keys.",
-    )
-  }
 }
