@@ -43,8 +43,7 @@ fn show(state: State, id: DecisionId, decision: Decision) -> DraftDecision {
 
 fn list(_: SignedIn<Text>, request: Request, wanted: Wanted) -> Page<DraftDecision> {
   database.read(request, state => {
-    first = max(wanted.from, state.latest().last_decision + 1)
-    rows = state.decisions.all().from(first).limit(wanted.limit + 1).to_list()
+    rows = state.draft_decisions().from(wanted.from).limit(wanted.limit + 1).to_list()
     paging.page_of(rows, wanted.limit, (id, decision) => show(state, id, decision))
   })
 }
@@ -102,7 +101,7 @@ fn NewDecision.to_decision(self, state: State, curator: Str, path: Str) -> Decis
     records.push(state.find_record(key) else fail unknown_record("{path}.records[{at}]"))
   }
 
-  if @action is :retitle and records[0] >= state.latest().next_record {
+  if @action is :retitle and not state.is_released_record(records[0]) {
     unreleased = error.conflict("correct a draft's record with PUT", code: "not_released")
     fail error.with_field(unreleased, path)
   }
@@ -137,7 +136,7 @@ fn refuse(state: State, refusal: Refusal, field: Str) -> Response {
 // Any curator may withdraw any of the draft's decisions, unless a later one depends on it.
 fn withdraw(caller: SignedIn<Text>, request: Request, id: DecisionId) -> Response {
   database.write(request, caller, (state, _) => {
-    if id <= state.latest().last_decision or not state.decisions.has(id) { fail error.not_found() }
+    if state.is_released_decision(id) or not state.decisions.has(id) { fail error.not_found() }
     if draft.first_dependent(state, id) is some(later) {
       fail error.conflict("decision {later} depends on this one", code: "depended_on")
     }

@@ -16,9 +16,7 @@ pub fn grouping(state: State) -> Grouping { grouping_after(state, state.last_dec
 // The works once the draft's decisions through `last` have taken effect.
 fn grouping_after(state: State, last: DecisionId) -> Grouping {
   var works = released_grouping(state)
-  for row in state.decisions.all().after(state.latest().last_decision).through(last) {
-    replay(row.value(), edit works)
-  }
+  for row in state.draft_decisions().through(last) { replay(row.value(), edit works) }
 
   works
 }
@@ -32,7 +30,7 @@ fn replay(drafted: Decision, edit works: Grouping) {
 pub fn first_dependent(state: State, id: DecisionId) -> DecisionId? {
   var works = grouping_after(state, id - 1), without = copy works
   replay(state.decision(id), edit works)
-  for row in state.decisions.all().after(id) {
+  for row in state.draft_decisions().after(id) {
     later = row.value()
     replay(later, edit works)
     later.apply(edit without) catch _ { return row.key() }
@@ -62,7 +60,7 @@ fn released_grouping(state: State) -> Grouping {
   }
 
   // The placements already reflect the merges and splits.
-  for row in state.decisions.all().through(state.latest().last_decision) {
+  for row in state.released_decisions() {
     decision = row.value()
     if decision.action is :merge | :split { continue }
     decision.apply(edit works) catch _ { panic("a released declaration or mark fits") }
@@ -90,14 +88,10 @@ fn baseline(state: State) -> Baseline {
   Baseline { works, last_work: latest.last_work, grouping: released_grouping(state) }
 }
 
-fn new_records(state: State) -> List<RecordId> {
-  state.records.all().from(state.latest().next_record).keys()
-}
-
 fn changes(state: State) -> Changes {
   draft = Draft {
-    records: new_records(state),
-    decisions: state.decisions.all().after(state.latest().last_decision).to_list(),
+    records: state.draft_records().keys(),
+    decisions: state.draft_decisions().to_list(),
   }
 
   recount.changes(baseline(state), draft, Catalog().extended(state, state.next_record()).references)
@@ -114,7 +108,7 @@ pub type NextEdition {
 
 pub fn NextEdition.new(state: State) -> NextEdition {
   works = grouping(state)
-  ids = recount.identifiers(baseline(state), new_records(state), works)
+  ids = recount.identifiers(baseline(state), state.draft_records().keys(), works)
   NextEdition {
     number: state.editions.size() + 1,
     groups: Map.of_pairs(ids.map((group, id) => (id, group))),

@@ -19,6 +19,9 @@ pub data Edition {
   work_count: Size,
 }
 
+// Whether the record was released in this edition or an earlier one.
+pub fn Edition.has_record(self, id: RecordId) -> Bool { id < @next_record }
+
 pub const empty = Edition {
   released_at: Moment.epoch(),
   note: "",

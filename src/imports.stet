@@ -95,8 +95,8 @@ fn NewRecord.to_record(self, path: Str, find: fn(Str) -> RecordId?) -> Record {
 
 fn list(_: SignedIn<Text>, request: Request, wanted: Wanted) -> Page<RecordView> {
   database.read(request, state => {
-    first = max(wanted.from, state.latest().next_record)
-    rows = state.records.all().from(first).limit(wanted.limit + 1).keys().map(id => (id, ()))
+    rows =
+      state.draft_records().from(wanted.from).limit(wanted.limit + 1).keys().map(id => (id, ()))
     paging.page_of(rows, wanted.limit, (id, _) => views.record(state, id, state.record(id)))
   })
 }
@@ -116,7 +116,7 @@ fn show(_: SignedIn<Text>, request: Request, key: http.WithSlashes) -> DraftedRe
     works = draft.grouping(state)
     DraftedRecord {
       record: format.Flat(views.record(state, id, state.record(id))),
-      released: id < state.latest().next_record,
+      released: state.is_released_record(id),
       retracted: works.retracted.has(id),
       work_records: views.keys_of(state, works.work_of(id).sorted()),
       distinct_from: views.keys_of(state, works.distinct_from[id]),
@@ -126,7 +126,7 @@ fn show(_: SignedIn<Text>, request: Request, key: http.WithSlashes) -> DraftedRe
 
 fn unreleased_record(state: State, key: Str) -> RecordId {
   id = error.found(state.find_record(key))
-  if id < state.latest().next_record {
+  if state.is_released_record(id) {
     fail error.conflict("a released record can't be changed", code: "released")
   }
 
@@ -158,14 +158,13 @@ fn withdraw(caller: SignedIn<Text>, request: Request, key: http.WithSlashes) -> 
     id = unreleased_record(state, key.text)
 
     // Only the draft can refer to a record that hasn't been released.
-    latest = state.latest()
-    for row in state.decisions.all().after(latest.last_decision) {
+    for row in state.draft_decisions() {
       if row.value().records.has(id) {
         fail error.conflict("decision {row.key()} names this record", code: "depended_on")
       }
     }
 
-    for row in state.records.all().from(latest.next_record) {
+    for row in state.draft_records() {
       if row.key() != id and row.value().cites.has(id) {
         fail error.conflict("another record cites this one", code: "depended_on")
       }

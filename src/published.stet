@@ -48,7 +48,7 @@ pub fn Published.catalog(self) -> Frozen<Catalog> { @state.released_catalog() }
 // The other tables hold the draft too, beyond the latest edition's marks.
 pub fn Published.find_record(self, key: Str) -> RecordId? {
   id = try @state.find_record(key)
-  if id < @state.latest().next_record { id } else { none }
+  if @state.is_released_record(id) { id } else { none }
 }
 
 // The released decisions from `first` through `last`, in order.
@@ -61,29 +61,36 @@ pub fn Published.decision_ids(self, first: DecisionId, last: DecisionId) -> List
         and @state.decisions.row(id) is not none)
   }
 
-  @state.decisions.all().from(first).through(min(last, @state.latest().last_decision)).keys()
+  @state.released_decisions().from(first).through(last).keys()
 }
 
 pub fn Published.record(self, id: RecordId) -> Record {
-  if id >= @state.latest().next_record { panic("a released row only names released records") }
+  @check_record(id)
   @state.record(id)
 }
 
 pub fn Published.heading(self, id: RecordId) -> Heading {
-  if id >= @state.latest().next_record { panic("a released row only names released records") }
+  @check_record(id)
   @state.heading(id)
 }
 
 pub fn Published.title_after(self, id: RecordId, last: DecisionId) -> Title {
-  latest = @state.latest()
-  if id >= latest.next_record { panic("a released row only names released records") }
-  if last > latest.last_decision { panic("a released row only names released decisions") }
+  @check_record(id)
+  @check_decision(last)
   @state.title_after(id, last)
 }
 
 pub fn Published.decision(self, id: DecisionId) -> Decision {
-  if id > @state.latest().last_decision { panic("a released row only names released decisions") }
+  @check_decision(id)
   @state.decision(id)
+}
+
+fn Published.check_record(self, id: RecordId) {
+  if not @state.is_released_record(id) { panic("a released row only names released records") }
+}
+
+fn Published.check_decision(self, id: DecisionId) {
+  if not @state.is_released_decision(id) { panic("a released row only names released decisions") }
 }
 
 // One released edition. It only goes through the methods above.
@@ -117,7 +124,7 @@ pub Released is Snapshot {
 // same identifier, or for a new one, the work that its `oldest` record was in.
 pub fn Released.origin_of(self, id: WorkId, oldest: RecordId) -> WorkId? {
   if id <= @index.edition(@number).last_work { return id }
-  if oldest < @next_record() { @work_of(oldest) } else { none }
+  if @index.edition(@number).has_record(oldest) { @work_of(oldest) } else { none }
 }
 
 // The works that one of this edition's identifiers leads to, given where its records are later.

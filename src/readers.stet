@@ -181,7 +181,7 @@ fn show_record(_: Anyone, request: Request, key: http.WithSlashes, as_of: AsOf) 
   published.read(request, index => {
     number = as_of.number(index)
     id = error.found(index.find_record(key.text))
-    if id >= index.edition(number).next_record { fail error.not_found() }
+    if not index.edition(number).has_record(id) { fail error.not_found() }
     PlacedRecord {
       edition: number,
       work: views.identifier(index.work_of(id, number)),

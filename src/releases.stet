@@ -43,8 +43,8 @@ fn preview(_: SignedIn<Text>, request: Request, wanted: Wanted) -> Preview {
     Preview {
       revision: proposal.revision,
       edition,
-      new_records: state.draft_record_count(),
-      decisions: state.draft_decision_count(),
+      new_records: state.draft_records().count(),
+      decisions: state.draft_decisions().count(),
       works: changes.work_count,
       changes: paging.page_of(rows, wanted.limit, (id, version) => {
         // Every record of a retired identifier has moved.

@@ -138,6 +138,45 @@ pub fn State.latest(self) -> Edition { @edition(@editions.size()) }
 // The same for claims, which need it to have a value in every State.
 pub spec fn State.marks(self) -> Edition { @editions.row(@editions.size()) else edition.empty }
 
+// The draft is in the same tables as what's released, beyond the latest edition's marks. These two
+// read the marks, which are 0 before the first edition, and the five below tell one from the other.
+// The checks on what's released compare with the marks themselves, so a slip here shows there.
+pub fn State.first_draft_record(self) -> RecordId {
+  @editions.read(@editions.size(), latest => latest.next_record) else 0
+}
+
+fn State.last_released_decision(self) -> DecisionId {
+  @editions.read(@editions.size(), latest => latest.last_decision) else 0
+}
+
+pub fn State.is_released_record(self, id: RecordId) -> Bool { id < @first_draft_record() }
+
+pub fn State.is_released_decision(self, id: DecisionId) -> Bool { id <= @last_released_decision() }
+
+pub fn State.draft_records(self) -> store.Iter<RecordId, Record> {
+  @records.all().from(@first_draft_record())
+}
+
+pub fn State.draft_decisions(self) -> store.Iter<DecisionId, Decision> {
+  @decisions.all().after(@last_released_decision())
+}
+
+pub fn State.released_decisions(self) -> store.Iter<DecisionId, Decision> {
+  @decisions.all().through(@last_released_decision())
+}
+
+// Whether there's a record or a decision that hasn't been released.
+pub fn State.has_draft(self) -> Bool {
+  claim result
+    == ((any id: RecordId { id >= @marks().next_record and @records.row(id) is not none })
+      or any id: DecisionId {
+        id > @marks().last_decision and @decisions.row(id) is not none
+      })
+
+  @draft_records().limit(1).keys().first() is not none
+    or @draft_decisions().limit(1).keys().first() is not none
+}
+
 // What an edition says about an identifier, or none if that hadn't been given out yet.
 pub fn State.version(self, id: WorkId, number: EditionNumber) -> Version? {
   // It's the last row that was saved in that edition or before it.
@@ -196,7 +235,7 @@ pub fn State.released_catalog(self) -> Frozen<Catalog> {
   claim if @has_true_cache() { result.value.describes(self, @marks().next_record) }
 
   cached = @catalog_cache.get(only_row) else Frozen.of(Catalog())
-  end = @latest().next_record
+  end = @first_draft_record()
   if cached.kinds.size == end { cached } else { Frozen.of(cached.value.extended(self, end)) }
 }
 
@@ -211,22 +250,4 @@ pub fn State.cache_catalog(edit self) {
 pub spec fn State.has_true_cache(self) -> Bool {
   some(cached) = @catalog_cache.row(only_row) else return true
   cached.kinds.size <= @marks().next_record and cached.value.describes(self, cached.kinds.size)
-}
-
-pub fn State.draft_record_count(self) -> Size { @records.all().from(@latest().next_record).count() }
-
-pub fn State.draft_decision_count(self) -> Size {
-  @decisions.all().after(@latest().last_decision).count()
-}
-
-// Whether there's a record or a decision that hasn't been released.
-pub fn State.has_draft(self) -> Bool {
-  claim result
-    == ((any id: RecordId { id >= @marks().next_record and @records.row(id) is not none })
-      or any id: DecisionId {
-        id > @marks().last_decision and @decisions.row(id) is not none
-      })
-
-  @records.all().from(@latest().next_record).limit(1).keys().first() is not none
-    or @decisions.all().after(@latest().last_decision).limit(1).keys().first() is not none
 }

@@ -251,7 +251,7 @@ fn quotas_hold(before: State, after: State, edit tx: Tx) {
 
   tx.guard_rule(
     "the draft's decisions are within their quota",
-    after.draft_decision_count() <= max_draft_decisions,
+    after.draft_decisions().count() <= max_draft_decisions,
     message: "A draft holds at most 10,000 decisions.",
   )
 
@@ -266,7 +266,7 @@ fn quotas_hold(before: State, after: State, edit tx: Tx) {
 // The size of the reasons, titles and keys that the draft's decisions would show.
 fn State.draft_bytes(self) -> Int {
   var bytes = 0
-  for row in @decisions.all().after(@latest().last_decision) {
+  for row in @draft_decisions() {
     decision = row.value()
     bytes += decision.reason.size + (decision.title?.size else 0)
     bytes += decision.records.sum(id => @heading(id).key.size + extra_bytes_per_key)

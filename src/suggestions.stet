@@ -29,7 +29,7 @@ data Suggestion is Json { record: RecordView, matches: List<MatchView> }
 
 fn list(_: SignedIn<Text>, request: Request, scope: Scope, wanted: Wanted) -> Page<Suggestion> {
   database.read(request, state => {
-    first = if scope.new_only { max(wanted.from, state.latest().next_record) } else { wanted.from }
+    first = if scope.new_only { max(wanted.from, state.first_draft_record()) } else { wanted.from }
     find(state, Wanted { ..wanted, from: first }, steps_per_page)
   })
 }
