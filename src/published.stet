@@ -65,32 +65,24 @@ pub fn Published.decision_ids(self, first: DecisionId, last: DecisionId) -> List
 }
 
 pub fn Published.record(self, id: RecordId) -> Record {
-  @check_record(id)
+  if not @state.is_released_record(id) { panic("a released row only names released records") }
   @state.record(id)
 }
 
 pub fn Published.heading(self, id: RecordId) -> Heading {
-  @check_record(id)
+  if not @state.is_released_record(id) { panic("a released row only names released records") }
   @state.heading(id)
 }
 
 pub fn Published.title_after(self, id: RecordId, last: DecisionId) -> Title {
-  @check_record(id)
-  @check_decision(last)
+  if not @state.is_released_record(id) { panic("a released row only names released records") }
+  if not @state.is_released_decision(last) { panic("a released row only names released decisions") }
   @state.title_after(id, last)
 }
 
 pub fn Published.decision(self, id: DecisionId) -> Decision {
-  @check_decision(id)
-  @state.decision(id)
-}
-
-fn Published.check_record(self, id: RecordId) {
-  if not @state.is_released_record(id) { panic("a released row only names released records") }
-}
-
-fn Published.check_decision(self, id: DecisionId) {
   if not @state.is_released_decision(id) { panic("a released row only names released decisions") }
+  @state.decision(id)
 }
 
 // One released edition. It only goes through the methods above.
