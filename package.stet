@@ -8,7 +8,7 @@ limits src/main.stet
   may edit ($DATA or data) including $MORE_DATA
   // That would let a route go round the proofs in src/state_rules.stet.
   nobody may use saved_state.Tx.skip_proof
-  only src/releases may use src/draft.release
+  only src/releases may use src/releases.save_edition
   // The chief's role only comes from accounts.appoint_chief, which dismisses the earlier chiefs.
   only src/accounts may use members.add_admin_from_env_with, members.allowed_by_app
   nobody may use members.add_admin_from_env, members.set_role

@@ -3,7 +3,7 @@
 import ./catalog { Catalog }
 import ./citers { Members, Snapshot }
 import ./decision { Decision, DecisionId }
-import ./edition { Edition, EditionNumber, Note }
+import ./edition { EditionNumber }
 import ./grouping { Group, Grouping }
 import ./record { RecordId }
 import ./recount { Baseline, Changes, Draft }
@@ -129,55 +129,4 @@ pub NextEdition is Snapshot {
     group = @groups[id]
     Members { records: @grouping.members[group].sorted(), is_retracted: @retracted.has(group) }
   }
-}
-
-pub type Unreleasable = stale_revision | empty_draft
-
-// Makes the draft the next edition, if it's still at the revision that the chief `approved`.
-pub fn release(edit state: State, proposal: Proposal, approved: Int, note: Note, now: Moment) {
-  claim succeeds
-    == (approved == old state.revision
-      and proposal.revision == approved
-      and (old state).has_draft())
-  claim if fails { identical(state, old state) }
-  claim if succeeds { state.editions.size() == (old state).editions.size() + 1 }
-
-  if approved != state.revision or proposal.revision != state.revision {
-    fail Unreleasable.stale_revision
-  }
-
-  if not state.has_draft() { fail Unreleasable.empty_draft }
-
-  changes = proposal.changes
-  number = state.editions.size() + 1
-  for (id, version) in changes.versions {
-    invariant every key: (WorkId, EditionNumber) {
-      identical(state.versions.row(key), (old state).versions.row(key))
-        or (key.1 == number and (old state).versions.row(key) is none)
-    }
-
-    state.versions.insert((id, number), version)
-  }
-
-  for (record, id) in changes.moves {
-    invariant every key: (RecordId, EditionNumber) {
-      state.placements.row(key) == (old state).placements.row(key)
-        or (key.1 == number and (old state).placements.row(key) is none)
-    }
-
-    state.placements.insert((record, number), id)
-  }
-
-  state.editions.insert(number, Edition {
-    released_at: now,
-    note,
-    next_record: state.next_record(),
-    last_decision: state.last_decision,
-    last_work: changes.last_work,
-    record_count: state.records.size(),
-    work_count: changes.work_count,
-  })
-
-  state.revision += 1
-  state.cache_catalog()
 }

@@ -6,13 +6,14 @@ import server/http { Created, Reply, Request, Response, SignedIn, Staff }
 import server/verbs { Verbs }
 import ./catalog { Catalog }
 import ./citers { Filter }
-import ./draft { NextEdition, Proposal, Unreleasable }
-import ./edition { Note }
+import ./draft { NextEdition, Proposal }
+import ./edition { Edition, EditionNumber, Note }
 import ./paging { Page, Wanted }
 import ./published { Published, Released }
 import ./state { database, State }
 import ./views { VersionView }
 import ./work { WorkId }
+import ./record
 
 pub fn add_routes(edit router: http.Router<Text>) {
   // These recount the whole index.
@@ -101,18 +102,69 @@ fn preview_citer_changes(
 data Release is Json { revision: Int, note: Note = "" }
 
 fn release(chief: Staff<Text>, request: Request, wanted: Release) -> Response {
-  claim before draft.release(_, _, approved, _, _) { approved == wanted.revision }
+  claim before save_edition(_, _, approved, _, _) { approved == wanted.revision }
 
   // Other writers would have to wait for a recount inside the change. Every refusal is left to the
   // change, so that a repeat of an idempotency key gets the first response.
   proposal = database.read(request, state => Proposal(state))
   database.write(request, chief, (state, tx) => {
-    draft.release(edit state, proposal, wanted.revision, wanted.note, tx.now) catch why {
+    save_edition(edit state, proposal, wanted.revision, wanted.note, tx.now) catch why {
       fail refusal(why)
     }
 
     Created(views.edition(state.editions.size(), state.latest())).respond()
   })
+}
+
+pub type Unreleasable = stale_revision | empty_draft
+
+// Makes the draft the next edition, if it's still at the revision that the chief `approved`.
+pub fn save_edition(edit state: State, proposal: Proposal, approved: Int, note: Note, now: Moment) {
+  claim succeeds
+    == (approved == old state.revision
+      and proposal.revision == approved
+      and (old state).has_draft())
+  claim if fails { identical(state, old state) }
+  claim if succeeds { state.editions.size() == (old state).editions.size() + 1 }
+
+  if approved != state.revision or proposal.revision != state.revision {
+    fail Unreleasable.stale_revision
+  }
+
+  if not state.has_draft() { fail Unreleasable.empty_draft }
+
+  changes = proposal.changes
+  number = state.editions.size() + 1
+  for (id, version) in changes.versions {
+    invariant every key: (WorkId, EditionNumber) {
+      identical(state.versions.row(key), (old state).versions.row(key))
+        or (key.1 == number and (old state).versions.row(key) is none)
+    }
+
+    state.versions.insert((id, number), version)
+  }
+
+  for (record, id) in changes.moves {
+    invariant every key: (record.RecordId, EditionNumber) {
+      state.placements.row(key) == (old state).placements.row(key)
+        or (key.1 == number and (old state).placements.row(key) is none)
+    }
+
+    state.placements.insert((record, number), id)
+  }
+
+  state.editions.insert(number, Edition {
+    released_at: now,
+    note,
+    next_record: state.next_record(),
+    last_decision: state.last_decision,
+    last_work: changes.last_work,
+    record_count: state.records.size(),
+    work_count: changes.work_count,
+  })
+
+  state.revision += 1
+  state.cache_catalog()
 }
 
 fn refusal(why: Unreleasable) -> error.Error {

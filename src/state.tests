@@ -3,6 +3,7 @@
 import ./decision { Action }
 import ./draft
 import ./record { Title }
+import ./releases
 import ./samples
 import ./trail { Effect }
 import ./work { Origin, Retired, Work }
@@ -20,7 +21,13 @@ fn add_decision(edit state: State, action: Action, records: List<RecordId>, titl
 }
 
 fn release(edit state: State) {
-  draft.release(edit state, draft.Proposal(state), state.revision, "", Moment.epoch()) catch _ {
+  releases.save_edition(
+    edit state,
+    draft.Proposal(state),
+    state.revision,
+    "",
+    Moment.epoch(),
+  ) catch _ {
     panic("the draft can be released")
   }
 }
