@@ -1,6 +1,5 @@
 // Works out what the draft leads to. Only its records and decisions are stored, so withdrawing one
 // leaves nothing behind.
-import ./catalog { Catalog }
 import ./citers { Members, Snapshot }
 import ./decision { Decision, DecisionId }
 import ./edition { EditionNumber }
@@ -94,7 +93,7 @@ fn changes(state: State) -> Changes {
     decisions: state.draft_decisions().to_list(),
   }
 
-  recount.changes(baseline(state), draft, Catalog().extended(state, state.next_record()).references)
+  recount.changes(baseline(state), draft, state.draft_catalog().references)
 }
 
 // The edition that the draft would make, with a preview's identifiers but none of its counts.

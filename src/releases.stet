@@ -66,7 +66,7 @@ fn preview_work<T: Json>(
 ) -> Response {
   http.json(200, database.read(request, state => {
     record = error.found(state.find_record(key))
-    catalog = state.released_catalog().value.extended(state, state.next_record())
+    catalog = state.draft_catalog()
     works = NextEdition(state)
     reply = show(state, catalog, works, works.work_of(record))
     json.encode(AtRevision { revision: state.revision, reply: format.Flat(reply) })

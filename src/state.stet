@@ -234,9 +234,20 @@ pub fn State.work_of(self, record: RecordId, number: EditionNumber) -> WorkId {
 pub fn State.released_catalog(self) -> Frozen<Catalog> {
   claim if @has_true_cache() { result.value.describes(self, @marks().next_record) }
 
-  cached = @catalog_cache.get(only_row) else Frozen.of(Catalog())
+  cached = @cached_catalog()
   end = @first_draft_record()
   if cached.kinds.size == end { cached } else { Frozen.of(cached.value.extended(self, end)) }
+}
+
+// The same with the draft's records too, which are never cached since they can still change.
+pub fn State.draft_catalog(self) -> Catalog {
+  claim if @has_true_cache() { result.describes(self, @next_record()) }
+
+  @cached_catalog().value.extended(self, @next_record())
+}
+
+fn State.cached_catalog(self) -> Frozen<Catalog> {
+  @catalog_cache.get(only_row) else Frozen.of(Catalog())
 }
 
 pub fn State.cache_catalog(edit self) {

@@ -258,6 +258,7 @@ test "the catalog has just the released records, whether or not it's cached" {
   released = state.released_catalog()
   expect released.references.cited_by == [[3], [], [0, 3], []]
   expect released.kinds == [:article, none, :article, :article]
+  expect state.draft_catalog().references.cited_by == [[3], [], [0, 3, 4], [], []]
 }
 
 test "the quotas hold" {
