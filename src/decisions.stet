@@ -1,5 +1,6 @@
 // The routes by which curators add decisions to the draft, list them and withdraw them.
 import error
+import format
 import json { Json }
 import server/http { Created, Reply, Request, Response, SignedIn }
 import server/verbs { Verbs }
@@ -9,7 +10,7 @@ import ./grouping { Refusal }
 import ./paging { Page, Wanted }
 import ./record { RecordId, RecordKey, Title, unknown_record }
 import ./state { database, State }
-import ./views
+import ./views { DecisionView }
 
 pub fn add_routes(edit router: http.Router<Text>) {
   router.read("GET /draft/decisions", list)
@@ -21,30 +22,16 @@ pub fn add_routes(edit router: http.Router<Text>) {
   })
 }
 
-data DraftDecision is Json {
-  id: DecisionId,
-  action: Action,
-  records: List<Text>,
-  title: Text?,
-  reason: Text,
-  curator: Text,
-}
-
-fn show(state: State, id: DecisionId, decision: Decision) -> DraftDecision {
-  DraftDecision {
-    id,
-    action: decision.action,
-    records: views.keys_of(state, decision.records),
-    title: decision.title,
-    reason: decision.reason,
-    curator: decision.curator,
-  }
-}
+// Curators also see who made it.
+data DraftDecision is Json { decision: format.Flat<DecisionView>, curator: Text }
 
 fn list(_: SignedIn<Text>, request: Request, wanted: Wanted) -> Page<DraftDecision> {
   database.read(request, state => {
     rows = state.draft_decisions().from(wanted.from).limit(wanted.limit + 1).to_list()
-    paging.page_of(rows, wanted.limit, (id, decision) => show(state, id, decision))
+    paging.page_of(rows, wanted.limit, (id, made) => DraftDecision {
+      decision: format.Flat(views.decision(state, id, made)),
+      curator: made.curator,
+    })
   })
 }
 

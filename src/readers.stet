@@ -44,7 +44,9 @@ fn list_decisions(_: Anyone, request: Request, number: EditionNumber, wanted: Wa
     last = error.found(index.editions().get(number)).last_decision
     first = max(wanted.from, index.edition(number - 1).last_decision + 1)
     rows = index.decision_ids(first, last).map(id => (id, ()))
-    paging.page_of(rows, wanted.limit, (id, _) => views.decision(Released { index, number }, id))
+    paging.page_of(rows, wanted.limit, (id, _) => {
+      views.decision(Released { index, number }, id, index.decision(id))
+    })
   })
 }
 

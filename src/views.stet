@@ -111,8 +111,7 @@ pub data DecisionView is Json {
   reason: Text,
 }
 
-pub fn decision(source: any Source, id: DecisionId) -> DecisionView {
-  made = source.decision(id)
+pub fn decision(source: any Source, id: DecisionId, made: Decision) -> DecisionView {
   DecisionView {
     id,
     action: made.action,
@@ -178,7 +177,7 @@ pub fn version(
         id: identifier(id),
         records: keys_of(source, retired.records),
         leads_to: version.leads_to(work_of).map(identifier),
-        decisions: retired.decisions.map(it => decision(source, it)),
+        decisions: retired.decisions.map(it => decision(source, it, source.decision(it))),
       }
 
       match retired.fate {
@@ -202,7 +201,7 @@ fn count_changes(source: any Source, work: Work) -> List<CountChange> {
     changes.push(CountChange {
       cause: :decision,
       delta: effect.delta,
-      decision: decision(source, effect.decision),
+      decision: decision(source, effect.decision, source.decision(effect.decision)),
     })
   }
 
