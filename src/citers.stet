@@ -4,44 +4,42 @@ import format
 import json { Json }
 import server/http
 import ./catalog { Catalog }
-import ./edition { EditionNumber }
 import ./paging { Page, Wanted }
 import ./published { Released }
 import ./record { RecordId }
-import ./views { Previous, Source }
+import ./snapshot { Snapshot }
+import ./views { Previous }
 import ./work { WorkId }
 
-// The works of one edition.
-pub trait Snapshot {
-  edition(self) -> EditionNumber
-  next_record(self) -> RecordId  // It has the records before this one.
-  work_of(self, record: RecordId) -> WorkId
-  members(self, id: WorkId) -> Members  // `id` has to be current.
-}
-
-pub data Members { records: List<RecordId>, is_retracted: Bool }  // oldest first
+// One edition's works, and the references between their records. A catalog may have later records
+// too, so several editions can share one.
+pub data CitationGraph<Works: Snapshot> { works: read Works, catalog: read Catalog }
 
 // Who cites one work in one edition.
-type Citers {
+type Citers<Works: Snapshot> {
+  graph: CitationGraph<Works>,
   by_work: Map<WorkId, List<RecordId>> = Map(),  // Each citing work's records that refer to it.
   cited_keys: Map<RecordId, Text> = Map(),       // Its own records, which every item may name.
 }
 
-fn Citers.new(source: any Source, catalog: Catalog, works: any Snapshot, id: WorkId) -> Citers {
+fn Citers.new<Works: Snapshot>(graph: CitationGraph<Works>, id: WorkId) -> Citers<Works> {
   // They're just the other works with a record that refers to one of this work's.
   claim every other: WorkId {
     result.by_work.has(other)
-      == (other != id and any citing in 0..works.next_record() {
-        works.work_of(citing) == other
-          and any cited in works.members(id).records { catalog.references.cites[citing].has(cited) }
+      == (other != id and any citing in 0..graph.works.next_record() {
+        graph.works.work_of(citing) == other and any cited in graph.works.members(id).records {
+          graph.catalog.references.cites[citing].has(cited)
+        }
       })
   }
 
+  works = graph.works
   records = works.members(id).records
-  citing = catalog.references.citing_records(records, works.next_record())
+  citing = graph.catalog.references.citing_records(records, works.next_record())
   Citers {
+    graph,
     by_work: group_by_work(citing, id, record => works.work_of(record)),
-    cited_keys: Map.of(records, record => (record, source.heading(record).key)),
+    cited_keys: Map.of(records, record => (record, works.heading(record).key)),
   }
 }
 
@@ -65,8 +63,8 @@ fn group_by_work(
 }
 
 // Whether the work `id` is retracted, or none if it isn't one of these.
-fn Citers.mark(self, works: any Snapshot, id: WorkId) -> Bool? {
-  if @by_work.has(id) { works.members(id).is_retracted } else { none }
+fn Citers.mark(self, id: WorkId) -> Bool? {
+  if @by_work.has(id) { @graph.works.members(id).is_retracted } else { none }
 }
 
 data CiterView is Json {
@@ -78,13 +76,8 @@ data CiterView is Json {
   cited_records: List<Text>,
 }
 
-fn Citers.view(
-  self,
-  source: any Source,
-  catalog: Catalog,
-  works: any Snapshot,
-  id: WorkId,
-) -> CiterView {
+fn Citers.view(self, id: WorkId) -> CiterView {
+  CitationGraph { works, catalog } = @graph
   members = works.members(id)
   best = members.records.min_by(record => views.rank(catalog.kind(record)))
     else panic("a work has a record")
@@ -96,10 +89,10 @@ fn Citers.view(
 
   CiterView {
     id: views.identifier(id),
-    title: source.title(best),
-    year: source.heading(best).year,
+    title: works.title(best),
+    year: works.heading(best).year,
     retracted: members.is_retracted,
-    citing_records: views.keys_of(source, @by_work[id]),
+    citing_records: views.keys_of(works, @by_work[id]),
     cited_records: cited.keys().sorted().map(record => copy @cited_keys[record]),
   }
 }
@@ -131,27 +124,23 @@ pub data ListView is Json {
   page: format.Flat<Page<CiterView>>,
 }
 
-pub fn list(
-  source: any Source,
-  catalog: Catalog,
-  works: any Snapshot,
+pub fn list<Works: Snapshot>(
+  graph: CitationGraph<Works>,
   id: WorkId,
   filter: Filter,
   wanted: Wanted,
 ) -> ListView {
-  citers = Citers(source, catalog, works, id)
+  citers = Citers(graph, id)
   rows = page_rows(citers.by_work.keys(), wanted, citer => {
     some(retracted) = filter.retracted else return some(())
-    if citers.mark(works, citer) == (retracted == "true") { some(()) } else { none }
+    if citers.mark(citer) == (retracted == "true") { some(()) } else { none }
   })
 
   ListView {
     work: views.identifier(id),
-    edition: works.edition(),
+    edition: graph.works.edition(),
     citations: citers.by_work.size,
-    page: format.Flat(paging.page_of(rows, wanted.limit, (citer, _) => {
-      citers.view(source, catalog, works, citer)
-    })),
+    page: format.Flat(paging.page_of(rows, wanted.limit, (citer, _) => citers.view(citer))),
   }
 }
 
@@ -188,44 +177,40 @@ pub data ChangesView is Json {
 }
 
 // Compares a work's list with the one that it came from in `earlier`, the edition before.
-pub fn changes(
-  source: any Source,
-  catalog: Catalog,
+pub fn changes<Works: Snapshot>(
   earlier: Released,
-  works: any Snapshot,
+  graph: CitationGraph<Works>,
   id: WorkId,
   wanted: Wanted,
 ) -> ChangesView {
-  origin = earlier.origin_of(id, works.members(id).records[0])
-  now = Citers(source, catalog, works, id)
+  earlier_graph = CitationGraph { works: earlier, catalog: graph.catalog }
+  origin = earlier.origin_of(id, graph.works.members(id).records[0])
+  now = Citers(graph, id)
   was = if origin is some(origin_id) {
-    Citers(earlier, catalog, earlier, origin_id)
+    Citers(earlier_graph, origin_id)
   } else {
-    Citers {}
+    Citers { graph: earlier_graph }
   }
 
   ids = Set.of(was.by_work.keys() + now.by_work.keys()).keys()
-  rows = page_rows(ids, wanted, citer => change(was.mark(earlier, citer), now.mark(works, citer)))
+  rows = page_rows(ids, wanted, citer => change(was.mark(citer), now.mark(citer)))
   lost = rows.filter(((_, changed)) => changed is :lost)
-  placed = placements(works, lost.flat_map(((citer, _)) => earlier.members(citer).records))
+  work_of =
+    works_holding(graph.works, lost.flat_map(((citer, _)) => earlier.members(citer).records))
 
   page = paging.page_of(rows, wanted.limit, (citer, changed) => if changed is :lost {
     ChangeView {
-      citer: format.Flat(was.view(earlier, catalog, earlier, citer)),
+      citer: format.Flat(was.view(citer)),
       change: changed,
-      leads_to: earlier.leads_to(citer, placed).map(views.identifier),
+      leads_to: earlier.leads_to(citer, work_of).map(views.identifier),
     }
   } else {
-    ChangeView {
-      citer: format.Flat(now.view(source, catalog, works, citer)),
-      change: changed,
-      leads_to: none,
-    }
+    ChangeView { citer: format.Flat(now.view(citer)), change: changed, leads_to: none }
   })
 
   ChangesView {
     work: views.identifier(id),
-    edition: works.edition(),
+    edition: graph.works.edition(),
     citations: now.by_work.size,
     previous: origin.map(it => Previous { id: views.identifier(it), citations: was.by_work.size }),
     page: format.Flat(page),
@@ -234,13 +219,13 @@ pub fn changes(
 
 // The work that each of these records is in. A few large works can hold the whole index, so this
 // looks up each work once, and not each record.
-fn placements(works: any Snapshot, records: [RecordId]) -> Map<RecordId, WorkId> {
-  var placed = Map<RecordId, WorkId>()
+fn works_holding(works: any Snapshot, records: [RecordId]) -> Map<RecordId, WorkId> {
+  var work_of = Map<RecordId, WorkId>()
   for record in records {
-    if placed.has(record) { continue }
+    if work_of.has(record) { continue }
     id = works.work_of(record)
-    for member in works.members(id).records { placed[member] = id }
+    for member in works.members(id).records { work_of[member] = id }
   }
 
-  placed
+  work_of
 }

@@ -1,12 +1,13 @@
 // Works out what the draft leads to. Only its records and decisions are stored, so withdrawing one
 // leaves nothing behind.
-import ./citers { Members, Snapshot }
 import ./decision { Decision, DecisionId }
 import ./edition { EditionNumber }
 import ./grouping { Group, Grouping }
-import ./record { RecordId }
+import ./record { Heading, RecordId, Title }
 import ./recount { Baseline, Changes, Draft }
+import ./snapshot { Members, Snapshot }
 import ./state { State }
+import ./views { Source }
 import ./work { Work, WorkId }
 
 // The works as they would be if the draft were released.
@@ -98,7 +99,7 @@ fn changes(state: State) -> Changes {
 
 // The edition that the draft would make, with a preview's identifiers but none of its counts.
 pub type NextEdition {
-  number: EditionNumber,
+  state: read State,
   grouping: Grouping,
   ids: Map<Group, WorkId>,
   groups: Map<WorkId, Group>,
@@ -109,7 +110,7 @@ pub fn NextEdition.new(state: State) -> NextEdition {
   works = grouping(state)
   ids = recount.identifiers(baseline(state), state.draft_records().keys(), works)
   NextEdition {
-    number: state.editions.size() + 1,
+    state,
     groups: Map.of_pairs(ids.map((group, id) => (id, group))),
     retracted: works.retracted_works(),
     grouping: works,
@@ -117,8 +118,16 @@ pub fn NextEdition.new(state: State) -> NextEdition {
   }
 }
 
+pub NextEdition is Source {
+  fn heading(self, id: RecordId) -> Heading { @state.heading(id) }
+
+  fn title(self, id: RecordId) -> Title { @state.title(id) }
+
+  fn decision(self, id: DecisionId) -> Decision { @state.decision(id) }
+}
+
 pub NextEdition is Snapshot {
-  fn edition(self) -> EditionNumber { @number }
+  fn edition(self) -> EditionNumber { @state.editions.size() + 1 }
 
   fn next_record(self) -> RecordId { @grouping.group_of.size }
 

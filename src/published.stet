@@ -6,10 +6,10 @@ import json { Json }
 import server/http { Request, Response }
 import server/store
 import ./catalog { Catalog }
-import ./citers { Members, Snapshot }
 import ./decision { Decision, DecisionId }
 import ./edition { Edition, EditionNumber }
 import ./record { Heading, Record, RecordId, Title }
+import ./snapshot { Members, Snapshot }
 import ./state { database, State, VersionIndexes }
 import ./views { Source }
 import ./work { Version, WorkId }

@@ -6,7 +6,7 @@ import json { Json }
 import server/http { Anyone, Request, Response }
 import server/saved_state
 import server/verbs { Verbs }
-import ./citers { Filter }
+import ./citers { CitationGraph, Filter }
 import ./edition { EditionNumber }
 import ./paging { Page, Wanted }
 import ./published { Published, Released }
@@ -156,8 +156,8 @@ fn list_citers(
   published.read(request, index => {
     number = as_of.number(index)
     work_id = sole_work(index, asked, number)
-    works = Released { index, number }
-    citers.list(works, index.catalog().value, works, work_id, filter, wanted)
+    (works, catalog) = (Released { index, number }, index.catalog())
+    citers.list(CitationGraph { works, catalog: catalog.value }, work_id, filter, wanted)
   })
 }
 
@@ -172,8 +172,9 @@ fn list_citer_changes(
   published.read(request, index => {
     number = as_of.number(index)
     work_id = sole_work(index, asked, number)
-    (earlier, works) = (Released { index, number: number - 1 }, Released { index, number })
-    citers.changes(works, index.catalog().value, earlier, works, work_id, wanted)
+    (works, catalog) = (Released { index, number }, index.catalog())
+    earlier = Released { index, number: number - 1 }
+    citers.changes(earlier, CitationGraph { works, catalog: catalog.value }, work_id, wanted)
   })
 }
 

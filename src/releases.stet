@@ -4,8 +4,7 @@ import format
 import json { Json }
 import server/http { Created, Reply, Request, Response, SignedIn, Staff }
 import server/verbs { Verbs }
-import ./catalog { Catalog }
-import ./citers { Filter }
+import ./citers { CitationGraph, Filter }
 import ./draft { NextEdition, Proposal }
 import ./edition { Edition, EditionNumber, Note }
 import ./paging { Page, Wanted }
@@ -13,7 +12,7 @@ import ./published { Published, Released }
 import ./state { database, State }
 import ./views { VersionView }
 import ./work { WorkId }
-import ./record
+import ./record { RecordId }
 
 pub fn add_routes(edit router: http.Router<Text>) {
   // These recount the whole index.
@@ -62,13 +61,13 @@ AtRevision<T: Json> is Json
 fn preview_work<T: Json>(
   request: Request,
   key: Str,
-  show: pure fn(State, Catalog, NextEdition, WorkId) -> T,
+  show: pure fn(State, CitationGraph<NextEdition>, WorkId) -> T,
 ) -> Response {
   http.json(200, database.read(request, state => {
     record = error.found(state.find_record(key))
     catalog = state.draft_catalog()
     works = NextEdition(state)
-    reply = show(state, catalog, works, works.work_of(record))
+    reply = show(state, CitationGraph { works, catalog }, works.work_of(record))
     json.encode(AtRevision { revision: state.revision, reply: format.Flat(reply) })
   }))
 }
@@ -80,9 +79,7 @@ fn preview_citers(
   filter: Filter,
   wanted: Wanted,
 ) -> Response {
-  preview_work(request, key.text, (state, catalog, works, id) => {
-    citers.list(state, catalog, works, id, filter, wanted)
-  })
+  preview_work(request, key.text, (_, graph, id) => citers.list(graph, id, filter, wanted))
 }
 
 fn preview_citer_changes(
@@ -91,10 +88,10 @@ fn preview_citer_changes(
   key: http.WithSlashes,
   wanted: Wanted,
 ) -> Response {
-  preview_work(request, key.text, (state, catalog, works, id) => {
+  preview_work(request, key.text, (state, graph, id) => {
     index = Published(state)
     earlier = Released { index, number: state.editions.size() }
-    citers.changes(state, catalog, earlier, works, id, wanted)
+    citers.changes(earlier, graph, id, wanted)
   })
 }
 
@@ -145,7 +142,7 @@ pub fn save_edition(edit state: State, proposal: Proposal, approved: Int, note: 
   }
 
   for (record, id) in changes.moves {
-    invariant every key: (record.RecordId, EditionNumber) {
+    invariant every key: (RecordId, EditionNumber) {
       state.placements.row(key) == (old state).placements.row(key)
         or (key.1 == number and (old state).placements.row(key) is none)
     }

@@ -6,8 +6,9 @@ import ./edition { Edition, EditionNumber }
 import ./record { Heading, Kind, Record, RecordId, Title }
 import ./work { Version, Work, WorkId }
 
-// Where a view looks up the rows that it names. A curator's is the State, and a reader's is one
-// Released edition. One view can name thousands of records, so it's only given their headings.
+// Where a view looks up the rows that it names. A curator's is the State or its NextEdition, and a
+// reader's is one Released edition. One view can name thousands of records, so it's only given
+// their headings.
 pub trait Source {
   heading(self, id: RecordId) -> Heading
   title(self, id: RecordId) -> Title
