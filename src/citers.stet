@@ -79,8 +79,7 @@ data CiterView is Json {
 fn Citers.view(self, id: WorkId) -> CiterView {
   CitationGraph { works, catalog } = @graph
   members = works.members(id)
-  best = members.records.min_by(record => views.rank(catalog.kind(record)))
-    else panic("a work has a record")
+  shown = members.records[views.shown_position(members.records, record => catalog.kind(record))]
 
   var cited = Set<RecordId>()
   for record in @by_work[id] {
@@ -89,8 +88,8 @@ fn Citers.view(self, id: WorkId) -> CiterView {
 
   CiterView {
     id: views.identifier(id),
-    title: works.title(best),
-    year: works.heading(best).year,
+    title: works.title(shown),
+    year: works.heading(shown).year,
     retracted: members.is_retracted,
     citing_records: views.keys_of(works, @by_work[id]),
     cited_records: cited.keys().sorted().map(record => copy @cited_keys[record]),

@@ -84,11 +84,11 @@ pub fn work(source: any Source, id: WorkId, work: Work) -> WorkView {
     and result.citations_from_retracted == work.from_retracted
 
   records = work.records.map(record => source.heading(record))
-  best = records.find_min_by(record => rank(record.kind)) else panic("a work has a record")
+  shown = shown_position(records, record => record.kind)
   WorkView {
     id: identifier(id),
-    title: source.title(work.records[best]),
-    year: records[best].year,
+    title: source.title(work.records[shown]),
+    year: records[shown].year,
     records: records.map(record => copy record.key),
     retracted: work.is_retracted,
     citations: work.citations,
@@ -96,8 +96,13 @@ pub fn work(source: any Source, id: WorkId, work: Work) -> WorkView {
   }
 }
 
-// A work takes its title and year from its oldest record of the most reliable kind.
-pub table rank(kind: Kind) -> Int {
+// A work takes its title and year from its oldest record of the most reliable kind. This is that
+// record's position among the work's `records`.
+pub fn shown_position<T>(records: [T], kind_of: fn(T) -> Kind) -> Size {
+  records.find_min_by(record => rank(kind_of(record))) else panic("a work has a record")
+}
+
+table rank(kind: Kind) -> Int {
   :article    => 1
   :manuscript => 2
   :reference  => 3
