@@ -96,19 +96,9 @@ fn Citers.view(self, id: WorkId) -> CiterView {
   }
 }
 
-// The rows of the page that's wanted, and the one after it. `row` returns none to skip a work.
-fn page_rows<Row: Owned>(
-  ids: [WorkId],
-  wanted: Wanted,
-  row: fn(WorkId) -> Row?,
-) -> List<(WorkId, Row)> {
-  var rows = List<(WorkId, Row)>()
-  for id in ids.filter(id => id >= wanted.from).sorted() {
-    rows.push((id, row(id) else continue))
-    if rows.size > wanted.limit { break }
-  }
-
-  rows
+// The identifiers that the wanted page may have, in order.
+fn candidates(ids: [WorkId], wanted: Wanted) -> List<WorkId> {
+  ids.filter(id => id >= wanted.from).sorted()
 }
 
 // A Bool would take other spellings too, and an empty value.
@@ -130,16 +120,17 @@ pub fn list<Works: Snapshot>(
   wanted: Wanted,
 ) -> ListView {
   citers = Citers(graph, id)
-  rows = page_rows(citers.by_work.keys(), wanted, citer => {
-    some(retracted) = filter.retracted else return some(())
-    if citers.mark(citer) == (retracted == "true") { some(()) } else { none }
+  ids = candidates(citers.by_work.keys(), wanted)
+  listed = paging.find_rows<WorkId>(0, ids.size, wanted.limit, at => {
+    some(retracted) = filter.retracted else return ids[at]
+    if citers.mark(ids[at]) == (retracted == "true") { ids[at] } else { none }
   })
 
   ListView {
     work: views.identifier(id),
     edition: graph.works.edition(),
     citations: citers.by_work.size,
-    page: format.Flat(paging.page_of(rows, wanted.limit, (citer, _) => citers.view(citer))),
+    page: format.Flat(paging.page_of_numbers(listed, wanted.limit, citer => citers.view(citer))),
   }
 }
 
@@ -191,8 +182,11 @@ pub fn changes<Works: Snapshot>(
     Citers { graph: earlier_graph }
   }
 
-  ids = Set.of(was.by_work.keys() + now.by_work.keys()).keys()
-  rows = page_rows(ids, wanted, citer => change(was.mark(citer), now.mark(citer)))
+  ids = candidates(Set.of(was.by_work.keys() + now.by_work.keys()).keys(), wanted)
+  rows = paging.find_rows(0, ids.size, wanted.limit, at => {
+    change(was.mark(ids[at]), now.mark(ids[at])).map(changed => (ids[at], changed))
+  })
+
   lost = rows.filter(((_, changed)) => changed is :lost)
   work_of =
     works_holding(graph.works, lost.flat_map(((citer, _)) => earlier.members(citer).records))

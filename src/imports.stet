@@ -95,9 +95,8 @@ fn NewRecord.to_record(self, path: Str, find: fn(Str) -> RecordId?) -> Record {
 
 fn list(_: SignedIn<Text>, request: Request, wanted: Wanted) -> Page<RecordView> {
   database.read(request, state => {
-    rows =
-      state.draft_records().from(wanted.from).limit(wanted.limit + 1).keys().map(id => (id, ()))
-    paging.page_of(rows, wanted.limit, (id, _) => views.record(state, id, state.record(id)))
+    ids = state.draft_records().from(wanted.from).limit(wanted.limit + 1).keys()
+    paging.page_of_numbers(ids, wanted.limit, id => views.record(state, id, state.record(id)))
   })
 }
 

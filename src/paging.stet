@@ -37,13 +37,44 @@ pub fn page_of<Row, T: Json>(
   limit: PageSize,
   show: fn(Size, Row) -> T,
 ) -> Page<T> {
+  fill(rows, row => row.0, limit, ((number, row)) => show(number, row))
+}
+
+// The same, for items that are only loaded when they're shown.
+pub fn page_of_numbers<T: Json>(numbers: [Size], limit: PageSize, show: fn(Size) -> T) -> Page<T> {
+  fill(numbers, number => number, limit, number => show(number))
+}
+
+fn fill<Row, T: Json>(
+  rows: [Row],
+  number_of: fn(Row) -> Size,
+  limit: PageSize,
+  show: fn(Row) -> T,
+) -> Page<T> {
   var page = Filling<T>(limit)
-  for (number, row) in rows {
-    if page.is_full() { return page.finish(next: number) }
-    page.push(show(number, row))
+  for row in rows {
+    if page.is_full() { return page.finish(next: number_of(row)) }
+    page.push(show(row))
   }
 
   page.finish(next: none)
+}
+
+// Tries each position from `start` up to `end`, until it has found the rows of one page and the row
+// after it. `row_at` returns none to skip a position.
+pub fn find_rows<Row: Owned>(
+  start: Size,
+  end: Size,
+  limit: PageSize,
+  row_at: fn(Size) -> Row?,
+) -> List<Row> {
+  var rows = List<Row>()
+  for at in start..end {
+    rows.push(row_at(at) else continue)
+    if rows.size > limit { break }
+  }
+
+  rows
 }
 
 test "a page ends at its limit, or once it's large" {
@@ -51,4 +82,9 @@ test "a page ends at its limit, or once it's large" {
   expect page_of(rows, 3, (_, size) => size) == Page { items: [600_000, 600_000, 1], next: none }
   expect page_of(rows, 1, (_, size) => size).next == 5
   expect page_of(rows, 3, (_, size) => "a".repeat(size)).next == 8
+}
+
+test "no more rows are looked for than a page needs" {
+  expect find_rows(3, 100, 2, at => if at % 2 == 0 { some(at) } else { none }) == [4, 6, 8]
+  expect find_rows(3, each<Size>(0, 3), 2, at => some(at)).is_empty()
 }

@@ -43,8 +43,7 @@ fn list_decisions(_: Anyone, request: Request, number: EditionNumber, wanted: Wa
   published.read(request, index => {
     last = error.found(index.editions().get(number)).last_decision
     first = max(wanted.from, index.edition(number - 1).last_decision + 1)
-    rows = index.decision_ids(first, last).map(id => (id, ()))
-    paging.page_of(rows, wanted.limit, (id, _) => {
+    paging.page_of_numbers(index.decision_ids(first, last), wanted.limit, id => {
       views.decision(Released { index, number }, id, index.decision(id))
     })
   })
@@ -82,11 +81,11 @@ fn AsOf.number(self, index: Published) -> EditionNumber {
 fn list_works(_: Anyone, request: Request, as_of: AsOf, wanted: Wanted) -> Response {
   published.read(request, index => {
     number = as_of.number(index)
-    var rows = List<(WorkId, Work)>()
-    for id in wanted.from..=index.edition(number).last_work {
-      if index.version(id, number) is some(:current(work)) { rows.push((id, work)) }
-      if rows.size > wanted.limit { break }
-    }
+    end = index.edition(number).last_work + 1
+    rows = paging.find_rows<(WorkId, Work)>(wanted.from, end, wanted.limit, id => {
+      some(:current(work)) = index.version(id, number) else return none
+      (id, work)
+    })
 
     paging.page_of(
       rows,
