@@ -61,7 +61,11 @@ pub fn guess_surname(author: Str) -> Text? {
 }
 
 // The last word that could be a surname, in a part of a name that has no spaces.
-fn surname_in(part: Str) -> Text? { name_words(part).filter(word => not is_initial(word)).pop() }
+fn surname_in(part: Str) -> Text? {
+  var words = name_words(part)
+  words.retain(word => not is_initial(word))
+  words.pop()
+}
 
 fn looks_like_initials(part: Str) -> Bool {
   letters = part.char_list().filter(char => unicode.is_letter(char))
@@ -88,7 +92,11 @@ fn outline_of(author: Str) -> Text? {
   "{try folded_words(name).join("").char_list().first()} {text_search.fold(last)}"
 }
 
-fn name_words(text: Str) -> List<Text> { folded_words(text).filter(word => not is_suffix(word)) }
+fn name_words(text: Str) -> List<Text> {
+  var words = folded_words(text)
+  words.retain(word => not is_suffix(word))
+  words
+}
 
 fn is_suffix(word: Str) -> Bool { word is "jr" | "sr" }
 

@@ -6,7 +6,9 @@ pub fn is_in_word(char: Char) -> Bool { unicode.is_letter(char) or unicode.is_di
 
 // The runs of letters and digits, as they're written.
 pub fn written_words(text: Str) -> List<Str> {
-  unicode.split_where(text, char => not is_in_word(char)).filter(word => not word.is_empty())
+  var words = unicode.split_where(text, char => not is_in_word(char))
+  words.retain(word => not word.is_empty())
+  words
 }
 
 // The same, without case or accents.
