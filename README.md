@@ -1,14 +1,21 @@
 # Citation Index Releases
 
-An HTTP service where curators merge and split duplicate scholarly records in private, and then
-release editions with stable identifiers and explained changes in citation counts.
+The same paper often enters a citation index several times: as an early manuscript, as a journal article
+and as a misspelled reference. Its citations are then spread over the copies, or counted twice. This
+HTTP service lets curators find such duplicates, and merge or split them in private. Their chief then
+releases the result as an edition that anyone can read. An identifier from any edition still leads to
+the right papers, and every change in a citation count comes with its reason.
 
-- A **record** is one description of a paper: a manuscript, an article or a reference.
+- A **record** is one description of a paper: a manuscript, an article or a reference. A curator gives it
+  a **key**, such as its DOI.
 - A **work** is the records that describe one paper. It has an identifier, such as `W7`.
 - A work's **citations** are the distinct other works that refer to it.
-- The **draft** is the records and decisions that curators have added since the last **edition**.
+- A **decision** is one step that a curator takes, such as a merge, with the reason for it.
+- The **draft** is the records and decisions that curators have added since the last **edition**. Its
+  **revision** is a number that goes up with each change and each release.
 
 ## Running it
+Build the server, and start it with a name and a password for the chief curator:
 
     stet build
     CHIEF_NAME=chief CHIEF_PASSWORD='a long password' tmp/main
@@ -17,10 +24,16 @@ It listens on `HOST` and `PORT` (127.0.0.1:8080), and keeps its data in `DATA` (
 `CHIEF_` settings create the chief curator on the first start. A full index of ordinary records takes
 about 450 MB.
 
+Then run this in a second terminal, with curl 7.82 or later. It releases three records, merges two of
+them, and reads what that changed. Each release names the revision that its preview showed, so the
+example needs a server that has no data yet.
+
+    # Log in as the chief.
     url=127.0.0.1:8080
     token=$(curl -s $url/login --json '{"name": "chief", "password": "a long password"}' |
       sed 's/.*"token":"\([^"]*\)".*/\1/')
     curate() { curl -s -H "Authorization: Bearer $token" "$@"; echo; }
+    look_up() { curl -s "$@"; echo; }
 
     # Release three records as they came.
     curate $url/draft/records --json '{"records": [
@@ -30,7 +43,7 @@ about 450 MB.
     curate $url/draft/preview
     curate $url/editions --json '{"revision": 1}'
 
-    # Merge the duplicates, and release that.
+    # The service suggests that `final` duplicates `early`. Merge them, and release that.
     curate $url/draft/suggestions
     curate $url/draft/decisions --json '{"decisions": [
       {"action": "merge", "records": ["early", "final"], "reason": "The article grew from the manuscript."}]}'
@@ -38,19 +51,19 @@ about 450 MB.
     curate $url/editions --json '{"revision": 3, "note": "One merge"}'
 
     # Anyone can see that W2 now leads to W1, and that the merge raised W1's count from 0 to 1.
-    curl -s $url/works/W2
-    curl -s $url/works/W1/history
+    look_up $url/works/W2
+    look_up $url/works/W1/history
 
     # The citation that it gained is the review's, which refers to the record `final`.
-    curl -s $url/works/W1/citation-changes
+    look_up $url/works/W1/citation-changes
 
     # Correct a released title. The earlier editions keep the old one.
     curate $url/draft/decisions --json '{"decisions": [
       {"action": "retitle", "records": ["final"], "title": "How terns migrate", "reason": "Capitals"}]}'
     curate $url/draft/preview
     curate $url/editions --json '{"revision": 5}'
-    curl -s $url/works/W1
-    curl -s "$url/works/W1?edition=2"
+    look_up $url/works/W1
+    look_up "$url/works/W1?edition=2"
 
 ### Replacing the chief
 Stop the server, and start it on the same data with a new name and a password of at least 8
@@ -71,6 +84,8 @@ that can't save the new chief, as on a full disk. Log in as the new chief to be 
 and look for a warning in the log if it didn't.
 
 ## The API
+Requests and replies are JSON. A curator sends the token from `POST /login` as a bearer token, and a
+reader needs none.
 
 | Anyone | |
 |-|-|
@@ -151,10 +166,11 @@ a record's key instead, and use the preview's identifiers.
 A suggestion is a record, together with the earlier records that look like the same paper. It changes
 nothing by itself. A curator can answer it with a merge, or by declaring the records distinct.
 
-Two records are suggested if their titles are at least 80% alike, their years are at most 3 apart, and
-they have an author's surname in common, give or take a typo. Case, accents and punctuation don't
-matter, and a missing year or author list doesn't count against them. A pair that couldn't be merged
-isn't suggested. NOTES.md says how names are read, and which records are compared.
+Each record is compared with up to 100 earlier ones that share something with it. Two are suggested if
+their titles are at least 80% alike, their years are at most 3 apart, and they share an author's surname,
+give or take a typo. Case, accents and punctuation don't matter, and a missing year or author list doesn't
+count against them. A pair that couldn't be merged isn't suggested. NOTES.md says how names are read, and
+how the records to compare are chosen.
 
 Each item is `{record, matches}`, with the closest record of each matching work, best first. A match is
 `{record, score, title_percent, shared_authors?, years_apart?}`. Its `score` is out of 100, of which the
@@ -210,15 +226,16 @@ sign-in on trust, and those about released records and the draft's privacy assum
 has written the data.
 
 1. **A work counts at most once toward another, and never toward itself.** A count is proved to be the
-   number of other works that refer to the work. Each release checks every work's count again, and that
-   check is proved to accept only true counts. It's only tested that the check is given all of the works,
-   and that `retracted` and `citations_from_retracted` are right.
+   number of other works that refer to the work, by the stored references. Each release checks every
+   work's count again, and that check is proved to accept only true counts. It's only tested that the
+   check is given all of the works, and that `retracted` and `citations_from_retracted` are right.
 
 2. **Records declared distinct are never joined.** It's proved that no sequence of decisions joins them,
-   and that a decision is allowed just when it makes sense. So a merge is only refused if its records
-   are already one work, if the work would be too large, or if it would join distinct records. Each
-   release checks every declaration, and that each record is in exactly one work. It's only tested that
-   a new draft starts with the released declarations and retraction marks.
+   and that a merge, split, declaration, retraction or reinstatement is allowed just when it makes sense.
+   So a merge is only refused if its records are already one work, if the work would be too large, or if
+   it would join distinct records. Each release checks every declaration, and that each record is in
+   exactly one work. It's only tested that a new draft starts with the released declarations and
+   retraction marks.
 
 3. **An old identifier leads to all of its successors.** It's proved to lead to the work of each of its
    records and to no other, by the last thing that was saved up to that edition. Each release checks that
@@ -233,17 +250,17 @@ has written the data.
 5. **Readers see nothing of the draft.** The compiler ensures that only the readers' routes, the
    accounts' and `/healthz` can do without signing in, and that the readers' get their data from
    src/published.stet. The lookups of `Published` in that file are proved to give the same answers
-   whatever is in the draft. How a reply is put together from them, with its edition's titles, works and
-   lists, is only tested, by comparing whole replies with and without a draft. The proof says nothing of
-   timing, panics or the accounts' routes. After a release, a gap in the decisions' numbers shows that
-   one was withdrawn.
+   whatever is in the draft, and only a release changes them. The rest of that file could reach the draft
+   too, and gives readers each edition's titles and works. That and the replies are only tested, by
+   comparing whole replies with and without a draft. The proof says nothing of timing, panics or the
+   accounts' routes. After a release, a gap in the decisions' numbers shows that one was withdrawn.
 
 6. **Only the chief releases, and only the draft that they previewed.** It's proved that only an account
    with the chief's role adds an edition, that the edition takes the whole draft, and that every change
    to the draft makes a new revision. A release is proved to go on to its checks just when the draft isn't
-   empty and is still at the revision that was sent. It's only tested that other curators lack the role,
-   that the checks let a good release through, and that a preview shows its own revision and the counts
-   and lists that the release then gives readers. Nothing makes the chief read the preview.
+   empty, and is still at the revision that was sent and recounted. It's only tested that other curators
+   lack the role, that the checks let a good release through, and that a preview shows its own revision
+   and the counts and lists that the release then gives readers. Nothing makes the chief read the preview.
 
 7. **A released edition never changes.** It's proved that no route edits or removes an edition, what it
    saved about its works, or a released record or decision, and that only a new edition saves more about
@@ -272,6 +289,7 @@ has written the data.
 11. **A withdrawal never makes a later merge join more records.** This is only tested, by emptying random
     drafts in a random order and comparing each reply with a plain model's.
 
-Suggestions are only tested. The tests also break each stored rule on purpose, compare random editions
-with a plain model, race curators against a release, crash the server during one, and run the built
-server at its quotas and on its costliest inputs (test/, and slow/, which has to be run by hand).
+Suggestions are only tested. `stet prove` proves the claims, and `stet test --scripts` runs the tests.
+Those also break each stored rule on purpose, compare random editions with a plain model, race curators
+against a release, crash the server during one, and run the built server at its quotas and on its
+costliest inputs. One more script, in slow/, has to be run by hand.
